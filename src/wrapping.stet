@@ -1,0 +1,62 @@
+// Breaks measured text into lines. A line is a list of whole clusters, so no break can fall inside
+// one. The space at a break stays on the end of its line, where it takes no room.
+import ./widths { Cluster, total_width }
+
+pub type Line = List<Cluster>
+
+// What to do with a word that's wider than a whole line.
+pub type LongWords = refuse | split
+
+// Returns the part of a line that's printed.
+pub fn inked(line: [Cluster]) -> [Cluster] {
+  if line.last() is some(last) and last.is_space() { line[..line.size - 1] } else { line }
+}
+
+// Returns how many clusters go on the first line, or none if it can't be broken anywhere.
+fn first_break(text: [Cluster], capacity: Size, long_words: LongWords) -> Size? {
+  require not text.is_empty()
+  claim if result is some(end) {
+    1 <= end <= text.size and total_width(inked(text[..end])) <= capacity
+  }
+
+  claim if long_words is :refuse and result is some(end) {
+    end == text.size or text[end - 1].is_space()
+  }
+
+  claim if long_words is :split and text[0].width <= capacity { result is not none }
+
+  var width = 0, after_space: Size? = none
+  for at, cluster in text {
+    if cluster.is_space() { after_space = at + 1 }
+    width += cluster.width
+    if width > capacity {
+      if after_space is none and long_words is :split and at > 0 { return at }
+      return after_space
+    }
+  }
+
+  text.size
+}
+
+// Fills each line in turn, up to `capacity` in the units of the widths.
+pub fn wrap(text: [Cluster], capacity: Size, long_words: LongWords) -> List<Line>? {
+  // Every cluster is on a line, whole and in order, and no line is too wide.
+  claim if result is some(lines) { lines.flat_map(line => line) == text }
+  claim if result is some(lines) {
+    every line in lines { total_width(inked(line)) <= capacity }
+  }
+
+  // Splitting words always works, unless a single cluster is too wide.
+  claim if long_words is :split and text.all(cluster => cluster.width <= capacity) {
+    result is not none
+  }
+
+  var wrapped = List<Line>(), start = 0
+  while start < text.size {
+    end = start + try first_break(text[start..], capacity, long_words)
+    wrapped.push(copy text[start..end])
+    start = end
+  }
+
+  wrapped
+}
