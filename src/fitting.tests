@@ -1,0 +1,66 @@
+import ./samples { monospaced, shown }
+
+const usual = Lettering {
+  size_pt: 12,
+  min_size_pt: 8.8,
+  min_width_percent: 80,
+  line_spacing_percent: 150,
+}
+
+// An inch takes twelve clusters at 12 pt, and a quarter of an inch takes one line.
+fn fitted(text: Str, height: Length = 6.35) -> Text? {
+  layout = try fit(monospaced(text), Area { width: 25.4, height }, usual, :refuse)
+  "{layout.size} pt {layout.scale}% {shown(layout.lines)}"
+}
+
+test "text is wrapped, then condensed, then shrunk" {
+  expect fitted("Abdul Karims") == "12.0 pt 100% Abdul Karims"
+  expect fitted("Md Abdul Karim", height: 12.7) == "12.0 pt 100% Md Abdul|Karim"
+  expect fitted("Md Abdul Karim", height: 12.69) == "12.0 pt 85% Md Abdul Karim"
+  expect fitted("Mohd Abdul Karim") == "11.0 pt 81% Mohd Abdul Karim"
+}
+
+test "the minimum size is tried even if it isn't a whole number of steps down" {
+  expect fitted("x", height: 4.66) == "8.8 pt 100% x"
+  expect fitted("x", height: 4.65) is none
+  expect fitted("x".repeat(20)) == "9.0 pt 80% {"x".repeat(20)}"
+  expect fitted("x".repeat(21)) is none
+}
+
+type Letters = u8 where 1 <= it <= 12
+type Side = u8 where it <= 60
+
+// Works in points and floats, a word at a time.
+fn model_fits(lengths: [Letters], width: Side, height: Side, size: F64, percent: Int) -> Bool {
+  columns = F64(width) * 72.0 / 25.4 / (size * 0.5 * F64(percent) / 100.0)
+  var lines = 0, used = 0
+  for length in lengths {
+    if F64(length) > columns { return false }
+    if lines > 0 and F64(used + 1 + length) <= columns {
+      used += 1 + length
+    } else {
+      (lines, used) = (lines + 1, Int(length))
+    }
+  }
+
+  F64(lines) * size * 1.5 <= F64(height) * 72.0 / 25.4
+}
+
+test "chooses what a search of every size and scale would" (
+  lengths: List<Letters>,
+  width: Side,
+  height: Side,
+) {
+  text = monospaced(lengths.map(length => "x".repeat(length)).join(" "))
+  layout = fit(text, Area { width: Length(width), height: Length(height) }, usual, :refuse)
+  for size in [12.0, 11.5, 11.0, 10.5, 10.0, 9.5, 9.0, 8.8] {
+    for percent in reverse 80..=100 {
+      if model_fits(lengths, width, height, size, percent) {
+        expect layout is some(found) and F64(found.size) == size and found.scale == percent
+        return
+      }
+    }
+  }
+
+  expect layout is none
+}
