@@ -1,6 +1,7 @@
 // Helpers that the tests of several modules share.
 import csv
 import ./clusters
+import ./form { Form }
 import ./widths { Cluster, Widths, spelling }
 import ./wrapping { Line, inked }
 
@@ -24,3 +25,24 @@ pub fn monospaced_widths(bengali: Str) -> Widths {
 
   Widths.parse(file.take_text())
 }
+
+pub fn sample_widths() -> Widths { monospaced_widths("সংযুক্ত পাতা দেখুন লক্ষ্মী রানী ০১২৩৪৫৬৭৮৯") }
+
+// Each box takes 12 clusters on a line as they are, and 18 at the limits. The address has two
+// lines.
+pub const sample_form_json = """
+  \{"width_mm": 210, "height_mm": 297, "font": "Nikosh",
+   "lettering": \{"size_pt": 12, "min_size_pt": 10, "min_width_percent": 80,
+                 "line_spacing_percent": 150},
+   "boxes": [
+    \{"field": "name", "label": "Name", "kind": "name", "script": "english", "note": "See sheet",
+     "x_mm": 50, "y_mm": 50, "width_mm": 25.4, "height_mm": 6.35},
+    \{"field": "name_bn", "label": "Bengali", "kind": "name", "script": "bengali", "optional": true,
+     "x_mm": 75.4, "y_mm": 50, "width_mm": 25.4, "height_mm": 6.35},
+    \{"field": "born", "label": "Born", "kind": "date", "script": "any", "note": "*",
+     "x_mm": 50, "y_mm": 70, "width_mm": 25.4, "height_mm": 6.35},
+    \{"field": "address", "label": "Address", "kind": "address", "script": "any",
+     "x_mm": 50, "y_mm": 90, "width_mm": 25.4, "height_mm": 12.7}]}
+  """
+
+pub fn sample_form() -> Form { Form.parse(sample_form_json, sample_widths()) }

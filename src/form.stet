@@ -1,0 +1,123 @@
+// The preprinted certificate: its paper, and the boxes that entries go in.
+import json { Json }
+import ./fitting { Area, Layout, Lettering, fit }
+import ./problem { Problem }
+import ./units { Length, Mm }
+import ./widths { Cluster, Widths }
+
+pub type Kind = name | address | date | text
+pub Kind is Json
+
+// `default_note` is printed in a box whose entry has gone to a continuation sheet.
+pub table Script | default_note: Str {
+  bengali        | "সংযুক্ত পাতা দেখুন"
+  english        | "See continuation sheet"
+  any            | "See continuation sheet"
+}
+
+pub Script is Json
+
+// Smaller paper has no room for the crosses of a test page.
+pub type PaperSide = Mm where 100 <= it <= 2000
+
+pub data Paper { width: PaperSide, height: PaperSide }
+
+// `x` and `y` are from the paper's top left corner to the box's.
+pub data FormBox {
+  field: Text,
+  label: List<Cluster>,
+  kind: Kind,
+  script: Script,
+  is_optional: Bool,
+  x: Length,
+  y: Length,
+  area: Area,
+  lettering: Lettering,
+  note: Layout,
+}
+
+pub data Form { paper: Paper, font: Text, boxes: List<Frozen<FormBox>> }
+
+data FormFile {
+  width_mm: PaperSide,
+  height_mm: PaperSide,
+  font: Text,
+  lettering: Lettering,
+  boxes: List<BoxInFile>,
+} where not boxes.is_empty(), "a form needs at least one box"
+
+FormFile is Json
+
+// `kind` has no default, so that a name can't be taken for anything else by an omission.
+data BoxInFile {
+  field: Text,
+  label: Text,
+  kind: Kind,
+  script: Script,
+  optional: Bool = false,
+  x_mm: Length,
+  y_mm: Length,
+  width_mm: Length,
+  height_mm: Length,
+  lettering: Lettering?,
+  note: Text?,
+}
+
+fn BoxInFile.problem(self, message: Str) -> Problem {
+  Problem { message: "box {@field}: {message}" }
+}
+
+// The note is fitted here, so that there's always somewhere for a long entry to go.
+fn BoxInFile.resolve(self, usual: Lettering, widths: Widths) -> FormBox {
+  label = widths.measure(@label) catch e { fail @problem("{e}") }
+  note_text = widths.measure(@note else @script.default_note) catch e { fail @problem("{e}") }
+  if label.is_empty() or note_text.is_empty() { fail @problem("its label or note is blank") }
+
+  area = Area { width: @width_mm, height: @height_mm }
+  lettering = @lettering else usual
+  note = fit(note_text, area, lettering, :refuse)
+    else fail @problem(`its continuation note doesn't fit. Give it a shorter "note", such as "*"`)
+  FormBox {
+    field: @field,
+    label,
+    kind: @kind,
+    script: @script,
+    is_optional: @optional,
+    x: @x_mm,
+    y: @y_mm,
+    area,
+    lettering,
+    note,
+  }
+}
+
+pub fn FormBox.right(self) -> Mm { @x + @area.width }
+pub fn FormBox.bottom(self) -> Mm { @y + @area.height }
+
+fn FormBox.overlaps(self, other: FormBox) -> Bool {
+  @x < other.right() and other.x < @right() and @y < other.bottom() and other.y < @bottom()
+}
+
+pub fn Form.parse(text: Str, widths: Widths) -> Form {
+  file = json.decode_strict<FormFile>(text) catch e { fail Problem { message: "{e}" } }
+  var boxes = List<Frozen<FormBox>>()
+  for written in file.boxes {
+    box = written.resolve(file.lettering, widths)
+    if box.right() > file.width_mm or box.bottom() > file.height_mm {
+      fail written.problem("it runs off the paper")
+    }
+
+    if boxes.first_where(other => box.overlaps(other)) is some(other) {
+      fail written.problem("it overlaps {other.field}")
+    }
+
+    // Otherwise a name that's repeated on a counterfoil could be abbreviated there.
+    if boxes.any(other => other.field == box.field and other.kind != box.kind) {
+      fail written.problem("another box has the same field, and a different kind")
+    }
+
+    boxes.push(Frozen.of(box))
+  }
+
+  Form { paper: Paper { width: file.width_mm, height: file.height_mm }, font: file.font, boxes }
+}
