@@ -1,0 +1,53 @@
+// Decides how an entry is printed: in its box, abbreviated, or on a continuation sheet.
+import ./abbreviations { Abbreviations }
+import ./fitting { Layout, fit, holds, is_allowed, is_inside }
+import ./form { FormBox }
+import ./widths { Cluster }
+import ./wrapping { LongWords }
+
+pub type Placement = in_full(Layout) | abbreviated(Layout) | continued
+
+pub type Entry {
+  pub readonly box: Frozen<FormBox>,
+  pub readonly text: List<Cluster>,
+  pub readonly placement: Placement,
+}
+  // Only an address is ever shortened.
+  claim if @placement is :in_full(layout) { holds(layout, @text) }
+  claim if @placement is :abbreviated(_) { @box.kind is :address }
+  // What's in a box stays inside it, and within the form's limits.
+  claim if @placement is :in_full(layout) | :abbreviated(layout) {
+    is_inside(layout, @box.area) and is_allowed(layout, @box.lettering)
+  }
+
+fn try_box(
+  text: [Cluster],
+  box: FormBox,
+  abbreviations: Abbreviations,
+  long_words: LongWords,
+) -> Placement? {
+  if fit(text, box.area, box.lettering, long_words) is some(layout) { return :in_full(layout) }
+  if box.kind is not :address { return none }
+  :abbreviated(try fit(abbreviations.shorten(text), box.area, box.lettering, long_words))
+}
+
+pub fn Entry.place(
+  take text: List<Cluster>,
+  box: Frozen<FormBox>,
+  abbreviations: Abbreviations,
+) -> Entry {
+  claim result.text == old text and result.box == box
+
+  placement = try_box(text, box, abbreviations, :refuse)
+    else try_box(text, box, abbreviations, :split)
+    else :continued
+  Entry { box, text, placement }
+}
+
+// Returns what's printed in the box itself.
+pub fn Entry.layout(self) -> read Layout {
+  match @placement {
+    :in_full(layout) | :abbreviated(layout) => layout
+    :continued => @box.note
+  }
+}

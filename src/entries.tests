@@ -1,0 +1,34 @@
+import ./samples { monospaced, sample_form, sample_widths, shown }
+
+fn placed(field: Str, text: Str) -> Text {
+  form = sample_form()
+  box = form.boxes.first_where(box => box.field == field) else panic("the form has that field")
+  approved = Abbreviations.parse("full,short\nMohammad,Md\nDistrict,Dt\n", sample_widths())
+  entry = Entry.place(monospaced(text), box, approved)
+  how = match entry.placement {
+    :in_full(_) => "in full"
+    :abbreviated(_) => "abbreviated"
+    :continued => "continued"
+  }
+
+  "{how}: {shown(entry.layout().lines)}"
+}
+
+test "a name goes to a continuation sheet, even if an abbreviation would make it fit" {
+  expect placed("name", "Mohammad Abdul Hai") == "in full: Mohammad Abdul Hai"
+  expect placed("name", "Mohammad Abdul Karim") == "continued: See sheet"
+}
+
+test "an address is abbreviated only if it won't fit in full" {
+  expect placed("address", "Mohammad Road, District Khulna")
+    == "in full: Mohammad Road,|District Khulna"
+  expect placed("address", "12 Mohammad Road, Sonadanga, District Khulna")
+    == "continued: See continuation|sheet"
+  expect placed("address", "12 Mohammad Road, Rupsa, District Khulna")
+    == "abbreviated: 12 Md Road,|Rupsa, Dt Khulna"
+}
+
+test "a word is split only when nothing else fits" {
+  expect placed("address", "District/Brahmanbaria") == "abbreviated: Dt/Brahmanbaria"
+  expect placed("address", "Kasba/Brahmanbaria/3460") == "in full: Kasba/Brahma|nbaria/3460"
+}
