@@ -1,7 +1,9 @@
 // Helpers that the tests of several modules share.
 import csv
+import ./abbreviations { Abbreviations }
 import ./clusters
 import ./form { Form }
+import ./records { Checked }
 import ./widths { Cluster, Widths, spelling }
 import ./wrapping { Line, inked }
 
@@ -46,3 +48,10 @@ pub const sample_form_json = """
   """
 
 pub fn sample_form() -> Form { Form.parse(sample_form_json, sample_widths()) }
+
+pub const sample_header = "id,name,name_bn,born,address\n"
+
+pub fn check_sample(text: Str) -> Checked {
+  widths = sample_widths()
+  records.check(text, sample_form(), widths, Abbreviations.parse("full,short\nRoad,Rd\n", widths))
+}

@@ -1,0 +1,47 @@
+// The checks on a single entry, and the spelling that ids are compared by.
+import time
+import unicode
+import ./clusters
+import ./form { FormBox, Script }
+
+fn with_ascii_digits(text: Str) -> Text {
+  var converted = ""
+  for char in text.chars {
+    if unicode.digit_value(char) is some(digit) {
+      converted.add_int(digit)
+    } else {
+      converted.push_char(char)
+    }
+  }
+
+  converted
+}
+
+// Without this, "b-১২" and "B-12" could each get a blank.
+pub fn canonical_id(typed: Str) -> Text { with_ascii_digits(clusters.tidy(typed)).upper_ascii() }
+
+// Accepts 31/12/2026, 31-12-2026, 31.12.2026 and 2026-12-31, in either script's digits.
+fn read_date(text: Str) -> time.Date? {
+  separators = ascii_set("/-.")
+  digits = with_ascii_digits(text)
+  [first, month, last] = digits.split_in(separators).list() else return none
+  (year, day) = if first.size == 4 { (first, last) } else { (last, first) }
+  if year.size != 4 or month.size > 2 or day.size > 2 { return none }
+  time.Date.of(try year.parse_digits(10), try month.parse_digits(10), try day.parse_digits(10))
+}
+
+fn has_script(text: Str, script: unicode.Script) -> Bool {
+  text.char_list().any(char => unicode.script(char) == script)
+}
+
+// Says why this tidy text can't go in the box, or returns none if it can.
+pub fn fault(text: Str, box: FormBox) -> Text? {
+  if text.is_empty() {
+    return if box.is_optional { none } else { "it's empty" }
+  }
+
+  if box.script is :bengali and has_script(text, :latin) { return "it has English letters" }
+  if box.script is :english and has_script(text, :bengali) { return "it has Bengali characters" }
+  if box.kind is :date and read_date(text) is none { return "it isn't a date such as 31/12/2026" }
+  none
+}

@@ -1,0 +1,54 @@
+import ./samples { check_sample, sample_header }
+
+fn refusals(rows: Str) -> List<Text> {
+  check_sample("{sample_header}{rows}").refused.map(refused => refused.message())
+}
+
+test "columns are found by name, and a spreadsheet's extras are ignored" {
+  checked = check_sample(
+    "\u{feff}born,remarks,address,name_bn,name ,id\r\n1/2/2026,x,\"Savar,\nDhaka\",,Ali,b-১\r\n,,,,,\r\n"
+  )
+
+  expect checked.refused.is_empty()
+  expect checked.passed.map(certificate => certificate.record()) == ["B-1"]
+  expect checked.passed[0].entries.map(entry => spelling(entry.text))
+    == ["Ali", "", "1/2/2026", "Savar, Dhaka"]
+}
+
+test "every fault of a record is reported" {
+  expect refusals("1,রানী,Rani,30/2/2026, \n") == [
+    "line 2, record 1: name: it has Bengali characters; name_bn: it has English letters; "
+      + "born: it isn't a date such as 31/12/2026; address: it's empty",
+  ]
+  expect refusals("1,Ali,আলী,1/2/2026,Savar\n")
+    == ["line 2, record 1: name_bn: widths.csv has no width for আ (U+0986), লী (U+09B2 U+09C0)"]
+  expect refusals(",Ali,,1/2/2026,Savar\n") == ["line 2, record : id: it's empty"]
+  expect refusals("1\u{200b},Ali,,1/2/2026,Savar\n")[0].contains("U+200B")
+}
+
+test "a bad row doesn't hold up the others" {
+  rows = "1,Ali,,1/2/2026,Savar, Dhaka\n2,Ali,,1/2/2026,Savar\n3,Ali\n"
+  expect refusals(rows) == [
+    "line 2, record 1: it has 6 cells, and there are 5 columns",
+    "line 4, record 3: it has 2 cells, and there are 5 columns",
+  ]
+  expect check_sample(sample_header + rows).passed.size == 1
+}
+
+test "rows that share an id all fail" {
+  expect refusals("a1,Ali,,1/2/2026,Savar\nA১,Rani,,1/2/2026,Savar\n") == [
+    "line 2, record A1: id: another row has it too",
+    "line 3, record A1: id: another row has it too",
+  ]
+}
+
+test "a file that can't be understood fails as a whole" {
+  text = each("", "id,name\n", "id,name,name,name_bn,born,address\n", "{sample_header}1,\"Ali\n")
+  expect check_sample(text) fails Problem { .. }
+}
+
+test "a fingerprint changes with the entries, and not with stray spaces" {
+  rows = "1,Ali,,1/2/2026,Savar\n2, Ali,,1/2/2026,Savar\n3,Savar,,1/2/2026,Ali\n"
+  prints = check_sample(sample_header + rows).passed.map(certificate => certificate.fingerprint())
+  expect prints[0] == prints[1] and prints[0] != prints[2]
+}
