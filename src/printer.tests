@@ -1,0 +1,59 @@
+import ./samples { sample_form }
+
+const drawn_crosses = [
+  ("top_left", Point { x: 20.0, y: 20.0 }),
+  ("top_right", Point { x: 190.0, y: 20.0 }),
+  ("bottom_left", Point { x: 20.0, y: 277.0 }),
+  ("bottom_right", Point { x: 190.0, y: 277.0 }),
+]
+
+// Returns the file that staff would write for a printer that moves each point this way.
+fn measure(print: fn(Point) -> Point) -> Text {
+  readings = drawn_crosses.map(((name, cross)) => {
+    found = print(cross)
+    "\"{name}\": \{\"x_mm\": {found.x.to_fixed(2)}, \"y_mm\": {found.y.to_fixed(2)}}"
+  })
+
+  "\{{readings.join(", ")}}"
+}
+
+type Hundredths = Int where -100 <= it <= 100
+data Faults { right: Hundredths, down: Hundredths, turn: Hundredths, stretch: Hundredths }
+
+// Shifts by up to 3 mm, turns by up to 0.7 degrees, and stretches the feed by up to 0.5%.
+fn Faults.print(self, point: Point) -> Point {
+  angle = (F64(@turn) * 0.007).to_radians()
+  y = point.y * (1.0 + F64(@stretch) * 0.00005)
+  Point {
+    x: point.x * angle.cos() - y * angle.sin() + F64(@right) * 0.03,
+    y: point.x * angle.sin() + y * angle.cos() + F64(@down) * 0.03,
+  }
+}
+
+test "ink lands where it should, anywhere on the page" (faults: Faults, across: u8, down: u8) {
+  undo = correction(measure(point => faults.print(point)), sample_form())
+  wanted = Point { x: F64(across) / 255.0 * 210.0, y: F64(down) / 255.0 * 297.0 }
+  landed = faults.print(undo.apply(wanted))
+  expect (landed.x - wanted.x).abs() < 0.02 and (landed.y - wanted.y).abs() < 0.02
+}
+
+fn problem_with(measurements: Str) -> Text {
+  _ = correction(measurements, sample_form()) catch e { return e.message }
+  "none"
+}
+
+test "measurements that can't be right are refused" {
+  exact = measure(point => point)
+  expect problem_with(exact.replace("190.00", "20")).starts_with("top_right is over 10.00 mm")
+  expect problem_with(exact.replace(`190.00, "y_mm": 277.00`, `190, "y_mm": 279`)) == "none"
+  expect problem_with(exact.replace(`190.00, "y_mm": 277.00`, `190, "y_mm": 279.1`))
+    .contains("disagree")
+  expect problem_with(exact.replace("top_left", "top")).contains("top")
+}
+
+test "a printer that would cut off a box is refused" {
+  shifted = measure(point => Point { x: point.x + 5.0, y: point.y })
+  expect problem_with(shifted.replace("}}", `}, "unprintable_mm": 45}`)) == "none"
+  expect problem_with(shifted.replace("}}", `}, "unprintable_mm": 45.1}`))
+    == "this printer can't reach all of box name"
+}
