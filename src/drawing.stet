@@ -1,0 +1,57 @@
+// Pages are SVG in an HTML file, for a browser to print. The browser shapes the Bengali letters,
+// and everything else is fixed here, in millimeters.
+import markup
+import ./form { Paper }
+import ./printer { Transform }
+import ./units { Mm }
+
+// `caption` is shown above the page on screen, and isn't printed.
+pub data Page { caption: Text, drawing: Html }
+
+// A page that's exactly as tall as the paper can round up and spill onto a second sheet, which here
+// would be a numbered blank. So each is declared a little shorter, and draws past its end.
+const spill_allowance: Mm = 1
+
+// Html takes no values inside a style, but these are only numbers.
+fn page_size(paper: Paper) -> Html {
+  markup.any_html("<style>@page \{ size: {paper.width}mm {paper.height}mm; margin: 0 }</style>")
+}
+
+pub fn document(title: Str, paper: Paper, font: Str, pages: [Page]) -> Text {
+  height = paper.height - spill_allowance
+  var sections = List<Html>()
+  for page in pages {
+    sections.push("""
+      <section><p>{page.caption}</p>
+      <svg xmlns="http://www.w3.org/2000/svg" width="{paper.width}mm" height="{height}mm" viewBox="0 0 {paper.width} {height}" font-family="'{font}'">
+      {page.drawing}</svg></section>
+
+      """)
+  }
+
+  html: Html = """
+    <!doctype html>
+    <html><head><meta charset="utf-8"><title>{title}</title>
+    {page_size(paper)}
+    <style>
+    body \{ margin: 0 }
+    svg \{ display: block; overflow: visible }
+    section + section \{ break-before: page }
+    @media print \{ p \{ display: none } }
+    @media screen \{ body \{ margin: 1em; background: #ddd } svg \{ background: white } }
+    </style></head><body>
+    {sections}</body></html>
+
+    """
+  html.into_text()
+}
+
+pub fn transformed(by: Transform, drawing: Html) -> Html {
+  matrix = [by.a, by.b, by.c, by.d, by.e, by.f].map(part => part.to_fixed(6)).join(" ")
+  "<g transform=\"matrix({matrix})\">\n{drawing}</g>\n"
+}
+
+// Draws the program's own words, which aren't measured, in a 3 mm sans-serif font.
+pub fn remark(x: Mm, baseline: Mm, text: Str) -> Html {
+  "<text x=\"{x}\" y=\"{baseline}\" font-family=\"sans-serif\" font-size=\"3\">{text}</text>\n"
+}
