@@ -1,9 +1,12 @@
 // Pages are SVG in an HTML file, for a browser to print. The browser shapes the Bengali letters,
 // and everything else is fixed here, in millimeters.
 import markup
+import ./fitting { Layout }
 import ./form { Paper }
 import ./printer { Transform }
 import ./units { Mm }
+import ./widths { spelling, total_width }
+import ./wrapping { inked }
 
 // `caption` is shown above the page on screen, and isn't printed.
 pub data Page { caption: Text, drawing: Html }
@@ -54,4 +57,30 @@ pub fn transformed(by: Transform, drawing: Html) -> Html {
 // Draws the program's own words, which aren't measured, in a 3 mm sans-serif font.
 pub fn remark(x: Mm, baseline: Mm, text: Str) -> Html {
   "<text x=\"{x}\" y=\"{baseline}\" font-family=\"sans-serif\" font-size=\"3\">{text}</text>\n"
+}
+
+const mm_per_point = 25.4 / 72.0
+
+// How far the baseline is below the middle of a line, as a fraction of the type size.
+const baseline_drop = 0.3
+
+// Draws the lines from `left`, with the block centered on `middle`. textLength holds each line to
+// its measured width, so that it stays in its box even if the font differs from widths.csv.
+pub fn lettered(layout: Layout, left: F64, middle: F64) -> Html {
+  size = F64(layout.size) * mm_per_point
+  pitch = size * F64(layout.spacing) / 100.0
+  scale = F64(layout.scale) / 100.0
+  var drawn = List<Html>()
+  for at, line in layout.lines {
+    if line.is_empty() { continue }
+    baseline = middle + pitch * (F64(at) - F64(layout.lines.size - 1) / 2.0) + size * baseline_drop
+    position = "translate({left.to_fixed(3)} {baseline.to_fixed(3)}) scale({scale.to_fixed(2)} 1)"
+    length = F64(total_width(inked(line))) * size / 1000.0
+    drawn.push("""
+      <text transform="{position}" font-size="{size.to_fixed(3)}" textLength="{length.to_fixed(3)}" lengthAdjust="spacingAndGlyphs">{spelling(inked(line))}</text>
+
+      """)
+  }
+
+  Html.join(drawn)
 }

@@ -3,7 +3,7 @@ import csv
 import ./abbreviations { Abbreviations }
 import ./clusters
 import ./form { Form }
-import ./records { Checked }
+import ./records { Certificate, Checked }
 import ./widths { Cluster, Widths, spelling }
 import ./wrapping { Line, inked }
 
@@ -54,4 +54,12 @@ pub const sample_header = "id,name,name_bn,born,address\n"
 pub fn check_sample(text: Str) -> Checked {
   widths = sample_widths()
   records.check(text, sample_form(), widths, Abbreviations.parse("full,short\nRoad,Rd\n", widths))
+}
+
+pub fn sample_certificate(row: Str) -> Certificate { check_sample(sample_header + row).passed[0] }
+
+// Returns the contents of each piece of measured text in a drawing.
+pub fn printed_lines(drawing: Str) -> List<Text> {
+  pieces = drawing.split_text(`lengthAdjust="spacingAndGlyphs">`).list()
+  pieces[1..].map(piece => "{piece.cut('<').0}")
 }

@@ -1,0 +1,44 @@
+import ./overlay
+import ./samples { printed_lines, sample_certificate }
+
+test "there's no sheet if everything fits" {
+  expect draw(sample_certificate("1,Ali,,1/2/2026,Savar"), "blank 7").is_empty()
+}
+
+test "an entry goes on the sheet whole and unabbreviated, under its label" {
+  address = "Station Road and Hospital Road and College Road"
+  pages = draw(sample_certificate("B1,Mohammad Abdul Karim,,1/2/2026,{address}"), "blank 7")
+  expect pages.size == 1
+  expect printed_lines(pages[0].drawing.text())
+    == ["B1", "Name", "Mohammad Abdul Karim", "Address", address]
+}
+
+test "a very long entry runs over several sheets, and each names its blank" {
+  address = List.filled_by(1000, at => "w{at}").join(" ")
+  pages = draw(sample_certificate("B1,Ali,,1/2/2026,{address}"), "blank 7")
+  expect pages.size == 3
+  expect pages.flat_map(page => printed_lines(page.drawing.text())).join(" ")
+    == "B1 Address {address}"
+  for at, page in pages {
+    expect page.drawing.text().contains(">Continuation sheet {at + 1} of 3 for blank 7<")
+  }
+}
+
+table Word | text: Str {
+  short    | "Md"
+  approved | "Road"
+  joined   | "Abdul-Karim"
+  long     | "Chowdhurytalukderbhuiyan"
+}
+
+test "a name is printed whole, on the blank or else on a sheet" (first: Word, rest: List<Word>) {
+  name = ([first] + rest).map(word => word.text).join(" ")
+  certificate = sample_certificate("B1,{name},,1/2/2026,Savar")
+  in_box = printed_lines(overlay.draw(certificate).text())[0]
+  on_sheets = draw(certificate, "blank 7").flat_map(page => printed_lines(page.drawing.text()))
+  if name.size <= 18 {
+    expect in_box == name and on_sheets.is_empty()
+  } else {
+    expect in_box == "See sheet" and on_sheets.join(" ") == "B1 Name {name}"
+  }
+}
