@@ -2,13 +2,18 @@
 import cli
 import io
 import system
+import ./continuation
+import ./drawing { document }
 import ./office { Office }
 import ./problem { Problem }
+import ./proof_sheet
+import ./records { Refused }
 import ./test_page
 
 // Fits Bengali and English entries onto numbered, preprinted certificates.
 type Command =
-  | test_page(office: cli.File, TestPage)  // write test-page.html, for measuring a printer
+  | test_page(office: cli.File, TestPage)       // write test-page.html, for measuring a printer
+  | proof(office: cli.File, records: cli.File)  // check records and write proofs, using no blanks
 
 data TestPage {
   printer: Text?,  // apply this printer's correction, to confirm it
@@ -25,9 +30,39 @@ fn write_test_page(folder: cli.File, options: TestPage) -> u8 {
   0
 }
 
+// Returns the exit code.
+fn report_refused(refused: [Refused]) -> u8 {
+  for record in refused { io.print_error("certs: refused {record.message()}") }
+  if refused.is_empty() { 0 } else { 1 }
+}
+
+fn write_proofs(folder: cli.File, records_file: cli.File) -> u8 {
+  office = Office.load(folder.path())
+  checked = office.check_records(records_file.path())
+  (paper, font) = (office.form.paper, office.form.font)
+  proofs = checked.passed.map(certificate => {
+    proof_sheet.draw(certificate, paper, "Record {certificate.record()}")
+  })
+
+  sheets = checked.passed.flat_map(certificate => continuation.draw(certificate, "a PROOF only"))
+  io.save("{office.folder}/proof.html", document("Proofs", paper, font, proofs))
+  io.save(
+    "{office.folder}/proof-continuation.html",
+    document("Proofs of continuation sheets", continuation.paper, font, sheets),
+  )
+
+  for certificate in checked.passed {
+    Console.print("{certificate.record()}: {proof_sheet.summary(certificate)}")
+  }
+
+  Console.print("Wrote proof.html and proof-continuation.html in {folder.text()}")
+  report_refused(checked.refused)
+}
+
 fn run(command: Command) -> u8 {
   match command {
     :test_page(folder, options) => write_test_page(folder, options)
+    :proof(folder, records_file) => write_proofs(folder, records_file)
   }
 }
 

@@ -49,3 +49,25 @@ test "a faulty file is named" with scenarios {
     expect run_command("test-page o") == refusal(`widths.csv: "ab" isn't one letter cluster`)
   })
 }
+
+const fourth_is_refused = "certs: refused line 5, record 20262692501000104: "
+  + "born: it isn't a date such as 31/12/2026; mother: it's empty\n"
+
+test "proof reports on every record" with scenarios {
+  with_office(() => {
+    expect run_command("proof o records.csv") == CommandResult {
+      exit_code: 1,
+      stdout: """
+        20262692501000101: fits as it is
+        20262692501000102: name_en: 11.5 pt, 83% wide; address_en: abbreviated, 9.0 pt, 84% wide
+        20262692501000103: father: on a continuation sheet
+        Wrote proof.html and proof-continuation.html in o
+
+        """,
+      stderr: fourth_is_refused,
+    }
+
+    expect written("o/proof.html").count("<svg") == 3
+    expect written("o/proof-continuation.html").count("for a PROOF only</text>") == 1
+  })
+}

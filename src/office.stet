@@ -4,6 +4,7 @@ import ./abbreviations { Abbreviations }
 import ./form { Form }
 import ./printer { Transform }
 import ./problem { Problem }
+import ./records { Checked }
 import ./widths { Widths }
 
 pub data Office { folder: Path, widths: Widths, form: Form, abbreviations: Abbreviations }
@@ -35,5 +36,11 @@ pub fn Office.correction(self, printer_name: Str) -> Transform {
   measurements = io.read_text("{@folder}/printers/{printer_name}.json")
   printer.correction(measurements, @form) catch problem {
     fail in_file("printers/{printer_name}.json", problem)
+  }
+}
+
+pub fn Office.check_records(self, file: Path) -> Checked {
+  records.check(io.read_text(file), @form, @widths, @abbreviations) catch Problem(problem) {
+    fail in_file("the records", problem)
   }
 }
