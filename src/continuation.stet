@@ -38,7 +38,7 @@ fn body(certificate: Certificate) -> List<Row> {
   var listed = List<Row>()
   for entry in certificate.entries {
     if entry.placement is not :continued { continue }
-    if listed.is_empty() { listed.append(rows(certificate.id, :label)) }
+    if listed.is_empty() { listed.append(rows(certificate.measured_id, :label)) }
     listed.push(Row { indent: :label, line: [] })
     listed.append(rows(entry.box.label, :label))
     listed.append(rows(entry.text, :text))

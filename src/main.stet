@@ -8,18 +8,31 @@ import ./office { Office }
 import ./problem { Problem }
 import ./proof_sheet
 import ./records { Refused }
+import ./register { Blank, Range, Refusal, Spoil }
+import ./statement
+import ./storage
 import ./test_page
 
 // Fits Bengali and English entries onto numbered, preprinted certificates.
 type Command =
-  | test_page(office: cli.File, TestPage)       // write test-page.html, for measuring a printer
+  | test_page(office: cli.File, TestPage)  // write test-page.html, for measuring a printer
   | proof(office: cli.File, records: cli.File)  // check records and write proofs, using no blanks
+  | receive(office: cli.File, first: Blank, last: Blank)  // add new blanks to the register
+  | spoil(office: cli.File, blank: Blank, Spoiling)  // record that a blank is spoiled
+  | register(office: cli.File)  // print what became of every blank, as CSV
 
 data TestPage {
   printer: Text?,  // apply this printer's correction, to confirm it
 }
 
+data Spoiling {
+  reason: Reason,  // what happened to it
+}
+
+type Reason = Text where not it.is_blank(), "can't be blank"
+
 Command is cli.Cli
+Spoiling is cli.Cli { reason as "--reason TEXT" }
 TestPage is cli.Cli { printer as "--printer NAME" }
 
 fn write_test_page(folder: cli.File, options: TestPage) -> u8 {
@@ -41,7 +54,7 @@ fn write_proofs(folder: cli.File, records_file: cli.File) -> u8 {
   checked = office.check_records(records_file.path())
   (paper, font) = (office.form.paper, office.form.font)
   proofs = checked.passed.map(certificate => {
-    proof_sheet.draw(certificate, paper, "Record {certificate.record()}")
+    proof_sheet.draw(certificate, paper, "Record {certificate.record}")
   })
 
   sheets = checked.passed.flat_map(certificate => continuation.draw(certificate, "a PROOF only"))
@@ -52,17 +65,54 @@ fn write_proofs(folder: cli.File, records_file: cli.File) -> u8 {
   )
 
   for certificate in checked.passed {
-    Console.print("{certificate.record()}: {proof_sheet.summary(certificate)}")
+    Console.print("{certificate.record}: {proof_sheet.summary(certificate)}")
   }
 
   Console.print("Wrote proof.html and proof-continuation.html in {folder.text()}")
   report_refused(checked.refused)
 }
 
+fn receive(folder: cli.File, first: Blank, last: Blank) -> u8 {
+  if first > last {
+    fail Problem { message: "the first blank's number is above the last's" }
+  }
+
+  register = storage.change_register(folder.path(), (edit register) => {
+    register.receive(Range { first, last })
+  })
+
+  Console.print(statement.totals(register))
+  0
+}
+
+fn spoil(folder: cli.File, blank: Blank, reason: Reason) -> u8 {
+  register = storage.change_register(folder.path(), (edit register) => {
+    register.spoil(Spoil { blank, reason, at: Clock.now() })
+  })
+
+  if register.issues.get(blank) is some(issue) {
+    Console.print("Blank {blank} is spoiled. Record {issue.record} needs to be printed again.")
+  } else {
+    Console.print("Blank {blank} is spoiled. It hadn't been issued.")
+  }
+
+  0
+}
+
+fn print_register(folder: cli.File) -> u8 {
+  register = storage.read_register(folder.path())
+  io.write_stdout(statement.as_csv(register))
+  io.print_error(statement.totals(register))
+  0
+}
+
 fn run(command: Command) -> u8 {
   match command {
     :test_page(folder, options) => write_test_page(folder, options)
     :proof(folder, records_file) => write_proofs(folder, records_file)
+    :receive(folder, first, last) => receive(folder, first, last)
+    :spoil(folder, blank, options) => spoil(folder, blank, options.reason)
+    :register(folder) => print_register(folder)
   }
 }
 
@@ -71,6 +121,7 @@ fn main() -> u8 {
   run(command) catch e {
     match e {
       Problem(problem) => io.report(2, "certs: {system.unquoted_line(problem.message)}")
+      Refusal(refusal) => io.report(2, "certs: {system.unquoted_line(refusal.message())}")
       io.Error(failure) => io.report(2, "certs: {failure}")
     }
   }

@@ -71,3 +71,43 @@ test "proof reports on every record" with scenarios {
     expect written("o/proof-continuation.html").count("for a PROOF only</text>") == 1
   })
 }
+
+// Returns each row's first blank, last blank, status, record and batch.
+fn register_rows() -> List<Text> {
+  run_command("register o").stdout
+    .lines()[1..]
+    .map(row => { row.split(',').list()[..5].join(" ").trim() })
+}
+
+test "blanks are received and spoiled" with scenarios {
+  with_office(() => {
+    expect run_command("receive o 0101 105")
+      == CommandResult { stdout: "5 received: 5 unused, 0 issued, 0 spoiled\n" }
+    expect run_command("spoil o 102 --reason torn")
+      == CommandResult { stdout: "Blank 102 is spoiled. It hadn't been issued.\n" }
+
+    expect run_command("receive o 105 110")
+      == refusal("blanks 101 to 105 are already in the register")
+    expect run_command("receive o 120 110")
+      == refusal("the first blank's number is above the last's")
+    expect run_command("spoil o 102 --reason wet") == refusal("blank 102 is already spoiled")
+    expect run_command("spoil o 106 --reason wet") == refusal("blank 106 was never received")
+    expect run_command("spoil o 103").exit_code == 2
+    expect run_command("receive o/printers 1 2")
+      == refusal("that isn't an office's folder, since it has no form.json")
+
+    expect register_rows() == ["101 101 unused", "102 102 spoiled", "103 105 unused"]
+    expect run_command("register o").stderr == "5 received: 4 unused, 0 issued, 1 spoiled\n"
+  })
+}
+
+test "a damaged register is refused, and left as it is" with scenarios {
+  received = `{"event": "received", "first": 1, "last": 2}`
+  damaged = each("", "\{\"events\": [{received}", "\{\"events\": [{received}, {received}]}")
+  with_office(() => {
+    write_file("o/register.json", damaged)
+    run = run_command("receive o 7 8")
+    expect run.exit_code == 2 and run.stderr.starts_with("certs: register.json is damaged: ")
+    expect written("o/register.json") == damaged
+  })
+}

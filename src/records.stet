@@ -12,9 +12,11 @@ import ./problem { Problem }
 import ./widths { Cluster, Widths, spelling }
 
 // Only this module can make one, so a Certificate is always a record that passed its checks.
-pub type Certificate { pub readonly id: List<Cluster>, pub readonly entries: List<Entry> }
-
-pub fn Certificate.record(self) -> Text { spelling(@id) }
+pub type Certificate {
+  pub readonly record: Text,
+  pub readonly measured_id: List<Cluster>,
+  pub readonly entries: List<Entry>,
+}
 
 // Tells a record that was printed before from a different one with the same id, without keeping
 // anybody's details in the register.
@@ -83,7 +85,7 @@ fn Sheet.certificate(
     faults.push("id: another row has it too")
   }
 
-  id = widths.measure(row.id) catch e {
+  measured_id = widths.measure(row.id) catch e {
     faults.push("id: {e}")
     []
   }
@@ -104,7 +106,7 @@ fn Sheet.certificate(
   }
 
   if not faults.is_empty() { fail Refused { line: row.line, record: row.id, faults } }
-  Certificate { id, entries }
+  Certificate { record: row.id, measured_id, entries }
 }
 
 // Rows that share an id all fail, since there's no telling which is right.

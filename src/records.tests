@@ -10,7 +10,7 @@ test "columns are found by name, and a spreadsheet's extras are ignored" {
   )
 
   expect checked.refused.is_empty()
-  expect checked.passed.map(certificate => certificate.record()) == ["B-1"]
+  expect checked.passed.map(certificate => certificate.record) == ["B-1"]
   expect checked.passed[0].entries.map(entry => spelling(entry.text))
     == ["Ali", "", "1/2/2026", "Savar, Dhaka"]
 }

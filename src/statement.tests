@@ -1,0 +1,55 @@
+import ./register { Issue, Range, Spoil }
+
+fn issue_of(blank: Blank, record: Str) -> Issue {
+  Issue { blank, record, fingerprint: "", batch: 1, printer: "desk", at: Moment.epoch() }
+}
+
+test "the statement lists blanks in order, and keeps a spoiled blank's record" {
+  register = Register.replay([
+    :received(Range { first: 20, last: 29 }),
+    :received(Range { first: 1, last: 3 }),
+    :issued(issue_of(22, "20262692501000101")),
+    :spoiled(Spoil { blank: 22, reason: "jam, torn", at: Moment.epoch() + 1h }),
+    :issued(issue_of(3, "20262692501000101")),
+  ])
+  expect as_csv(register) == """
+    \u{feff}first,last,status,record,batch,printer,issued,spoiled,reason
+    1,2,unused,,,,,,
+    "3","3","issued","'20262692501000101","1","desk","1970-01-01T00:00:00.000Z","",""
+    20,21,unused,,,,,,
+    "22","22","spoiled","'20262692501000101","1","desk","1970-01-01T00:00:00.000Z","1970-01-01T01:00:00.000Z","jam, torn"
+    23,29,unused,,,,,,
+
+    """
+  expect totals(register) == "13 received: 11 unused, 1 issued, 1 spoiled"
+}
+
+data Fate { is_issued: Bool, is_spoiled: Bool }
+
+test "every blank that was received is listed exactly once" (fates: List<Fate?>) {
+  var register = Register.new(), expected = List<(Int, Status)>(), first = 0
+  for blank in 0..=fates.size {
+    if blank < fates.size and fates[blank] is not none { continue }
+    if first < blank { register.receive(Range { first, last: blank - 1 }) }
+    first = blank + 1
+  }
+
+  for blank, received in fates {
+    fate = received else continue
+    if fate.is_issued { register.issue(issue_of(blank, "{blank}")) }
+    if fate.is_spoiled {
+      register.spoil(Spoil { blank, reason: "jam", at: Moment.epoch() })
+    }
+
+    expected.push(
+      (blank, if fate.is_spoiled { :spoiled } else if fate.is_issued { :issued } else { :unused })
+    )
+  }
+
+  var listed = List<(Int, Status)>()
+  for row in rows(register) {
+    for blank in row.first..=row.last { listed.push((blank, row.status)) }
+  }
+
+  expect listed == expected
+}
