@@ -2,27 +2,38 @@
 import cli
 import io
 import system
+import ./batch { Job, Order }
+import ./batch_pages
 import ./continuation
 import ./drawing { document }
 import ./office { Office }
 import ./problem { Problem }
 import ./proof_sheet
-import ./records { Refused }
-import ./register { Blank, Range, Refusal, Spoil }
+import ./records { Certificate, Refused }
+import ./register { Blank, Range, Refusal, Register, Spoil }
 import ./statement
 import ./storage
 import ./test_page
+
+// A batch's pages appear only after the register that gives out its blanks has been saved.
+claim before storage.publish(_, register) { storage.save(_, register) returned _ }
 
 // Fits Bengali and English entries onto numbered, preprinted certificates.
 type Command =
   | test_page(office: cli.File, TestPage)  // write test-page.html, for measuring a printer
   | proof(office: cli.File, records: cli.File)  // check records and write proofs, using no blanks
   | receive(office: cli.File, first: Blank, last: Blank)  // add new blanks to the register
+  | print(office: cli.File, records: cli.File, Printing)  // give out blanks, and write overlays
   | spoil(office: cli.File, blank: Blank, Spoiling)  // record that a blank is spoiled
   | register(office: cli.File)  // print what became of every blank, as CSV
 
 data TestPage {
   printer: Text?,  // apply this printer's correction, to confirm it
+}
+
+data Printing {
+  printer: Text,       // the printer that the overlays are for
+  first_blank: Blank,  // the number of the first blank in its tray
 }
 
 data Spoiling {
@@ -32,6 +43,11 @@ data Spoiling {
 type Reason = Text where not it.is_blank(), "can't be blank"
 
 Command is cli.Cli
+
+Printing is cli.Cli {
+  printer as "--printer NAME", first_blank as "--first-blank NUMBER"
+}
+
 Spoiling is cli.Cli { reason as "--reason TEXT" }
 TestPage is cli.Cli { printer as "--printer NAME" }
 
@@ -50,6 +66,8 @@ fn report_refused(refused: [Refused]) -> u8 {
 }
 
 fn write_proofs(folder: cli.File, records_file: cli.File) -> u8 {
+  claim storage.save never called
+
   office = Office.load(folder.path())
   checked = office.check_records(records_file.path())
   (paper, font) = (office.form.paper, office.form.font)
@@ -79,15 +97,68 @@ fn receive(folder: cli.File, first: Blank, last: Blank) -> u8 {
 
   register = storage.change_register(folder.path(), (edit register) => {
     register.receive(Range { first, last })
+    []
   })
 
   Console.print(statement.totals(register))
   0
 }
 
+// Says which blank each record has. Returns false if one has changed since it was printed.
+fn report_blanks(register: Register, certificates: [Certificate], jobs: [Job]) -> Bool {
+  new_blanks = Set.of(jobs.map(job => job.blank))
+  var all_match = true
+  for certificate in certificates {
+    issue = register.issues[register.good_blanks[certificate.record]]
+    if new_blanks.has(issue.blank) {
+      Console.print("{issue.record}: blank {issue.blank}, {proof_sheet.summary(certificate)}")
+    } else if issue.fingerprint == certificate.fingerprint() {
+      Console.print("{issue.record}: already has blank {issue.blank}, from batch {issue.batch}")
+    } else {
+      io.print_error(
+        "certs: refused record {issue.record}: it has blank {issue.blank}, with different entries. "
+          + "To correct it, spoil that blank first"
+      )
+      all_match = false
+    }
+  }
+
+  all_match
+}
+
+fn print_batch(folder: cli.File, records_file: cli.File, options: Printing) -> u8 {
+  office = Office.load(folder.path())
+  correction = office.correction(options.printer)
+  checked = office.check_records(records_file.path())
+  var jobs = List<Job>()
+  register = storage.change_register(office.folder, (edit register) => {
+    order = Order {
+      batch: register.last_batch() + 1,
+      printer: options.printer,
+      first_blank: options.first_blank,
+      at: Clock.now(),
+    }
+
+    jobs = batch.assign(edit register, checked.passed, order)
+    batch_pages.draw(jobs, checked.passed, order, office.form, correction)
+  })
+
+  all_match = report_blanks(register, checked.passed, jobs)
+  if jobs.is_empty() {
+    Console.print("There's nothing to print")
+  } else {
+    Console.print(
+      "Wrote {folder.text()}/batches/{register.last_batch()}, for {jobs.size.with_noun("blank", "blanks")}"
+    )
+  }
+
+  max(report_refused(checked.refused), if all_match { 0 } else { 1 })
+}
+
 fn spoil(folder: cli.File, blank: Blank, reason: Reason) -> u8 {
   register = storage.change_register(folder.path(), (edit register) => {
     register.spoil(Spoil { blank, reason, at: Clock.now() })
+    []
   })
 
   if register.issues.get(blank) is some(issue) {
@@ -111,6 +182,7 @@ fn run(command: Command) -> u8 {
     :test_page(folder, options) => write_test_page(folder, options)
     :proof(folder, records_file) => write_proofs(folder, records_file)
     :receive(folder, first, last) => receive(folder, first, last)
+    :print(folder, records_file, options) => print_batch(folder, records_file, options)
     :spoil(folder, blank, options) => spoil(folder, blank, options.reason)
     :register(folder) => print_register(folder)
   }

@@ -1,5 +1,7 @@
 // These tests run the real main on a simulated machine, with the example office in o/.
+import csv
 import server/scenarios { CommandResult, read_file, run_command, write_file }
+import ./samples { printed_lines }
 
 const form_json: [u8] = embed "../example/form.json"
 const widths_csv: [u8] = embed "../example/widths.csv"
@@ -74,9 +76,7 @@ test "proof reports on every record" with scenarios {
 
 // Returns each row's first blank, last blank, status, record and batch.
 fn register_rows() -> List<Text> {
-  run_command("register o").stdout
-    .lines()[1..]
-    .map(row => { row.split(',').list()[..5].join(" ").trim() })
+  csv.rows(run_command("register o").stdout, ',')[1..].map(row => "{row[..5].join(" ").trim()}")
 }
 
 test "blanks are received and spoiled" with scenarios {
@@ -109,5 +109,114 @@ test "a damaged register is refused, and left as it is" with scenarios {
     run = run_command("receive o 7 8")
     expect run.exit_code == 2 and run.stderr.starts_with("certs: register.json is damaged: ")
     expect written("o/register.json") == damaged
+  })
+}
+
+fn print_from(first_blank: Int) -> Text {
+  "print o records.csv --printer desk --first-blank {first_blank}"
+}
+
+fn with_stock(scene: fn()) {
+  with_office(() => {
+    expect run_command("receive o 101 105").exit_code == 0
+    scene()
+  })
+}
+
+test "each record that passes gets one blank, one overlay and one proof" with scenarios {
+  with_stock(() => {
+    expect run_command(print_from(102)) == CommandResult {
+      exit_code: 1,
+      stdout: """
+        20262692501000101: blank 102, fits as it is
+        20262692501000102: blank 103, name_en: 11.5 pt, 83% wide; address_en: abbreviated, 9.0 pt, 84% wide
+        20262692501000103: blank 104, father: on a continuation sheet
+        Wrote o/batches/1, for 3 blanks
+
+        """,
+      stderr: fourth_is_refused,
+    }
+
+    expect register_rows() == [
+      "101 101 unused",
+      "102 102 issued '20262692501000101 1",
+      "103 103 issued '20262692501000102 1",
+      "104 104 issued '20262692501000103 1",
+      "105 105 unused",
+    ]
+
+    overlays = written("o/batches/1/overlays.html").split_text("<section>").list()
+    expect overlays.size == 4
+    for page in 1..=3 {
+      expect overlays[page].starts_with("<p>Page {page}: blank {101 + page},")
+      expect printed_lines(overlays[page])[0] == "2026269250100010{page}"
+      expect overlays[page].contains(
+        "matrix(0.999966 -0.005882 0.005836 0.999966 -1.610153 1.127119)"
+      )
+      expect overlays[page].count("<text") == printed_lines(overlays[page]).size
+    }
+
+    expect printed_lines(written("o/batches/1/proof.html"))
+      == printed_lines(written("o/batches/1/overlays.html"))
+    sheets = written("o/batches/1/continuation.html")
+    expect sheets.contains("Continuation sheet 1 of 1 for certificate no. 104</text>")
+    expect printed_lines(sheets)[2]
+      == "Abul Kalam Mohammad Shamsuddin Ahmed Chowdhury Talukder Bhuiyan"
+  })
+}
+
+test "running it again uses a blank only for the record whose blank was spoiled" with scenarios {
+  with_stock(() => {
+    _ = run_command(print_from(101))
+    expect run_command(print_from(104)).stdout.ends_with("from batch 1\nThere's nothing to print\n")
+    expect run_command("spoil o 102 --reason jam").stdout
+      == "Blank 102 is spoiled. Record 20262692501000102 needs to be printed again.\n"
+    expect run_command(print_from(102)) == refusal("blank 102 has been used or spoiled")
+    expect run_command(print_from(104)).stdout.ends_with("Wrote o/batches/2, for 1 blank\n")
+    expect register_rows() == [
+      "101 101 issued '20262692501000101 1",
+      "102 102 spoiled '20262692501000102 1",
+      "103 103 issued '20262692501000103 1",
+      "104 104 issued '20262692501000102 2",
+      "105 105 unused",
+    ]
+    expect printed_lines(written("o/batches/2/overlays.html"))[0] == "20262692501000102"
+    expect read_file("o/batches/2/continuation.html") is none
+  })
+}
+
+fn keep_good_records() {
+  write_file("records.csv", written("records.csv").lines()[..4].join("\n"))
+}
+
+test "a record that has changed since it was printed is refused" with scenarios {
+  with_stock(() => {
+    keep_good_records()
+    expect run_command(print_from(101)).exit_code == 0
+    before = register_rows()
+    write_file("records.csv", written("records.csv").replace("Annie", "Anny"))
+    run = run_command(print_from(104))
+    expect run.exit_code == 1
+    expect run.stderr.starts_with("certs: refused record 20262692501000103: it has blank 103, with")
+    expect register_rows() == before
+  })
+}
+
+test "with too few blanks, none is used" with scenarios {
+  with_stock(() => {
+    expect run_command(print_from(104))
+      == refusal("only 2 unused blanks are left from 104, so none was used")
+    expect register_rows() == ["101 105 unused"]
+    expect read_file("o/batches/1/overlays.html") is none
+  })
+}
+
+test "a register that's older than the batches is refused" with scenarios {
+  with_stock(() => {
+    backup = written("o/register.json")
+    _ = run_command(print_from(101))
+    write_file("o/register.json", backup)
+    expect run_command(print_from(101))
+      == refusal("register.json is missing or out of date: it doesn't have batch 1")
   })
 }

@@ -76,6 +76,9 @@ pub fn Register.is_received(self, blank: Blank) -> Bool { @stock.any(range => ra
 
 pub fn Register.is_used(self, blank: Blank) -> Bool { @issues.has(blank) or @spoils.has(blank) }
 
+// Batches are numbered from 1, so this is 0 before the first.
+pub fn Register.last_batch(self) -> Size { @issues.map((_, issue) => issue.batch).max() else 0 }
+
 pub fn Register.receive(edit self, range: Range) {
   claim if fails { identical(self, old self) }
 

@@ -1,4 +1,8 @@
-// Keeps the register in the office's folder.
+// Keeps the register and the batches of pages in the office's folder.
+//
+// A batch is written to a hidden folder, then the register is saved, and only then does the batch
+// get its name. Saving the register is what counts: after a crash, the next run finishes a batch
+// that the register has, and removes one that it hasn't.
 import io
 import json { Json }
 import ./problem { Problem }
@@ -27,16 +31,56 @@ fn save(folder: Path, register: Register) {
   io.save("{folder}/register.json", json.pretty(json.encode(Saved { events: register.history })))
 }
 
-pub fn read_register(folder: Path) -> Register {
-  _lock = io.lock("{folder}/")
-  load(folder)
+pub data BatchFile { name: Text, contents: Text }
+
+fn staging(folder: Path, batch: Int) -> Path { "{folder}/batches/.unfinished-{batch}" }
+
+fn stage(folder: Path, batch: Int, files: [BatchFile]) {
+  hidden = staging(folder, batch)
+  io.make_folders(hidden)
+  for file in files { io.save("{hidden}/{file.name}", file.contents) }
 }
 
-// Other runs wait meanwhile. Nothing is saved if `change` fails.
-pub fn change_register<E>(folder: Path, change: fn(edit Register) fails E) -> Register {
+fn publish(folder: Path, register: Register) {
+  batch = register.last_batch()
+  io.rename_new(staging(folder, batch), "{folder}/batches/{batch}")
+}
+
+fn load_and_recover(folder: Path) -> Register {
+  register = load(folder)
+  last = register.last_batch()
+  names = io.list_names("{folder}/batches") catch io.Error { reason: :missing, .. } { [] }
+  if names.first_where(name => name.to_int() is some(batch) and batch > last) is some(name) {
+    fail Problem {
+      message: "register.json is missing or out of date: it doesn't have batch {name}",
+    }
+  }
+
+  if io.exists(staging(folder, last)) {
+    save(folder, register)  // The run that crashed may not have made it durable.
+    publish(folder, register)
+  }
+
+  if io.exists(staging(folder, last + 1)) { io.remove_tree(staging(folder, last + 1)) }
+  register
+}
+
+pub fn read_register(folder: Path) -> Register {
   _lock = io.lock("{folder}/")
-  var register = load(folder)
-  change(edit register)
+  load_and_recover(folder)
+}
+
+// `change` returns the files of the batch that it added, if any. Other runs wait meanwhile, and
+// nothing is saved if it fails.
+pub fn change_register<E>(
+  folder: Path,
+  change: fn(edit Register) -> List<BatchFile> fails E,
+) -> Register {
+  _lock = io.lock("{folder}/")
+  var register = load_and_recover(folder)
+  files = change(edit register)
+  if not files.is_empty() { stage(folder, register.last_batch(), files) }
   save(folder, register)
+  if not files.is_empty() { publish(folder, register) }
   register
 }
