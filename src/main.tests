@@ -1,6 +1,8 @@
 // These tests run the real main on a simulated machine, with the example office in o/.
 import csv
-import server/scenarios { CommandResult, read_file, run_command, write_file }
+import server/scenarios {
+  CommandResult, check_all_or_nothing, check_concurrent, read_file, run_command, write_file,
+}
 import ./samples { printed_lines }
 
 const form_json: [u8] = embed "../example/form.json"
@@ -218,5 +220,28 @@ test "a register that's older than the batches is refused" with scenarios {
     write_file("o/register.json", backup)
     expect run_command(print_from(101))
       == refusal("register.json is missing or out of date: it doesn't have batch 1")
+  })
+}
+
+table Writer | arguments: Str {
+  print_low  | "print o records.csv --printer desk --first-blank 101"
+  print_high | "print o records.csv --printer desk --first-blank 103"
+  spoil      | "spoil o 102 --reason jam"
+  receive    | "receive o 106 110"
+}
+
+test "two commands at once act as if one ran after the other" (first: Writer, second: Writer)
+    with scenarios {
+  with_stock(() => {
+    keep_good_records()
+    check_concurrent(first.arguments, second.arguments, reads: ["register o"])
+  })
+}
+
+test "whatever fails, a command happens completely or not at all" with scenarios {
+  command = each(Writer.print_low, Writer.spoil, Writer.receive)
+  with_stock(() => {
+    keep_good_records()
+    check_all_or_nothing(command.arguments, reads: ["register o"])
   })
 }
