@@ -1,7 +1,33 @@
 #!/bin/sh
-# Runs the built program, $PROGRAM, on a copy of the example office.
+# Runs the built program, $PROGRAM, through a day's work on a copy of the example office.
 set -eu
 cp -R "$(dirname "$0")/../example" office
 
-"$PROGRAM" test-page office --printer front-desk
-grep -q Corrected office/test-page.html
+# Runs the program, saves what it prints in the files out and err, and checks its exit code.
+expect_exit() {
+  expected=$1
+  shift
+  code=0
+  "$PROGRAM" "$@" > out 2> err || code=$?
+  [ "$code" = "$expected" ] || { echo "$*: expected exit $expected, got $code: $(cat err)"; exit 1; }
+}
+
+expect_text() {
+  grep -qF -- "$2" "$1" || { echo "expected '$2' in $1"; exit 1; }
+}
+
+expect_exit 0 test-page office --printer front-desk
+expect_text office/test-page.html Corrected
+
+expect_exit 0 receive office 5001 5100
+expect_exit 1 proof office office/records.csv
+expect_exit 1 print office office/records.csv --printer front-desk --first-blank 5001
+expect_text office/batches/1/overlays.html 'লক্ষ্মী রানী দাস'
+expect_exit 0 spoil office 5002 --reason 'কাগজ আটকে গেছে'
+expect_exit 1 print office office/records.csv --printer front-desk --first-blank 5004
+expect_exit 0 register office
+expect_text out 'কাগজ আটকে গেছে'
+expect_text err '100 received: 96 unused, 3 issued, 1 spoiled'
+
+# A printer's name can't lead out of the printers folder.
+expect_exit 2 test-page office --printer ../printers/front-desk
