@@ -38,6 +38,14 @@ pub fn Entry.place(
 ) -> Entry {
   claim result.text == old text and result.box == box
 
+  // An entry is abbreviated or continued only if it has to be.
+  claim if result.placement is :abbreviated(layout) {
+    fit(old text, box.area, box.lettering, :refuse) is none
+      and holds(layout, abbreviations.shorten(old text))
+  }
+
+  claim if result.placement is :continued { fit(old text, box.area, box.lettering, :split) is none }
+
   placement = try_box(text, box, abbreviations, :refuse)
     else try_box(text, box, abbreviations, :split)
     else :continued

@@ -74,6 +74,14 @@ pub fn fit(text: [Cluster], area: Area, lettering: Lettering, long_words: LongWo
     holds(layout, text) and is_inside(layout, area) and is_allowed(layout, lettering)
   }
 
+  // It gives up only if the text doesn't fit at the minimum size and width.
+  claim if result is none {
+    lay_out(
+      text, area, lettering.min_size_pt, lettering.min_width_percent,
+      lettering.line_spacing_percent, long_words,
+    ) is none
+  }
+
   (narrowest, spacing) = (lettering.min_width_percent, lettering.line_spacing_percent)
   var size = lettering.size_pt
   loop {
