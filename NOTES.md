@@ -13,7 +13,11 @@ SPEC.md is a brief, so these were decided here. The owner may want another answe
    size. Abbreviations come after that.
 4. **May a word be split?** Only one that is wider than its box, between letter clusters, and only
    when nothing else fits. That includes names. No hyphen is added.
-5. **Do blank numbers have a series, such as "KA 001234"?** They are taken to be plain numbers.
+5. **Do blank numbers have a series, such as "KA 001234"?** They are taken to be plain numbers, of
+   up to 15 digits, and leading zeros are dropped.
+6. **Should a mistyped `receive` or `spoil` be reversible?** Nothing in the register can be undone.
+7. **Is English enough for the heading and signature line of a continuation sheet?** They are fixed.
+   The labels and entries on it come from the form and the record.
 
 ## Rules that must always hold
 1. A name is never shortened: every letter of it is printed, in order.
@@ -25,3 +29,26 @@ SPEC.md is a brief, so these were decided here. The owner may want another answe
 6. Every blank that was received is accounted for, as unused, issued or spoiled. There is never an
    overlay that the register doesn't know of, even after a power cut.
 7. Text lands on its box, whatever shift and skew the printer's test page showed.
+
+## Other rules
+- Text is condensed before it's shrunk. The largest size that fits wins, in steps of 0.5 pt, and is
+  condensed no more than it needs. Lines are left-aligned, and centered from top to bottom.
+- If an address is abbreviated, every approved abbreviation that saves room is used. They match
+  whole words, with exact case, longest first. A continuation sheet has the address in full.
+- Continuation sheets are A4 at 12 pt, and each has its blank's number.
+- Entries are put in Unicode's composed form (NFC), and runs of whitespace become one space.
+- Ids ignore case and the script of their digits. Rows that share an id are all refused.
+- A Bengali box refuses English letters, and an English box refuses Bengali letters and digits.
+- A date is day, month and year, or year, month and day, with four digits in the year. It's printed
+  as it was typed.
+- A record that has a good blank is passed over, or refused if its entries have changed since.
+- Blanks are given out upward from `--first-blank`, which has to be unused. Used and spoiled ones
+  are passed over. If there are too few for the batch, none is used.
+- A blank counts as issued as soon as its overlay is written. The register's times are in UTC.
+- In the register's CSV, a long id has a `'` before it, so that a spreadsheet won't round it.
+- A register that lacks a batch in batches/ is refused, since it must be an old copy.
+- A form is refused if boxes overlap, run off the paper, or have no room for their continuation note.
+- A printer is refused if a cross is over 10 mm out, the crosses disagree by over 2 mm, or it can't
+  reach all of a box.
+- Paper is 100 to 2,000 mm a side, type 1 to 200 pt, line spacing 100 to 500%, and a cluster at most
+  ten times the type size. Lengths have up to two decimal places, and sizes one.
