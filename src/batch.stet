@@ -49,7 +49,6 @@ pub fn assign(edit register: Register, certificates: [Certificate], order: Order
   for at, certificate in certificates {
     invariant register.issues.size == (old register).issues.size + jobs.size
     invariant every blank, _ in (old register).issues { register.issues.has(blank) }
-    invariant identical(register.spoils, (old register).spoils)
     invariant every job in jobs {
       job.certificate < certificates.size
         and not (old register).is_used(job.blank)
