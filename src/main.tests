@@ -239,6 +239,7 @@ test "two commands at once act as if one ran after the other" (first: Writer, se
 }
 
 test "whatever fails, a command happens completely or not at all" with scenarios {
+  set_time_limit(120s)
   command = each(Writer.print_low, Writer.spoil, Writer.receive)
   with_stock(() => {
     keep_good_records()
