@@ -37,6 +37,40 @@ pub table Refusal.message(self) -> Text {
   :has_a_blank(record)     => "record {record} already has a blank"
 }
 
+// The register's rules in terms of the history alone, which is all that's saved.
+pub spec fn may_follow(earlier: [Event], event: Event) -> Bool {
+  match event {
+    :received(range) => every had in earlier {
+      if had is :received(other) { other.last < range.first or range.last < other.first }
+    }
+    :issued(issue) => was_received(earlier, issue.blank)
+      and not was_spoiled(earlier, issue.blank)
+      and every had in earlier {
+        if had is :issued(other) {
+          other.blank != issue.blank
+            and (other.record != issue.record or was_spoiled(earlier, other.blank))
+        }
+      }
+    :spoiled(spoil) => was_received(earlier, spoil.blank) and not was_spoiled(earlier, spoil.blank)
+  }
+}
+
+spec fn was_received(history: [Event], blank: Int) -> Bool {
+  any event in history {
+    event is :received(range) and range.first <= blank <= range.last
+  }
+}
+
+spec fn was_spoiled(history: [Event], blank: Int) -> Bool {
+  any event in history { event is :spoiled(spoil) and spoil.blank == blank }
+}
+
+pub spec fn keeps_the_rules(history: [Event]) -> Bool {
+  last = history.last() else return true
+  earlier = history[..history.size - 1]
+  keeps_the_rules(earlier) and may_follow(earlier, last)
+}
+
 // A blank that was issued and then spoiled is in both `issues` and `spoils`.
 pub type Register {
   pub readonly history: List<Event> = [],
@@ -64,6 +98,21 @@ pub type Register {
   claim every i, one in @stock {
     every j, other in @stock { i == j or one.last < other.first or other.last < one.first }
   }
+  // The history has every receipt, issue and spoil, and nothing else.
+  claim every range in @stock { @history.has(:received(range)) }
+  claim every blank, issue in @issues { issue.blank == blank and @history.has(:issued(issue)) }
+  claim every blank, spoil in @spoils { spoil.blank == blank and @history.has(:spoiled(spoil)) }
+  claim every event in @history {
+    match event {
+      :received(range) => @stock.has(range)
+      :issued(issue) => @issues.get(issue.blank) == issue
+      :spoiled(spoil) => @spoils.get(spoil.blank) == spoil
+    }
+  }
+  // So that `replay` will accept it.
+  claim keeps_the_rules(@history)
+  // The history is only ever added to.
+  claim every method { (old @history).is_prefix_of(@history) }
   // A blank is never given out again, and a spoiled one is never forgotten.
   claim every method {
     (every blank, issue in old @issues { @issues.get(blank) == issue })
@@ -80,6 +129,8 @@ pub fn Register.is_used(self, blank: Blank) -> Bool { @issues.has(blank) or @spo
 pub fn Register.last_batch(self) -> Size { @issues.map((_, issue) => issue.batch).max() else 0 }
 
 pub fn Register.receive(edit self, range: Range) {
+  claim succeeds == may_follow(old @history, :received(range))
+  claim if succeeds { @history == old @history + [:received(range)] }
   claim if fails { identical(self, old self) }
 
   if @stock.first_where(had => had.first <= range.last and range.first <= had.last) is some(had) {
@@ -95,6 +146,8 @@ pub fn Register.issue(edit self, issue: Issue) {
     == ((old self).is_received(issue.blank)
       and not (old self).is_used(issue.blank)
       and not (old @good_blanks).has(issue.record))
+  claim succeeds == may_follow(old @history, :issued(issue))
+  claim if succeeds { @history == old @history + [:issued(issue)] }
   claim if succeeds { @good_blanks.get(issue.record) == issue.blank }
   claim if fails { identical(self, old self) }
 
@@ -109,6 +162,8 @@ pub fn Register.issue(edit self, issue: Issue) {
 // A blank can be spoiled before or after it's issued. Its record may then have another.
 pub fn Register.spoil(edit self, spoil: Spoil) {
   claim succeeds == ((old self).is_received(spoil.blank) and not (old @spoils).has(spoil.blank))
+  claim succeeds == may_follow(old @history, :spoiled(spoil))
+  claim if succeeds { @history == old @history + [:spoiled(spoil)] }
   claim if succeeds { @spoils.get(spoil.blank) == spoil }
   claim if fails { identical(self, old self) }
 
@@ -120,8 +175,14 @@ pub fn Register.spoil(edit self, spoil: Spoil) {
 }
 
 pub fn Register.replay(history: [Event]) -> Register {
+  claim succeeds == keeps_the_rules(history)
+  claim if succeeds { result.history == history }
+
   var register = Register.new()
-  for event in history {
+  for at, event in history {
+    invariant register.history == history[..at]
+
+    prove if keeps_the_rules(history) { keeps_the_rules(history[..at + 1]) }
     match event {
       :received(range) => register.receive(range)
       :issued(issue) => register.issue(issue)
