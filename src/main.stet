@@ -18,6 +18,20 @@ import ./test_page
 // A batch's pages appear only after the register that gives out its blanks has been saved.
 claim before storage.publish(_, register) { storage.save(_, register) returned _ }
 
+// No command drops or alters anything that the saved history had.
+claim before storage.save(_, now) {
+  last storage.load returned was and was.history.is_prefix_of(now.history)
+}
+
+// Nothing else writes the register or the batches. These commands write just their own pages.
+claim never uses files except [
+  files.read,
+  storage.read_register,
+  storage.change_register,
+  write_test_page,
+  write_proofs,
+]
+
 // Fits Bengali and English entries onto numbered, preprinted certificates.
 type Command =
   | test_page(office: cli.File, TestPage)  // write test-page.html, for measuring a printer
@@ -91,6 +105,13 @@ fn write_proofs(folder: cli.File, records_file: cli.File) -> u8 {
 }
 
 fn receive(folder: cli.File, first: Blank, last: Blank) -> u8 {
+  claim if succeeds {
+    last storage.save(_, saved) returned _
+      and saved.history.last() is some(:received(range))
+      and range.first == first
+      and range.last == last
+  }
+
   if first > last {
     fail Problem { message: "the first blank's number is above the last's" }
   }
@@ -156,6 +177,13 @@ fn print_batch(folder: cli.File, records_file: cli.File, options: Printing) -> u
 }
 
 fn spoil(folder: cli.File, blank: Blank, reason: Reason) -> u8 {
+  claim if succeeds {
+    last storage.save(_, saved) returned _
+      and saved.history.last() is some(:spoiled(spoiled))
+      and spoiled.blank == blank
+      and spoiled.reason == reason
+  }
+
   register = storage.change_register(folder.path(), (edit register) => {
     register.spoil(Spoil { blank, reason, at: Clock.now() })
     []

@@ -38,7 +38,7 @@ pub table Refusal.message(self) -> Text {
 }
 
 // The register's rules in terms of the history alone, which is all that's saved.
-pub spec fn may_follow(earlier: [Event], event: Event) -> Bool {
+spec fn may_follow(earlier: [Event], event: Event) -> Bool {
   match event {
     :received(range) => every had in earlier {
       if had is :received(other) { other.last < range.first or range.last < other.first }
@@ -65,7 +65,7 @@ spec fn was_spoiled(history: [Event], blank: Int) -> Bool {
   any event in history { event is :spoiled(spoil) and spoil.blank == blank }
 }
 
-pub spec fn keeps_the_rules(history: [Event]) -> Bool {
+spec fn keeps_the_rules(history: [Event]) -> Bool {
   last = history.last() else return true
   earlier = history[..history.size - 1]
   keeps_the_rules(earlier) and may_follow(earlier, last)

@@ -13,7 +13,21 @@ Saved is Json { is_saved = true }
 
 fn damaged(why: Str) -> Problem { Problem { message: "register.json is damaged: {why}" } }
 
+spec fn holds_history(contents: [u8], history: [Event]) -> Bool {
+  any saved: Saved {
+    json.means_as_saved(contents, saved) and saved.events == history
+  }
+}
+
 fn load(folder: Path) -> Register {
+  // The register is empty only if its file is missing.
+  claim if succeeds {
+    (io.read failed io.Error { reason: :missing, .. } and result.history.is_empty())
+      or any io.read(_, _) returned contents {
+        json.decode_saved<Saved>(contents) returns saved and saved.events == result.history
+      }
+  }
+
   // Otherwise a mistyped folder would quietly start a second register.
   if not io.exists("{folder}/form.json") {
     fail Problem { message: "that isn't an office's folder, since it has no form.json" }
@@ -28,6 +42,9 @@ fn load(folder: Path) -> Register {
 }
 
 fn save(folder: Path, register: Register) {
+  claim if succeeds { io.save returned _ }
+  claim before io.save(_, contents, _) { holds_history(contents, register.history) }
+
   io.save("{folder}/register.json", json.pretty(json.encode(Saved { events: register.history })))
 }
 
