@@ -8,15 +8,51 @@ pub data Job { certificate: Size, blank: Blank }
 
 pub data Order { batch: Size, printer: Text, first_blank: Blank, at: Moment }
 
-// Blanks that were used or spoiled have left the stack, so they're passed over.
+// Blanks that were used or spoiled have left the stack.
+spec fn is_in_stack(register: Register, blank: Int) -> Bool {
+  (any range in register.stock { range.first <= blank <= range.last })
+    and not register.issues.has(blank)
+    and not register.spoils.has(blank)
+}
+
 fn next_unused(register: Register, from: Blank) -> Blank? {
-  for range in register.stock.sorted_by(range => range.first) {
+  claim if result is some(next) { from <= next and is_in_stack(register, next) }
+  claim every blank: Blank {
+    if from <= blank and is_in_stack(register, blank) { result is some(next) and next <= blank }
+  }
+
+  ranges = register.stock.sorted_by(range => range.first)
+  prove every range in register.stock { ranges.has(range) }
+  prove every i, one in ranges {
+    every j, other in ranges { i >= j or one.last < other.first }
+  }
+
+  for at, range in ranges {
+    invariant every passed in ranges[..at] {
+      every blank: Blank {
+        if from <= blank and passed.has(blank) { register.is_used(blank) }
+      }
+    }
+
     for blank in max(from, range.first)..=range.last {
+      invariant every below in max(from, range.first)..blank { register.is_used(below) }
+
       if not register.is_used(blank) { return blank }
     }
   }
 
   none
+}
+
+spec fn follows_the_stack(jobs: [Job], register: Register, first: Blank) -> Bool {
+  (jobs.is_empty() or jobs[0].blank == first)
+    and (every job in jobs { is_in_stack(register, job.blank) })
+    and every at in 1..jobs.size {
+      jobs[at - 1].blank < jobs[at].blank
+        and every between in jobs[at - 1].blank + 1..jobs[at].blank {
+          not is_in_stack(register, between)
+        }
+    }
 }
 
 // Gives a blank to each certificate that has none. If this fails, `register` has to be discarded.
@@ -45,9 +81,37 @@ pub fn assign(edit register: Register, certificates: [Certificate], order: Order
     register.issues.size == (old register).issues.size + result.size
   }
 
+  // The blanks are the next ones in the stack: they go up from the first, and none is skipped.
+  claim if succeeds { follows_the_stack(result, old register, order.first_blank) }
+
+  // The records keep their order, and are put down as this batch's.
+  claim if succeeds {
+    every at, job in result {
+      (at == 0 or result[at - 1].certificate < job.certificate)
+        and register.issues.get(job.blank) is some(issue)
+        and issue.batch == order.batch
+    }
+  }
+
+  // It refuses only a first blank that isn't in the stack, or when the stack runs out.
+  claim if fails {
+    (any certificate in certificates { not register.good_blanks.has(certificate.record) })
+      and (not is_in_stack(old register, order.first_blank) or every blank: Blank {
+        blank < order.first_blank or not is_in_stack(register, blank)
+      })
+  }
+
   var jobs = List<Job>()
   for at, certificate in certificates {
     invariant register.issues.size == (old register).issues.size + jobs.size
+    invariant follows_the_stack(jobs, old register, order.first_blank)
+    invariant register.stock == (old register).stock
+    invariant every blank: Blank {
+      is_in_stack(register, blank)
+        == (is_in_stack(old register, blank)
+          and not (jobs.last() is some(last) and order.first_blank <= blank <= last.blank))
+    }
+
     invariant every blank, _ in (old register).issues { register.issues.has(blank) }
     invariant every job in jobs {
       job.certificate < certificates.size
