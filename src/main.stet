@@ -199,6 +199,10 @@ fn spoil(folder: cli.File, blank: Blank, reason: Reason) -> u8 {
 }
 
 fn print_register(folder: cli.File) -> u8 {
+  claim if succeeds {
+    last storage.load returned register and io.printed() == statement.as_csv(register)
+  }
+
   register = storage.read_register(folder.path())
   io.write_stdout(statement.as_csv(register))
   io.print_error(statement.totals(register))

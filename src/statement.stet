@@ -1,57 +1,170 @@
 // The register as an auditor reads it: every blank in order, and what became of it.
 import csv
-import ./register { Blank, Register }
+import ./register { Blank, Range, Register }
 
 // `first` and `last` differ only for a run of unused blanks.
 data Row { first: Int, last: Int, status: Status }
 type Status = unused | issued | spoiled
 
-fn rows(register: Register) -> List<Row> {
-  var used = (register.issues.keys() + register.spoils.keys()).sorted(), listed = List<Row>()
-  used.dedup()
-  for range in register.stock.sorted_by(range => range.first) {
-    var next: Int = range.first
-    for blank in used.filter(blank => range.has(blank)) {
-      if next < blank {
-        listed.push(Row { first: next, last: blank - 1, status: :unused })
-      }
+spec fn true_status(register: Register, blank: Int) -> Status {
+  if register.spoils.has(blank) { return :spoiled }
+  if register.issues.has(blank) { :issued } else { :unused }
+}
 
-      status: Status = if register.spoils.has(blank) { :spoiled } else { :issued }
-      listed.push(Row { first: blank, last: blank, status })
-      next = blank + 1
+// The rows go upward without overlapping, so no blank is listed twice.
+spec fn goes_upward(listed: [Row]) -> Bool {
+  every i, one in listed {
+    every j, other in listed { i >= j or one.last < other.first }
+  }
+}
+
+spec fn is_listed(listed: [Row], blank: Int) -> Bool {
+  any row in listed { row.first <= blank <= row.last }
+}
+
+spec fn is_true(row: Row, register: Register) -> Bool {
+  row.first <= row.last
+    and (row.status is :unused or row.first == row.last)
+    and every blank in row.first..=row.last { true_status(register, blank) == row.status }
+}
+
+spec fn is_ascending(blanks: [Blank]) -> Bool {
+  every i, one in blanks {
+    every j, other in blanks { i >= j or one < other }
+  }
+}
+
+proof fn filter_keeps_order(blanks: [Blank], range: Range) {
+  require is_ascending(blanks)
+  claim is_ascending(blanks.filter(blank => range.has(blank)))
+}
+
+// `used` is the blanks in this range that were issued or spoiled.
+fn range_rows(register: Register, range: Range, used: [Blank]) -> List<Row> {
+  proved require is_ascending(used)
+
+  proved require every blank: Blank {
+    used.has(blank) == (range.has(blank) and register.is_used(blank))
+  }
+
+  claim goes_upward(result)
+  claim every row in result {
+    is_true(row, register) and range.first <= row.first and row.last <= range.last
+  }
+
+  claim every blank in range.first..=range.last { is_listed(result, blank) }
+
+  var listed = List<Row>(), next: Int = range.first
+  for at, blank in used {
+    invariant next == if at == 0 { range.first } else { used[at - 1] + 1 }
+    invariant goes_upward(listed)
+    invariant every row in listed {
+      is_true(row, register) and range.first <= row.first and row.last < next
     }
 
-    if next <= range.last {
-      listed.push(Row { first: next, last: range.last, status: :unused })
+    invariant every below in range.first..next { is_listed(listed, below) }
+
+    if next < blank {
+      listed.push(Row { first: next, last: blank - 1, status: :unused })
     }
+
+    status: Status = if register.spoils.has(blank) { :spoiled } else { :issued }
+    listed.push(Row { first: blank, last: blank, status })
+    next = blank + 1
+  }
+
+  if next <= range.last {
+    listed.push(Row { first: next, last: range.last, status: :unused })
   }
 
   listed
 }
 
-pub fn as_csv(register: Register) -> Text {
-  // A spreadsheet would round a 17-digit id, unless its column is marked as holding codes.
-  var out = csv.Writer.for_people(',', [:codes, :codes, :general, :codes], line_ending: :lf)
-  out.write_row([
-    "first", "last", "status", "record", "batch", "printer", "issued", "spoiled", "reason",
-  ])
-  for row in rows(register) {
-    issue_cells: List<Text> = if register.issues.get(row.first) is some(issue) {
-      [issue.record, "{issue.batch}", issue.printer, "{issue.at}"]
-    } else {
-      ["", "", "", ""]
-    }
+fn rows(register: Register) -> List<Row> {
+  // Every blank that was received is listed once, with its true status, and no other is.
+  claim goes_upward(result)
+  claim every row in result { is_true(row, register) }
+  claim every blank: Blank { is_listed(result, blank) == register.is_received(blank) }
 
-    spoil_cells: List<Text> = if register.spoils.get(row.first) is some(spoil) {
-      ["{spoil.at}", spoil.reason]
-    } else {
-      ["", ""]
-    }
-
-    out.write_row(["{row.first}", "{row.last}", "{row.status}"] + issue_cells + spoil_cells)
+  var used = (register.issues.keys() + register.spoils.keys()).sorted(), listed = List<Row>()
+  used.dedup()
+  prove every blank: Blank { used.has(blank) == register.is_used(blank) }
+  ranges = register.stock.sorted_by(range => range.first)
+  prove every range in register.stock { ranges.has(range) }
+  prove every range in ranges { register.stock.has(range) }
+  prove every i, one in ranges {
+    every j, other in ranges { i >= j or one.last < other.first }
   }
 
-  "\u{feff}{out.take_text()}"  // Without this mark, Excel garbles a reason that's in Bengali.
+  for at, range in ranges {
+    invariant goes_upward(listed)
+    invariant every row in listed {
+      is_true(row, register) and at > 0 and row.last <= ranges[at - 1].last
+    }
+
+    invariant every blank: Blank {
+      is_listed(listed, blank) == ranges[..at].any(done => done.has(blank))
+    }
+
+    in_range = used.filter(blank => range.has(blank))
+    proof filter_keeps_order(used, range)
+    listed.append(range_rows(register, range, in_range))
+  }
+
+  listed
+}
+
+fn cells(register: Register, row: Row) -> List<Text> {
+  claim result.size == 9
+  claim result[0] == "{row.first}" and result[1] == "{row.last}" and result[2] == row.status.name
+  claim result[3] == (register.issues.get(row.first)?.record else "")
+  claim result[8] == (register.spoils.get(row.first)?.reason else "")
+
+  issue_cells: List<Text> = if register.issues.get(row.first) is some(issue) {
+    [issue.record, "{issue.batch}", issue.printer, "{issue.at}"]
+  } else {
+    ["", "", "", ""]
+  }
+
+  spoil_cells: List<Text> = if register.spoils.get(row.first) is some(spoil) {
+    ["{spoil.at}", spoil.reason]
+  } else {
+    ["", ""]
+  }
+
+  ["{row.first}", "{row.last}", "{row.status}"] + issue_cells + spoil_cells
+}
+
+const header: List<Text> = [
+  "first", "last", "status", "record", "batch", "printer", "issued", "spoiled", "reason",
+]
+
+// Without this, Excel garbles a reason that's in Bengali.
+const byte_order_mark = "\u{feff}"
+
+pub fn as_csv(register: Register) -> Text {
+  // The text reads back as the header, and then the cells of each row.
+  claim result.starts_with(byte_order_mark)
+    and csv.is_written_table(
+      result.bytes[byte_order_mark.size..],
+      [header] + rows(register).map(row => cells(register, row)),
+      ',',
+      true,
+    )
+
+  // A spreadsheet would round a 17-digit id, unless its column is marked as holding codes.
+  var out = csv.Writer.for_people(',', [:codes, :codes, :general, :codes], line_ending: :lf)
+  lines = [header] + rows(register).map(row => cells(register, row))
+  for at, line in lines {
+    invariant csv.is_written_table(out.pending_text(), lines[..at], ',', true)
+    invariant out.escapes_formulas() and out.separator_byte() == ','
+
+    spec written = out.pending_text()
+    out.write_row(line)
+    proof csv.written_table_grows(out.pending_text(), written, lines, at, out)
+  }
+
+  "{byte_order_mark}{out.take_text()}"
 }
 
 pub fn totals(register: Register) -> Text {
