@@ -22,19 +22,37 @@ fn is_joined(before: Str, after: Str) -> Bool {
     and is_bengali_letter(first)
 }
 
-// Returns the clusters of some tidy text. Each space is a cluster by itself.
-pub fn split(text: Str) -> List<Text> {
-  var clusters = List<Text>()
-  for word in text.split(' ') {
-    if not clusters.is_empty() { clusters.push(" ") }
-    for grapheme in unicode.graphemes(word) {
-      if edit clusters.last() is some(last) and is_joined(last, grapheme) {
-        last.add(grapheme)
-      } else {
-        clusters.push(grapheme)
-      }
+pub spec fn joined(clusters: [Text]) -> [u8] { clusters.flat_map(cluster => cluster.bytes) }
+
+fn add_word(edit clusters: List<Text>, word: Str) {
+  claim joined(clusters) == joined(old clusters) + word
+
+  var graphemes = unicode.graphemes(word)
+  while not graphemes.rest.is_empty() {
+    invariant joined(clusters) + graphemes.rest == joined(old clusters) + word
+
+    grapheme = graphemes.next() else panic("text that isn't empty has a grapheme")
+    if edit clusters.last() is some(last) and is_joined(last, grapheme) {
+      last.add(grapheme)
+    } else {
+      clusters.push(grapheme)
     }
   }
+}
 
+// Returns the clusters of some tidy text. Each space is a cluster by itself.
+pub fn split(text: Str) -> List<Text> {
+  claim joined(result) == text
+
+  var clusters = List<Text>()
+  words = text.split(' ').list()
+  for at, word in words {
+    invariant joined(clusters) == words[..at].map(done => done.bytes).join(" ")
+
+    if at > 0 { clusters.push(" ") }
+    add_word(edit clusters, word)
+  }
+
+  proof parts_rejoin(text, words.map(word => word.bytes), " ")
   clusters
 }

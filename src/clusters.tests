@@ -56,3 +56,39 @@ test "nothing is lost, and no sign or conjunct is cut off from its letter" (keys
     expect after.starts_with("a") or not before.ends_with("\u{9cd}")
   }
 }
+
+fn without_spaces(text: Str) -> List<Char> { text.char_list().filter(char => not char.is_space()) }
+
+test "tidying changes nothing but spaces and composition" (pieces: List<(Key, Char)>) {
+  typed = pieces.map(((key, char)) => "{key.text}{char}").join("")
+  expect without_spaces(tidy(typed)) == without_spaces(unicode.nfc(typed))
+  expect tidy(tidy(typed)) == tidy(typed)
+}
+
+test "any two consonants, joined and with any sign, are one cluster" {
+  consonants = tidy("ক খ গ ঘ ঙ চ ছ জ ঝ ঞ ট ঠ ড ঢ ণ ত থ দ ধ ন প ফ ব ভ ম য র ল শ ষ স হ ড় ঢ় য়")
+  sign = each(
+    "",
+    "া",
+    "ি",
+    "ী",
+    "\u{09c1}",
+    "\u{09c2}",
+    "\u{09c3}",
+    "\u{09c7}",
+    "\u{09c8}",
+    "\u{09cb}",
+    "\u{09cc}",
+    "ং",
+    "ঃ",
+    "াঁ",
+    "\u{09cd}যা",
+    "\u{09cd}র",
+  )
+  for first in consonants.words() {
+    for second in consonants.words() {
+      conjunct = "{first}{hasanta}{second}{sign}"
+      expect split("ক{conjunct}ক") == ["ক", conjunct, "ক"]
+    }
+  }
+}

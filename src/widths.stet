@@ -10,7 +10,15 @@ pub data Cluster { text: Text, width: Width }
 
 pub fn Cluster.is_space(self) -> Bool { @text == " " }
 
-pub fn spelling(measured: [Cluster]) -> Text { measured.map(cluster => cluster.text).join("") }
+pub spec fn letters(measured: [Cluster]) -> [u8] {
+  measured.flat_map(cluster => cluster.text.bytes)
+}
+
+pub fn spelling(measured: [Cluster]) -> Text {
+  claim result == letters(measured)
+
+  measured.map(cluster => cluster.text).join("")
+}
 
 pub fn total_width(measured: [Cluster]) -> Int { measured.sum(cluster => cluster.width) }
 
@@ -53,10 +61,31 @@ pub fn Widths.parse(text: Str) -> Widths {
   Widths { by_cluster }
 }
 
+pub spec fn Widths.covers(self, pieces: [Text]) -> Bool {
+  every piece in pieces { @by_cluster.has(piece) }
+}
+
+// Says that `measured` is these pieces, each with its own width from the table.
+pub spec fn Widths.gives(self, pieces: [Text], measured: [Cluster]) -> Bool {
+  measured.size == pieces.size and every at, cluster in measured {
+    cluster.text == pieces[at] and @by_cluster.get(cluster.text) == cluster.width
+  }
+}
+
 // A conjunct's width can't be worked out from its letters, so a missing one is never guessed.
 pub fn Widths.measure(self, text: Str) -> List<Cluster> {
+  claim succeeds == @covers(clusters.split(clusters.tidy(text)))
+  claim if succeeds { @gives(clusters.split(clusters.tidy(text)), result) }
+  claim if succeeds { letters(result) == clusters.tidy(text) }
+
   var measured = List<Cluster>(), missing = Set<Text>()
-  for cluster in clusters.split(clusters.tidy(text)) {
+  pieces = clusters.split(clusters.tidy(text))
+  for at, cluster in pieces {
+    invariant missing.is_empty() == @covers(pieces[..at])
+    invariant if missing.is_empty() {
+      @gives(pieces[..at], measured) and letters(measured) == clusters.joined(pieces[..at])
+    }
+
     if @by_cluster.get(cluster) is some(width) {
       measured.push(Cluster { text: cluster, width })
     } else {
