@@ -7,9 +7,9 @@ import ./abbreviations { Abbreviations }
 import ./checks
 import ./clusters
 import ./entries { Entry }
-import ./form { Form }
+import ./form { Form, FormBox }
 import ./problem { Problem }
-import ./widths { Cluster, Widths, spelling }
+import ./widths { Cluster, Widths, letters, spelling }
 
 // Only this module can make one, so a Certificate is always a record that passed its checks.
 pub type Certificate {
@@ -17,6 +17,9 @@ pub type Certificate {
   pub readonly measured_id: List<Cluster>,
   pub readonly entries: List<Entry>,
 }
+  // No blank is spent on a record with no id, or with a required box left empty.
+  claim not @record.is_empty()
+  claim every entry in @entries { entry.box.is_optional or not entry.text.is_empty() }
 
 // Tells a record that was printed before from a different one with the same id, without keeping
 // anybody's details in the register.
@@ -37,10 +40,17 @@ pub fn Refused.message(self) -> Text { "line {@line}, record {@record}: {@faults
 pub data Checked { passed: List<Certificate>, refused: List<Refused> }
 
 type Row { line: Size, id: Text, cells: List<Text> }
-type Sheet { columns: Map<Text, Size>, column_count: Size, rows: List<Row> }
+
+type Sheet { header: List<Text>, columns: Map<Text, Size>, rows: List<Row> }
+  // A field is looked up in the column that has its name.
+  claim every field, column in @columns { @header.get(column) == field }
 
 // Rows are read untyped, so that one with a stray comma fails alone and not the whole file.
 fn read_sheet(text: Str, form: Form) -> Sheet {
+  claim if succeeds {
+    every box in form.boxes { result.columns.has(box.field) }
+  }
+
   var reader = csv.reader(text, ','), columns = Map<Text, Size>(), rows = List<Row>()
   header = if reader.next() { reader.row.map(name => clusters.tidy(name)) } else { [] }
   for field in ["id"] + form.boxes.map(box => box.field) {
@@ -58,7 +68,38 @@ fn read_sheet(text: Str, form: Form) -> Sheet {
     rows.push(Row { line: reader.line, id, cells: reader.row })
   }
 
-  Sheet { columns, column_count: header.size, rows }
+  Sheet { header, columns, rows }
+}
+
+// What the row has in the column that's named for this box.
+spec fn Sheet.cell(self, row: Row, box: FormBox) -> Str {
+  row.cells.get(@columns.get(box.field) else -1) else ""
+}
+
+spec fn can_measure(text: Str, widths: Widths) -> Bool {
+  widths.covers(clusters.split(clusters.tidy(text)))
+}
+
+spec fn can_fill(cell: Str, box: FormBox, widths: Widths) -> Bool {
+  checks.fault(clusters.tidy(cell), box) is none and can_measure(cell, widths)
+}
+
+spec fn Sheet.is_sound(self, row: Row, form: Form, widths: Widths) -> Bool {
+  row.cells.size == @header.size
+    and not row.id.is_empty()
+    and @rows.count(other => other.id == row.id) <= 1
+    and can_measure(row.id, widths)
+    and every box in form.boxes { can_fill(@cell(row, box), box, widths) }
+}
+
+// The certificate has the row's id, and each of the form's boxes has all of the row's own cell.
+spec fn Sheet.became(self, row: Row, form: Form, certificate: Certificate) -> Bool {
+  certificate.record == row.id
+    and letters(certificate.measured_id) == clusters.tidy(row.id)
+    and certificate.entries.size == form.boxes.size
+    and every at, entry in certificate.entries {
+      entry.box == form.boxes[at] and letters(entry.text) == clusters.tidy(@cell(row, entry.box))
+    }
 }
 
 // Fails with all that's wrong with the row, so that staff can mend it in one go.
@@ -70,12 +111,19 @@ fn Sheet.certificate(
   widths: Widths,
   abbreviations: Abbreviations,
 ) -> Certificate {
+  proved require is_repeated == (@rows.count(other => other.id == row.id) > 1)
+  claim succeeds == @is_sound(row, form, widths)
+  claim if succeeds { @became(row, form, result) }
+  claim if fails refused {
+    refused.line == row.line and refused.record == row.id and not refused.faults.is_empty()
+  }
+
   claim if succeeds { not is_repeated and not row.id.is_empty() }
   claim if succeeds { result.entries.size == form.boxes.size }
 
   var faults = List<Text>(), entries = List<Entry>()
-  if row.cells.size != @column_count {
-    faults.push("it has {row.cells.size} cells, and there are {@column_count} columns")
+  if row.cells.size != @header.size {
+    faults.push("it has {row.cells.size} cells, and there are {@header.size} columns")
     fail Refused { line: row.line, record: row.id, faults }
   }
 
@@ -90,14 +138,24 @@ fn Sheet.certificate(
     []
   }
 
-  for box in form.boxes {
-    text = clusters.tidy(row.cells[@columns[box.field]])
-    if checks.fault(text, box) is some(fault) {
+  spec id_is_sound = faults.is_empty()
+  for at, box in form.boxes {
+    invariant faults.is_empty()
+      == (id_is_sound
+        and every done in form.boxes[..at] { can_fill(@cell(row, done), done, widths) })
+    invariant if faults.is_empty() {
+      entries.size == at and every i, entry in entries {
+        entry.box == form.boxes[i] and letters(entry.text) == clusters.tidy(@cell(row, entry.box))
+      }
+    }
+
+    cell = row.cells[@columns[box.field]]
+    if checks.fault(clusters.tidy(cell), box) is some(fault) {
       faults.push("{box.field}: {fault}")
       continue
     }
 
-    measured = widths.measure(text) catch e {
+    measured = widths.measure(cell) catch e {
       faults.push("{box.field}: {e}")
       continue
     }
@@ -110,13 +168,38 @@ fn Sheet.certificate(
 }
 
 // Rows that share an id all fail, since there's no telling which is right.
-pub fn check(text: Str, form: Form, widths: Widths, abbreviations: Abbreviations) -> Checked {
-  sheet = read_sheet(text, form) catch csv.ParseError(e) { fail Problem { message: "{e}" } }
+fn Sheet.check(self, form: Form, widths: Widths, abbreviations: Abbreviations) -> Checked {
+  // Each sound row is passed, and each other row is refused, once and in order.
+  spec sound = @rows.filter(row => @is_sound(row, form, widths))
+  spec unsound = @rows.filter(row => not @is_sound(row, form, widths))
+  claim result.passed.size == sound.size
+    and every at, row in sound { @became(row, form, result.passed[at]) }
+  claim result.refused.map(refused => refused.line) == unsound.map(row => row.line)
+
+  // So no record can be mistaken for another that already has a blank.
+  claim every i, one in result.passed {
+    every j, other in result.passed { i == j or one.record != other.record }
+  }
+
   var rows_with_id = Map<Text, Int>(), checked = Checked { passed: [], refused: [] }
-  for row in sheet.rows { rows_with_id.increment(row.id) }
-  for row in sheet.rows {
+  for at, row in @rows {
+    invariant every id: Text {
+      (rows_with_id.get(id) else 0) == @rows[..at].count(other => other.id == id)
+    }
+
+    rows_with_id.increment(row.id)
+  }
+
+  for at, row in @rows {
+    spec passed = @rows[..at].filter(done => @is_sound(done, form, widths))
+
+    invariant checked.passed.size == passed.size
+      and every i, done in passed { @became(done, form, checked.passed[i]) }
+    invariant checked.refused.map(refused => refused.line)
+      == @rows[..at].filter(done => not @is_sound(done, form, widths)).map(done => done.line)
+
     is_repeated = rows_with_id[row.id] > 1
-    certificate = sheet.certificate(row, is_repeated, form, widths, abbreviations) catch refused {
+    certificate = @certificate(row, is_repeated, form, widths, abbreviations) catch refused {
       checked.refused.push(refused)
       continue
     }
@@ -125,4 +208,9 @@ pub fn check(text: Str, form: Form, widths: Widths, abbreviations: Abbreviations
   }
 
   checked
+}
+
+pub fn check(text: Str, form: Form, widths: Widths, abbreviations: Abbreviations) -> Checked {
+  sheet = read_sheet(text, form) catch csv.ParseError(e) { fail Problem { message: "{e}" } }
+  sheet.check(form, widths, abbreviations)
 }

@@ -52,3 +52,30 @@ test "a fingerprint changes with the entries, and not with stray spaces" {
   prints = check_sample(sample_header + rows).passed.map(certificate => certificate.fingerprint())
   expect prints[0] == prints[1] and prints[0] != prints[2]
 }
+
+table Cell       | text: Str  | has_latin: Bool | has_bengali: Bool | is_measured: Bool {
+  empty          | " "        | false           | false             | true
+  english        | "Md  Ali"  | true            | false             | true
+  bengali        | "রানী"     | false           | true              | true
+  mixed          | "Ali রানী" | true            | true              | true
+  digits         | "12"       | false           | false             | true
+  bengali_digits | "১২"       | false           | true              | true
+  unmeasured     | "আলী"      | false           | true              | false
+}
+
+test "each box takes just the cells that the rules allow" {
+  (name, name_bn, address) = (each(Cell.all), each(Cell.all), each(Cell.empty, :mixed, :unmeasured))
+  is_sound = name is not :empty
+    and not name.has_bengali
+    and not name_bn.has_latin
+    and name_bn.is_measured
+    and address is :mixed
+  checked = check_sample("{sample_header}1,{name.text},{name_bn.text},1/2/2026,{address.text}\n")
+  expect (checked.passed.size, checked.refused.size) == if is_sound { (1, 0) } else { (0, 1) }
+}
+
+test "a row that ends before its id is refused" {
+  checked = check_sample("name,name_bn,born,address,id\nAli,,1/2/2026\n")
+  expect checked.refused.map(refused => refused.message())
+    == ["line 2, record : it has 3 cells, and there are 5 columns"]
+}
