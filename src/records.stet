@@ -45,14 +45,56 @@ type Sheet { header: List<Text>, columns: Map<Text, Size>, rows: List<Row> }
   // A field is looked up in the column that has its name.
   claim every field, column in @columns { @header.get(column) == field }
 
+data Line { number: Size, cells: List<Text> }
+
 // Rows are read untyped, so that one with a stray comma fails alone and not the whole file.
-fn read_sheet(text: Str, form: Form) -> Sheet {
-  claim if succeeds {
-    every box in form.boxes { result.columns.has(box.field) }
+fn read_lines(text: Str) -> List<Line> {
+  spec whole = csv.table_of(csv.without_bom(text, true), ',')
+  claim if succeeds { csv.has_same_cells(result.map(line => line.cells), whole) }
+
+  var reader = csv.reader(text, ','), lines = List<Line>()
+  while reader.next() {
+    invariant reader.separator_byte() == ',' and not reader.is_exact()
+    invariant lines.size <= whole.size
+      and csv.table_of(reader.remaining(), ',') == whole[lines.size..]
+    invariant csv.has_same_cells(lines.map(line => line.cells), whole[..lines.size])
+
+    lines.push(Line { number: reader.line, cells: reader.row })
   }
 
-  var reader = csv.reader(text, ','), columns = Map<Text, Size>(), rows = List<Row>()
-  header = if reader.next() { reader.row.map(name => clusters.tidy(name)) } else { [] }
+  lines
+}
+
+spec fn is_filled(line: Line) -> Bool {
+  any cell in line.cells { not cell.is_blank() }
+}
+
+fn Sheet.of(lines: [Line], form: Form) -> Sheet {
+  // The first line names the columns, and every other that has anything in it is a row.
+  claim if succeeds {
+    not lines.is_empty()
+      and result.header == lines[0].cells.map(name => clusters.tidy(name))
+      and result.rows.map(row => Line { number: row.line, cells: row.cells })
+        == lines[1..].filter(is_filled)
+  }
+
+  claim if succeeds {
+    result.columns.has("id") and every box in form.boxes { result.columns.has(box.field) }
+  }
+
+  claim if succeeds {
+    every row in result.rows {
+      if row.cells.get(result.columns["id"]) is some(cell) { row.id == checks.canonical_id(cell) }
+    }
+  }
+
+  var columns = Map<Text, Size>(), rows = List<Row>()
+  header = if lines.first() is some(first) {
+    first.cells.map(name => clusters.tidy(name))
+  } else {
+    []
+  }
+
   for field in ["id"] + form.boxes.map(box => box.field) {
     column = header.find(field) else fail Problem { message: "there's no column named {field}" }
     if header.count(name => name == field) > 1 {
@@ -62,10 +104,10 @@ fn read_sheet(text: Str, form: Form) -> Sheet {
     columns[field] = column
   }
 
-  while reader.next() {
-    if reader.row.all(cell => cell.is_blank()) { continue }
-    id = if reader.row.get(columns["id"]) is some(cell) { checks.canonical_id(cell) } else { "" }
-    rows.push(Row { line: reader.line, id, cells: reader.row })
+  for line in lines[1..] {
+    if line.cells.all(cell => cell.is_blank()) { continue }
+    id = if line.cells.get(columns["id"]) is some(cell) { checks.canonical_id(cell) } else { "" }
+    rows.push(Row { line: line.number, id, cells: line.cells })
   }
 
   Sheet { header, columns, rows }
@@ -211,6 +253,10 @@ fn Sheet.check(self, form: Form, widths: Widths, abbreviations: Abbreviations) -
 }
 
 pub fn check(text: Str, form: Form, widths: Widths, abbreviations: Abbreviations) -> Checked {
-  sheet = read_sheet(text, form) catch csv.ParseError(e) { fail Problem { message: "{e}" } }
-  sheet.check(form, widths, abbreviations)
+  claim if succeeds {
+    result == Sheet.of(read_lines(text), form).check(form, widths, abbreviations)
+  }
+
+  lines = read_lines(text) catch e { fail Problem { message: "{e}" } }
+  Sheet.of(lines, form).check(form, widths, abbreviations)
 }
