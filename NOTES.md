@@ -34,7 +34,8 @@ SPEC.md is a brief, so these were decided here. The owner may want another answe
 - Text is condensed before it's shrunk. The largest size that fits wins, in steps of 0.5 pt, and is
   condensed no more than it needs. Lines are left-aligned, and centered from top to bottom.
 - If an address is abbreviated, every approved abbreviation that saves room is used. They match
-  whole words, with exact case, longest first. A continuation sheet has the address in full.
+  whole words, with exact case, longest first. A full stop isn't doubled after one that ends with
+  its own. A continuation sheet has the address in full.
 - Continuation sheets are A4 at 12 pt, and each has its blank's number.
 - Entries are put in Unicode's composed form (NFC), and runs of whitespace become one space.
 - Ids ignore case and the script of their digits. Rows that share an id are all refused.

@@ -3,9 +3,10 @@ import csv
 import unicode
 import ./clusters
 import ./problem { Problem }
-import ./widths { Cluster, Widths, total_width }
+import ./widths { Cluster, Widths, letters, total_width }
 
 type Abbreviation { full: List<Text>, short: List<Cluster> }
+  claim not @full.is_empty() and not @short.is_empty()
 
 // Longer phrases come first, so that "Post Office" wins over "Post".
 pub type Abbreviations { approved: List<Abbreviation> }
@@ -15,8 +16,28 @@ Row is csv.Csv
 
 pub fn Abbreviations.parse(text: Str, widths: Widths) -> Abbreviations {
   rows = csv.decode<Row>(text, ',') catch e { fail Problem { message: "{e}" } }
+  Abbreviations.of(rows, widths)
+}
+
+spec fn Abbreviation.is_from(self, row: Row) -> Bool {
+  clusters.joined(@full) == clusters.tidy(row.full) and letters(@short) == clusters.tidy(row.short)
+}
+
+fn Abbreviations.of(rows: [Row], widths: Widths) -> Abbreviations {
+  // An abbreviation is approved if, and only if, staff listed it.
+  claim if succeeds {
+    (every one in result.approved {
+      any row in rows { one.is_from(row) }
+    })
+      and every row in rows {
+        any one in result.approved { one.is_from(row) }
+      }
+  }
+
   var approved = List<Abbreviation>(), seen = Set<Text>()
-  for row in rows {
+  for at, row in rows {
+    invariant approved.size == at and every i, one in approved { one.is_from(rows[i]) }
+
     full = clusters.tidy(row.full)
     short = widths.measure(row.short) catch e { fail Problem { message: "{e}" } }
     if full.is_empty() or short.is_empty() {
@@ -47,9 +68,43 @@ fn Abbreviation.applies(self, text: [Cluster], at: Size) -> Bool {
     and total_width(@short) < total_width(text[at..end])
 }
 
+// Says that the phrase's full form is in the address, as whole words that end at `end`.
+spec fn Abbreviation.is_written_before(self, address: [Cluster], end: Int) -> Bool {
+  start = end - @full.size
+  0 <= start < end <= address.size
+    and (every offset, cluster in @full { address[start + offset].text == cluster })
+    and not is_word_at(address, start - 1)
+    and not is_word_at(address, end)
+}
+
+// Says that `short` is the address as far as `end`, with no change but approved abbreviations.
+pub spec fn Abbreviations.allow(self, address: [Cluster], end: Int, short: [Cluster]) -> Bool {
+  decreases end
+
+  if end <= 0 or end > address.size { return end == 0 and short.is_empty() }
+  is_kept = short.last() == address[end - 1] and @allow(address, end - 1, short[..short.size - 1])
+  is_kept or any one in @approved {
+    rest = short.size - one.short.size
+    rest >= 0
+      and short[rest..] == one.short
+      and ((one.is_written_before(address, end)
+          and @allow(address, end - one.full.size, short[..rest]))
+        or (address[end - 1].text == "."
+          and one.short.last()?.text == "."
+          and one.is_written_before(address, end - 1)
+          and @allow(address, end - 1 - one.full.size, short[..rest])))
+  }
+}
+
 pub fn Abbreviations.shorten(self, address: [Cluster]) -> List<Cluster> {
+  claim @allow(address, address.size, result)
+  claim total_width(result) <= total_width(address)
+
   var shortened = List<Cluster>(), at = 0
   while at < address.size {
+    invariant at <= address.size and @allow(address, at, shortened)
+    invariant total_width(shortened) <= total_width(address[..at])
+
     if @approved.first_where(abbreviation => abbreviation.applies(address, at)) is some(found) {
       shortened.extend(found.short)
       at += found.full.size

@@ -25,3 +25,36 @@ test "a faulty list is refused" {
   row = each("Lane,", ",Ln", "Road,Road", "District,জে", "Lane")
   expect Abbreviations.parse("{approved}{row}\n", monospaced_widths("গ্রা")) fails Problem { .. }
 }
+
+table Word   | full: Str | short: Str {
+  post       | "Post"    | "Pst"
+  office     | "Office"  | "Office"
+  road       | "Road"    | "Rd."
+  roads      | "Roads"   | "Roads"
+  lane       | "Ln"      | "Ln"
+  number     | "12"      | "12"
+  village    | "গ্রাম"    | "গ্রা"
+  of_village | "গ্রামের"  | "গ্রামের"
+}
+
+table Gap | text: Str {
+  space   | " "
+  comma   | ", "
+  hyphen  | "-"
+  stop    | ". "
+}
+
+test "matches a word-by-word model" (words: List<(Word, Gap)>) {
+  var expected = "", at = 0
+  while at < words.size {
+    is_post_office = words[at] == (:post, :space) and words.get(at + 1) is some((:office, _))
+    if is_post_office { at += 1 }
+    (word, gap) = words[at]
+    short = if is_post_office { "P.O." } else { word.short }
+    expected.add(short)
+    expected.add(if short.ends_with(".") and gap is :stop { " " } else { gap.text })
+    at += 1
+  }
+
+  expect shortened(words.map(((word, gap)) => word.full + gap.text).join("")) == expected.trim()
+}

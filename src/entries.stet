@@ -42,9 +42,13 @@ pub fn Entry.place(
   claim if result.placement is :abbreviated(layout) {
     fit(old text, box.area, box.lettering, :refuse) is none
       and holds(layout, abbreviations.shorten(old text))
+      and abbreviations.allow(old text, (old text).size, layout.lines.flat_map(line => line))
   }
 
   claim if result.placement is :continued { fit(old text, box.area, box.lettering, :split) is none }
+  claim if result.placement is :continued and box.kind is :address {
+    fit(abbreviations.shorten(old text), box.area, box.lettering, :split) is none
+  }
 
   placement = try_box(text, box, abbreviations, :refuse)
     else try_box(text, box, abbreviations, :split)
