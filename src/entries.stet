@@ -58,6 +58,11 @@ pub fn Entry.place(
 
 // Returns what's printed in the box itself.
 pub fn Entry.layout(self) -> read Layout {
+  claim is_inside(result, @box.area) and is_allowed(result, @box.lettering)
+  claim if @placement is :in_full(_) { holds(result, @text) }
+  claim if @placement is :abbreviated(layout) { result == layout }
+  claim if @placement is :continued { result == @box.note }
+
   match @placement {
     :in_full(layout) | :abbreviated(layout) => layout
     :continued => @box.note

@@ -82,6 +82,19 @@ pub fn fit(text: [Cluster], area: Area, lettering: Lettering, long_words: LongWo
     ) is none
   }
 
+  // Whatever wrapping does, text that fits on one line at the limits is never turned away.
+  claim if result is none {
+    not is_inside(
+      Layout {
+        lines: [text],
+        size: lettering.min_size_pt,
+        scale: lettering.min_width_percent,
+        spacing: lettering.line_spacing_percent,
+      },
+      area,
+    )
+  }
+
   (narrowest, spacing) = (lettering.min_width_percent, lettering.line_spacing_percent)
   var size = lettering.size_pt
   loop {

@@ -1,6 +1,6 @@
 // The preprinted certificate: its paper, and the boxes that entries go in.
 import json { Json }
-import ./fitting { Area, Layout, Lettering, fit }
+import ./fitting { Area, Layout, Lettering, fit, is_allowed, is_inside }
 import ./problem { Problem }
 import ./units { Length, Mm }
 import ./widths { Cluster, Widths }
@@ -23,18 +23,20 @@ pub type PaperSide = Mm where 100 <= it <= 2000
 pub data Paper { width: PaperSide, height: PaperSide }
 
 // `x` and `y` are from the paper's top left corner to the box's.
-pub data FormBox {
-  field: Text,
-  label: List<Cluster>,
-  kind: Kind,
-  script: Script,
-  is_optional: Bool,
-  x: Length,
-  y: Length,
-  area: Area,
-  lettering: Lettering,
-  note: Layout,
+pub type FormBox {
+  pub readonly field: Text,
+  pub readonly label: List<Cluster>,
+  pub readonly kind: Kind,
+  pub readonly script: Script,
+  pub readonly is_optional: Bool,
+  pub readonly x: Length,
+  pub readonly y: Length,
+  pub readonly area: Area,
+  pub readonly lettering: Lettering,
+  pub readonly note: Layout,
 }
+  // The note that stands in for a continued entry obeys the same limits as an entry.
+  claim is_inside(@note, @area) and is_allowed(@note, @lettering)
 
 pub data Form { paper: Paper, font: Text, boxes: List<Frozen<FormBox>> }
 
@@ -98,7 +100,36 @@ fn FormBox.overlaps(self, other: FormBox) -> Bool {
   @x < other.right() and other.x < @right() and @y < other.bottom() and other.y < @bottom()
 }
 
+spec fn FormBox.covers(self, x: Int, y: Int) -> Bool {
+  @x.units <= x < @x.units + @area.width.units and @y.units <= y < @y.units + @area.height.units
+}
+
 pub fn Form.parse(text: Str, widths: Widths) -> Form {
+  // Every box is on the paper, and no point is inside two of them.
+  claim if succeeds {
+    every box in result.boxes {
+      box.x + box.area.width <= result.paper.width
+        and box.y + box.area.height <= result.paper.height
+    }
+  }
+
+  claim if succeeds {
+    every i, one in result.boxes {
+      every j, other in result.boxes {
+        every x: Int {
+          every y: Int { i == j or not (one.covers(x, y) and other.covers(x, y)) }
+        }
+      }
+    }
+  }
+
+  // A name stays a name in every box that repeats it.
+  claim if succeeds {
+    every one in result.boxes {
+      every other in result.boxes { one.field != other.field or one.kind == other.kind }
+    }
+  }
+
   file = json.decode_strict<FormFile>(text) catch e { fail Problem { message: "{e}" } }
   var boxes = List<Frozen<FormBox>>()
   for written in file.boxes {

@@ -25,6 +25,8 @@ fn first_break(text: [Cluster], capacity: Size, long_words: LongWords) -> Size? 
 
   claim if long_words is :split and text[0].width <= capacity { result is not none }
 
+  claim if total_width(inked(text)) <= capacity { result == text.size }
+
   var width = 0, after_space: Size? = none
   for at, cluster in text {
     if cluster.is_space() { after_space = at + 1 }
@@ -50,6 +52,9 @@ pub fn wrap(text: [Cluster], capacity: Size, long_words: LongWords) -> List<Line
   claim if long_words is :split and text.all(cluster => cluster.width <= capacity) {
     result is not none
   }
+
+  // Text that fits on one line is left on one.
+  claim if total_width(inked(text)) <= capacity { result is some(lines) and lines.size <= 1 }
 
   var wrapped = List<Line>(), start = 0
   while start < text.size {
