@@ -3,10 +3,11 @@
 import markup
 import ./fitting { Layout }
 import ./form { Paper }
+import ./page_text { attribute, shows }
 import ./printer { Transform }
 import ./units { Mm }
-import ./widths { spelling, total_width }
-import ./wrapping { inked }
+import ./widths { Cluster, letters, spelling, total_width }
+import ./wrapping { Line, inked }
 
 // `caption` is shown above the page on screen, and isn't printed.
 pub data Page { caption: Text, drawing: Html }
@@ -64,23 +65,55 @@ const mm_per_point = 25.4 / 72.0
 // How far the baseline is below the middle of a line, as a fraction of the type size.
 const baseline_drop = 0.3
 
-// Draws the lines from `left`, with the block centered on `middle`. textLength holds each line to
-// its measured width, so that it stays in its box even if the font differs from widths.csv.
+// What a page shows of these lines: each one's letters, escaped for HTML, and then a line break.
+pub spec fn line_text(line: [Cluster]) -> [u8] {
+  if line.is_empty() { "" } else { letters(inked(line)).html_escaped() + "\n" }
+}
+
+pub spec fn lines_text(lines: [Line]) -> [u8] { lines.flat_map(line => line_text(line)) }
+
+// textLength holds a line to its measured width, so that it stays in its box even if the font
+// differs from widths.csv.
+fn text_element(text: Str, position: Str, size: Str, length: Str) -> Html {
+  claim shows(result.text(), text.bytes.html_escaped() + "\n")
+
+  element: Html = """
+    <text transform="{position}" font-size="{size}" textLength="{length}" lengthAdjust="spacingAndGlyphs">{text}</text>
+
+    """
+  spec attributes = attribute("transform", position)
+    + attribute("font-size", size)
+    + attribute("textLength", length)
+    + ` lengthAdjust="spacingAndGlyphs"`
+  proof page_text.element_shows_its_text(element.text(), attributes, text)
+  element
+}
+
+// Draws the lines from `left`, with the block centered on `middle`.
 pub fn lettered(layout: Layout, left: F64, middle: F64) -> Html {
+  claim shows(result.text(), lines_text(layout.lines))
+
   size = F64(layout.size) * mm_per_point
   pitch = size * F64(layout.spacing) / 100.0
   scale = F64(layout.scale) / 100.0
-  var drawn = List<Html>()
+  var drawn: Html = ""
+  proof page_text.text_shows_itself("")
   for at, line in layout.lines {
+    invariant shows(drawn.text(), lines_text(layout.lines[..at]))
+
     if line.is_empty() { continue }
     baseline = middle + pitch * (F64(at) - F64(layout.lines.size - 1) / 2.0) + size * baseline_drop
     position = "translate({left.to_fixed(3)} {baseline.to_fixed(3)}) scale({scale.to_fixed(2)} 1)"
     length = F64(total_width(inked(line))) * size / 1000.0
-    drawn.push("""
-      <text transform="{position}" font-size="{size.to_fixed(3)}" textLength="{length.to_fixed(3)}" lengthAdjust="spacingAndGlyphs">{spelling(inked(line))}</text>
-
-      """)
+    element = text_element(spelling(inked(line)), position, size.to_fixed(3), length.to_fixed(3))
+    proof page_text.shows_both(
+      drawn.text(),
+      lines_text(layout.lines[..at]),
+      element.text(),
+      line_text(line),
+    )
+    drawn.add(element)
   }
 
-  Html.join(drawn)
+  drawn
 }

@@ -7,9 +7,22 @@ pub type Line = List<Cluster>
 // What to do with a word that's wider than a whole line.
 pub type LongWords = refuse | split
 
+pub spec fn without_spaces(text: [Cluster]) -> [Cluster] {
+  text.filter(cluster => cluster.text != " ")
+}
+
 // Returns the part of a line that's printed.
 pub fn inked(line: [Cluster]) -> [Cluster] {
+  claim without_spaces(result) == without_spaces(line)
+
   if line.last() is some(last) and last.is_space() { line[..line.size - 1] } else { line }
+}
+
+pub proof fn only_spaces_are_left_out(lines: [Line]) {
+  claim lines.flat_map(line => without_spaces(inked(line)))
+    == without_spaces(lines.flat_map(line => line))
+
+  if lines.size > 0 { only_spaces_are_left_out(lines[..lines.size - 1]) }
 }
 
 // Returns how many clusters go on the first line, or none if it can't be broken anywhere.
