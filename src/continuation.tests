@@ -1,5 +1,5 @@
 import ./overlay
-import ./samples { printed_lines, sample_certificate }
+import ./samples { drawn_lines, printed_lines, sample_certificate }
 
 test "there's no sheet if everything fits" {
   expect draw(sample_certificate("1,Ali,,1/2/2026,Savar"), "blank 7").is_empty()
@@ -40,5 +40,24 @@ test "a name is printed whole, on the blank or else on a sheet" (first: Word, re
     expect in_box == name and on_sheets.is_empty()
   } else {
     expect in_box == "See sheet" and on_sheets.join(" ") == "B1 Name {name}"
+  }
+}
+
+test "a sheet is filled before the next is begun, and no line reaches the signature" {
+  (count, sheets) = each((30, 1), (31, 2), (63, 2), (64, 3))
+  address = List.filled(count, "x".repeat(70)).join(" ")
+  pages = draw(sample_certificate("B1,Ali,,1/2/2026,{address}"), "blank 7")
+  expect pages.size == sheets
+  expect pages.flat_map(page => drawn_lines(page.drawing.text())).size == count + 2
+
+  for page in pages {
+    var above = 29.0  // The rule under the heading.
+    for line in drawn_lines(page.drawing.text()) {
+      expect above <= line.top
+        and line.bottom <= 275.0
+        and 20.0 <= line.left
+        and line.right <= 190.0
+      above = line.bottom
+    }
   }
 }

@@ -57,7 +57,16 @@ pub fn transformed(by: Transform, drawing: Html) -> Html {
 
 // Draws the program's own words, which aren't measured, in a 3 mm sans-serif font.
 pub fn remark(x: Mm, baseline: Mm, text: Str) -> Html {
-  "<text x=\"{x}\" y=\"{baseline}\" font-family=\"sans-serif\" font-size=\"3\">{text}</text>\n"
+  claim shows(result.text(), text.bytes.html_escaped() + "\n")
+
+  (left, top) = ("{x}", "{baseline}")
+  element: Html =
+    "<text x=\"{left}\" y=\"{top}\" font-family=\"sans-serif\" font-size=\"3\">{text}</text>\n"
+  spec font = ` font-family="sans-serif"` + ` font-size="3"`
+  prove not font.has('>')
+  spec attributes = attribute("x", left) + attribute("y", top) + font
+  proof page_text.element_shows_its_text(element.text(), attributes, text)
+  element
 }
 
 const mm_per_point = 25.4 / 72.0

@@ -63,3 +63,28 @@ pub fn printed_lines(drawing: Str) -> List<Text> {
   pieces = drawing.split_text(`lengthAdjust="spacingAndGlyphs">`).list()
   pieces[1..].map(piece => "{piece.cut('<').0}")
 }
+
+// Where a line's ink is, in millimeters. Letters rise 0.8 of their size, and descend the rest.
+pub data DrawnLine { text: Text, left: F64, right: F64, top: F64, bottom: F64 }
+
+// Returns the numbers in an attribute, from `start` up to `end`.
+pub fn numbers_after(markup: Str, start: Str, end: Ascii) -> List<F64> {
+  rest = markup.cut_text(start).1 else panic("there's no {start}")
+  rest.cut(end).0.words().map(word => word.to_float() else panic("{word} isn't a number"))
+}
+
+// Reads the measured text in a drawing as a browser would.
+pub fn drawn_lines(drawing: Str) -> List<DrawnLine> {
+  drawing.split_text("<text transform=").list()[1..].map(element => {
+    origin = numbers_after(element, "translate(", ')')
+    scale = numbers_after(element, "scale(", ')')
+    height = numbers_after(element, `font-size="`, '"')[0] * scale[1]
+    DrawnLine {
+      text: printed_lines(element)[0],
+      left: origin[0],
+      right: origin[0] + numbers_after(element, `textLength="`, '"')[0] * scale[0],
+      top: origin[1] - 0.8 * height,
+      bottom: origin[1] + 0.2 * height,
+    }
+  })
+}
