@@ -3,12 +3,56 @@
 import ./batch { Job, Order }
 import ./continuation
 import ./drawing { Page, document, transformed }
-import ./form { Form }
+import ./form { Form, Paper }
 import ./overlay
 import ./printer { Transform }
 import ./proof_sheet
 import ./records { Certificate }
 import ./storage { BatchFile }
+
+data Pages { overlays: List<Page> = [], proofs: List<Page> = [], sheets: List<Page> = [] }
+
+fn Pages.of(
+  jobs: [Job],
+  certificates: [Certificate],
+  paper: Paper,
+  correction: Transform,
+) -> Pages {
+  // Each blank has exactly one overlay, in the same order, and it's its own record's.
+  claim result.overlays.size == jobs.size and every at, job in jobs {
+    result.overlays[at].drawing.text()
+      == transformed(correction, overlay.draw(certificates[job.certificate])).text()
+  }
+
+  claim result.proofs.size == jobs.size
+  claim result.sheets == jobs.flat_map(
+    job => continuation.draw(certificates[job.certificate], "certificate no. {job.blank}")
+  )
+
+  var pages = Pages {}
+  for at, job in jobs {
+    certificate = certificates[job.certificate]
+    caption = "Page {at + 1}: blank {job.blank}, record {certificate.record}"
+    pages.overlays.push(Page {
+      caption,
+      drawing: transformed(correction, overlay.draw(certificate)),
+    })
+
+    pages.proofs.push(proof_sheet.draw(certificate, paper, caption))
+    pages.sheets.append(continuation.draw(certificate, "certificate no. {job.blank}"))
+  }
+
+  pages
+}
+
+fn title(kind: Str, order: Order) -> Text { "Batch {order.batch} {kind}, for {order.printer}" }
+
+fn file(kind: Str, order: Order, paper: Paper, font: Str, pages: [Page]) -> BatchFile {
+  claim result.name == kind + ".html"
+  claim result.contents == document(title(kind, order), paper, font, pages)
+
+  BatchFile { name: "{kind}.html", contents: document(title(kind, order), paper, font, pages) }
+}
 
 // A file that would have no pages is left out.
 pub fn draw(
@@ -18,27 +62,22 @@ pub fn draw(
   form: Form,
   correction: Transform,
 ) -> List<BatchFile> {
-  var overlays = List<Page>(), proofs = List<Page>(), sheets = List<Page>()
-  for at, job in jobs {
-    certificate = certificates[job.certificate]
-    caption = "Page {at + 1}: blank {job.blank}, record {certificate.record}"
-    overlays.push(Page { caption, drawing: transformed(correction, overlay.draw(certificate)) })
-    proofs.push(proof_sheet.draw(certificate, form.paper, caption))
-    sheets.append(continuation.draw(certificate, "certificate no. {job.blank}"))
-  }
+  spec drawn = Pages.of(jobs, certificates, form.paper, correction)
+  claim result.size == if jobs.is_empty() { 0 } else if drawn.sheets.is_empty() { 2 } else { 3 }
+  claim jobs.is_empty()
+    or result[0] == file("overlays", order, form.paper, form.font, drawn.overlays)
+  claim jobs.is_empty() or result[1] == file("proof", order, form.paper, form.font, drawn.proofs)
+  claim jobs.is_empty()
+    or drawn.sheets.is_empty()
+    or result[2] == file("continuation", order, continuation.paper, form.font, drawn.sheets)
 
+  if jobs.is_empty() { return [] }
+  pages = Pages.of(jobs, certificates, form.paper, correction)
   var files = List<BatchFile>()
-  for (name, paper, pages) in [
-    ("overlays", form.paper, overlays[..]),
-    ("proof", form.paper, proofs[..]),
-    ("continuation", continuation.paper, sheets[..]),
-  ] {
-    if pages.is_empty() { continue }
-    title = "Batch {order.batch} {name}, for {order.printer}"
-    files.push(BatchFile {
-      name: "{name}.html",
-      contents: document(title, paper, form.font, pages),
-    })
+  files.push(file("overlays", order, form.paper, form.font, pages.overlays))
+  files.push(file("proof", order, form.paper, form.font, pages.proofs))
+  if not pages.sheets.is_empty() {
+    files.push(file("continuation", order, continuation.paper, form.font, pages.sheets))
   }
 
   files

@@ -21,19 +21,28 @@ fn page_size(paper: Paper) -> Html {
   markup.any_html("<style>@page \{ size: {paper.width}mm {paper.height}mm; margin: 0 }</style>")
 }
 
-pub fn document(title: Str, paper: Paper, font: Str, pages: [Page]) -> Text {
+// Each section is printed on a sheet of its own.
+fn section(page: Page, paper: Paper, font: Str) -> Html {
+  claim result.text().starts_with("<section>")
+  claim result.text().ends_with(">\n" + page.drawing.text() + "</svg></section>\n")
+
   height = paper.height - spill_allowance
-  var sections = List<Html>()
-  for page in pages {
-    sections.push("""
-      <section><p>{page.caption}</p>
-      <svg xmlns="http://www.w3.org/2000/svg" width="{paper.width}mm" height="{height}mm" viewBox="0 0 {paper.width} {height}" font-family="'{font}'">
-      {page.drawing}</svg></section>
+  """
+    <section><p>{page.caption}</p>
+    <svg xmlns="http://www.w3.org/2000/svg" width="{paper.width}mm" height="{height}mm" viewBox="0 0 {paper.width} {height}" font-family="'{font}'">
+    {page.drawing}</svg></section>
 
-      """)
-  }
+    """
+}
 
-  html: Html = """
+pub fn document(title: Str, paper: Paper, font: Str, pages: [Page]) -> Text {
+  // The body is one section for each page, in order, and nothing else.
+  spec body = pages.map(page => section(page, paper, font)).flat_map(part => part.text().bytes)
+  claim result.ends_with("</head><body>\n" + body + "</body></html>\n")
+
+  sections = Html.join(pages.map(page => section(page, paper, font)))
+  prove sections.text() == body
+  head: Html = """
     <!doctype html>
     <html><head><meta charset="utf-8"><title>{title}</title>
     {page_size(paper)}
@@ -43,14 +52,16 @@ pub fn document(title: Str, paper: Paper, font: Str, pages: [Page]) -> Text {
     section + section \{ break-before: page }
     @media print \{ p \{ display: none } }
     @media screen \{ body \{ margin: 1em; background: #ddd } svg \{ background: white } }
-    </style></head><body>
-    {sections}</body></html>
-
+    </style>
     """
+  html: Html = "{head}</head><body>\n{sections}</body></html>\n"
+  prove html.text() == head.text() + ("</head><body>\n" + body + "</body></html>\n")
   html.into_text()
 }
 
 pub fn transformed(by: Transform, drawing: Html) -> Html {
+  claim result.text().ends_with(">\n" + drawing.text() + "</g>\n")
+
   matrix = [by.a, by.b, by.c, by.d, by.e, by.f].map(part => part.to_fixed(6)).join(" ")
   "<g transform=\"matrix({matrix})\">\n{drawing}</g>\n"
 }

@@ -148,6 +148,37 @@ fn report_blanks(register: Register, certificates: [Certificate], jobs: [Job]) -
 }
 
 fn print_batch(folder: cli.File, records_file: cli.File, options: Printing) -> u8 {
+  // Blanks go just to the records that passed, starting from the one that the clerk named.
+  claim before batch.assign(_, certificates, order) {
+    last records.check returned checked
+      and certificates == checked.passed
+      and order.first_blank == options.first_blank
+  }
+
+  // The pages are drawn for those same jobs, and are corrected for the printer that was named.
+  claim before batch_pages.draw(jobs, certificates, _, _, correction) {
+    last batch.assign(_, assigned, _) returned given
+      and jobs == given
+      and certificates == assigned
+      and last office.Office.correction(_, name) returned found
+      and name == options.printer
+      and identical(correction, found)
+  }
+
+  claim before storage.stage(_, _, files) {
+    last batch_pages.draw returned drawn and files == drawn
+  }
+
+  // The saved register has each overlay's blank down for its record.
+  claim if succeeds {
+    last batch.assign(_, certificates, _) returned jobs
+      and last storage.save(_, saved) returned _
+      and (jobs.is_empty() or storage.stage returned _)
+      and every job in jobs {
+        saved.good_blanks.get(certificates[job.certificate].record) == job.blank
+      }
+  }
+
   office = Office.load(folder.path())
   correction = office.correction(options.printer)
   checked = office.check_records(records_file.path())

@@ -53,6 +53,12 @@ pub data BatchFile { name: Text, contents: Text }
 fn staging(folder: Path, batch: Int) -> Path { "{folder}/batches/.unfinished-{batch}" }
 
 fn stage(folder: Path, batch: Int, files: [BatchFile]) {
+  claim if succeeds {
+    every file in files {
+      any io.save(_, contents, _) returned _ { contents == file.contents }
+    }
+  }
+
   hidden = staging(folder, batch)
   io.make_folders(hidden)
   for file in files { io.save("{hidden}/{file.name}", file.contents) }
