@@ -23,7 +23,7 @@ claim before storage.save(_, now) {
   last storage.load returned was and was.history.is_prefix_of(now.history)
 }
 
-// Nothing else writes the register or the batches. These commands write just their own pages.
+// Files are changed only through the register's lock, apart from test pages and proofs.
 claim never uses files except [
   files.read,
   storage.read_register,

@@ -246,3 +246,147 @@ test "whatever fails, a command happens completely or not at all" with scenarios
     check_all_or_nothing(command.arguments, reads: ["register o"])
   })
 }
+
+// Rows of the example's records. `anny` is a respelling of `annie`, and `faulty` fails its checks.
+table Person | row: Int | name: Str {
+  lakshmi    | 1        | "Lakshmi Rani Das"
+  mohammad   | 2        | "Mohammad Abdullah Al Mamun Chowdhury"
+  annie      | 3        | "Annie Akter"
+  anny       | 3        | "Anny Akter"
+  faulty     | 4        | "Ali"
+}
+
+fn Person.id(self) -> Text { "2026269250100010{@row}" }
+
+fn Person.line(self) -> Text {
+  line = records_csv.utf8_lossy().lines()[@row].replace("Annie Akter", @name)
+  "{line}\n"
+}
+
+const blank_count = 8
+type Few = u8 where it < blank_count
+type People = List<Person> where it.size <= 4
+type Action = receive(Few, Few) | spoil(Few) | print(Few, People)
+type Actions = List<Action> where it.size <= 8
+
+data ModelBlank {
+  is_received: Bool = false,
+  is_spoiled: Bool = false,
+  holder: Person? = none,
+  batch: Int = 0,
+}
+
+fn ModelBlank.status(self) -> Str {
+  if @is_spoiled { "spoiled" } else if @holder is none { "unused" } else { "issued" }
+}
+
+data Model { blanks: List<ModelBlank>, batches: Int = 0 }
+
+// Each of these returns the exit code that the command should have.
+fn Model.receive(edit self, first: Few, last: Few) -> Int {
+  if first > last or @blanks[first..last + 1].any(blank => blank.is_received) { return 2 }
+  for number in first..=last { @blanks[number].is_received = true }
+  0
+}
+
+fn Model.spoil(edit self, number: Few) -> Int {
+  if not @blanks[number].is_received or @blanks[number].is_spoiled { return 2 }
+  @blanks[number].is_spoiled = true
+  0
+}
+
+fn Model.print(edit self, first: Few, people: [Person]) -> Int {
+  var waiting = List<Person>(), exit_code = 0
+  for person in people {
+    good = @blanks.first_where(blank => not blank.is_spoiled and blank.holder?.row == person.row)
+    if person is :faulty or people.count(other => other.row == person.row) > 1 {
+      exit_code = 1
+    } else if good is some(blank) {
+      if blank.holder != person { exit_code = 1 }
+    } else {
+      waiting.push(person)
+    }
+  }
+
+  if waiting.is_empty() { return exit_code }
+  var stack = List<Int>()
+  for number in Int(first)..blank_count {
+    if @blanks[number].is_received and @blanks[number].status() == "unused" { stack.push(number) }
+  }
+
+  if stack.size < waiting.size or stack[0] != first { return 2 }
+  @batches += 1
+  for at, person in waiting {
+    @blanks[stack[at]].holder = person
+    @blanks[stack[at]].batch = @batches
+  }
+
+  exit_code
+}
+
+fn Model.expect_register(self) {
+  var expected = List<Text>(), listed = List<Text>()
+  for number, blank in @blanks {
+    issue = if blank.holder is some(person) { "'{person.id()} {blank.batch}" } else { " " }
+    if blank.is_received { expected.push("{number} {blank.status()} {issue}") }
+  }
+
+  run = run_command("register o")
+  for row in csv.rows(run.stdout, ',')[1..] {
+    for number in (row[0].to_int() else panic("not a number"))..=(row[1].to_int()
+        else panic("not a number")) {
+      listed.push("{number} {row[2..5].join(" ")}")
+    }
+  }
+
+  expect listed == expected
+  counts = ["unused", "issued", "spoiled"].map(status => {
+    "{@blanks.count(blank => blank.is_received and blank.status() == status)} {status}"
+  })
+
+  expect run.stderr == "{expected.size} received: {counts.join(", ")}\n"
+}
+
+// Feeds each batch's blanks through a printer, lowest first, and reads what's on them.
+fn Model.expect_pages(self) {
+  for batch in 1..=@batches {
+    overlays = written("o/batches/{batch}/overlays.html").split_text("<section>").list()
+    sheets = read_file("o/batches/{batch}/continuation.html") else ""
+    var page = 0
+    for number, blank in @blanks {
+      if blank.batch != batch { continue }
+      person = blank.holder else panic("a blank in a batch has a record")
+      page += 1
+      lines = printed_lines(overlays[page])
+      expect lines[0] == person.id() and lines.has(person.name)
+      expect sheets.count("for certificate no. {number}</text>") == Int(person.row == 3)
+    }
+
+    expect overlays.size == page + 1
+  }
+
+  expect read_file("o/batches/{@batches + 1}/overlays.html") is none
+}
+
+test "any day's work agrees with a plain list of blanks" (actions: Actions) with scenarios {
+  set_time_limit(120s)
+  with_office(() => {
+    var model = Model { blanks: List.filled(blank_count, ModelBlank {}) }
+    for action in [Action.receive(4, 6), :receive(0, 2)] + actions {
+      (arguments, exit_code) = match action {
+        :receive(first, last) => ("receive o {first} {last}", model.receive(first, last))
+        :spoil(blank) => ("spoil o {blank} --reason jam", model.spoil(blank))
+        :print(first, people) => {
+          header = records_csv.utf8_lossy().cut('\n').0
+          write_file("records.csv", "{header}\n{people.map(person => person.line()).join("")}")
+          (print_from(first), model.print(first, people))
+        }
+      }
+
+      expect run_command(arguments).exit_code == exit_code
+      model.expect_register()
+    }
+
+    model.expect_pages()
+  })
+}
