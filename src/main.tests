@@ -54,6 +54,21 @@ test "a faulty file is named" with scenarios {
   })
 }
 
+test "a faulty file stops a batch before any blank is used" with scenarios {
+  (path, name) = each(
+    ("o/form.json", "form.json"),
+    ("o/abbreviations.csv", "abbreviations.csv"),
+    ("o/printers/desk.json", "printers/desk.json"),
+    ("records.csv", "the records"),
+  )
+  with_stock(() => {
+    write_file(path, "\"")
+    run = run_command(print_from(101))
+    expect run.exit_code == 2 and run.stderr.starts_with("certs: {name}: ")
+    expect register_rows() == ["101 105 unused"]
+  })
+}
+
 const fourth_is_refused = "certs: refused line 5, record 20262692501000104: "
   + "born: it isn't a date such as 31/12/2026; mother: it's empty\n"
 
