@@ -122,6 +122,12 @@ spec fn can_measure(text: Str, widths: Widths) -> Bool {
   widths.covers(clusters.split(clusters.tidy(text)))
 }
 
+// `measured` has every letter of the text, in whole clusters that have the table's widths.
+spec fn is_measure_of(measured: [Cluster], text: Str, widths: Widths) -> Bool {
+  letters(measured) == clusters.tidy(text)
+    and widths.gives(clusters.split(clusters.tidy(text)), measured)
+}
+
 spec fn can_fill(cell: Str, box: FormBox, widths: Widths) -> Bool {
   checks.fault(clusters.tidy(cell), box) is none and can_measure(cell, widths)
 }
@@ -135,12 +141,12 @@ spec fn Sheet.is_sound(self, row: Row, form: Form, widths: Widths) -> Bool {
 }
 
 // The certificate has the row's id, and each of the form's boxes has all of the row's own cell.
-spec fn Sheet.became(self, row: Row, form: Form, certificate: Certificate) -> Bool {
+spec fn Sheet.became(self, row: Row, form: Form, widths: Widths, certificate: Certificate) -> Bool {
   certificate.record == row.id
-    and letters(certificate.measured_id) == clusters.tidy(row.id)
+    and is_measure_of(certificate.measured_id, row.id, widths)
     and certificate.entries.size == form.boxes.size
     and every at, entry in certificate.entries {
-      entry.box == form.boxes[at] and letters(entry.text) == clusters.tidy(@cell(row, entry.box))
+      entry.box == form.boxes[at] and is_measure_of(entry.text, @cell(row, entry.box), widths)
     }
 }
 
@@ -155,7 +161,7 @@ fn Sheet.certificate(
 ) -> Certificate {
   proved require is_repeated == (@rows.count(other => other.id == row.id) > 1)
   claim succeeds == @is_sound(row, form, widths)
-  claim if succeeds { @became(row, form, result) }
+  claim if succeeds { @became(row, form, widths, result) }
   claim if fails refused {
     refused.line == row.line and refused.record == row.id and not refused.faults.is_empty()
   }
@@ -187,7 +193,7 @@ fn Sheet.certificate(
         and every done in form.boxes[..at] { can_fill(@cell(row, done), done, widths) })
     invariant if faults.is_empty() {
       entries.size == at and every i, entry in entries {
-        entry.box == form.boxes[i] and letters(entry.text) == clusters.tidy(@cell(row, entry.box))
+        entry.box == form.boxes[i] and is_measure_of(entry.text, @cell(row, entry.box), widths)
       }
     }
 
@@ -215,7 +221,7 @@ fn Sheet.check(self, form: Form, widths: Widths, abbreviations: Abbreviations) -
   spec sound = @rows.filter(row => @is_sound(row, form, widths))
   spec unsound = @rows.filter(row => not @is_sound(row, form, widths))
   claim result.passed.size == sound.size
-    and every at, row in sound { @became(row, form, result.passed[at]) }
+    and every at, row in sound { @became(row, form, widths, result.passed[at]) }
   claim result.refused.map(refused => refused.line) == unsound.map(row => row.line)
 
   // So no record can be mistaken for another that already has a blank.
@@ -236,7 +242,7 @@ fn Sheet.check(self, form: Form, widths: Widths, abbreviations: Abbreviations) -
     spec passed = @rows[..at].filter(done => @is_sound(done, form, widths))
 
     invariant checked.passed.size == passed.size
-      and every i, done in passed { @became(done, form, checked.passed[i]) }
+      and every i, done in passed { @became(done, form, widths, checked.passed[i]) }
     invariant checked.refused.map(refused => refused.line)
       == @rows[..at].filter(done => not @is_sound(done, form, widths)).map(done => done.line)
 
