@@ -102,6 +102,7 @@ pub fn Abbreviations.shorten(self, address: [Cluster]) -> List<Cluster> {
 
   var shortened = List<Cluster>(), at = 0
   while at < address.size {
+    // What's been written so far stands for the address as far as `at`.
     invariant at <= address.size and @allow(address, at, shortened)
     invariant total_width(shortened) <= total_width(address[..at])
 

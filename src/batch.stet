@@ -22,7 +22,8 @@ fn next_unused(register: Register, from: Blank) -> Blank? {
   }
 
   ranges = register.stock.sorted_by(range => range.first)
-  prove every range in register.stock { ranges.has(range) }
+
+  // Ranges don't overlap, so the first unused blank that's found is the lowest.
   prove every i, one in ranges {
     every j, other in ranges { i >= j or one.last < other.first }
   }

@@ -107,7 +107,6 @@ fn draw_sheet(sheet: [Row], caption: Str) -> Page {
   rules: Html = `<path d="M20 29H190M130 275H190" stroke="black" stroke-width="0.2"/>`
   var drawing: Html = "{top}{rules}{foot}"
   spec top_text = caption.bytes.html_escaped() + "\n"
-  proof page_text.tag_shows_nothing(rules.text().bytes[1..rules.text().size - 1])
   proof page_text.shows_both(top.text(), top_text, rules.text(), "")
   proof page_text.shows_both(
     top.text() + rules.text(),

@@ -55,7 +55,6 @@ pub fn document(title: Str, paper: Paper, font: Str, pages: [Page]) -> Text {
     </style>
     """
   html: Html = "{head}</head><body>\n{sections}</body></html>\n"
-  prove html.text() == head.text() + ("</head><body>\n" + body + "</body></html>\n")
   html.into_text()
 }
 
@@ -74,7 +73,6 @@ pub fn remark(x: Mm, baseline: Mm, text: Str) -> Html {
   element: Html =
     "<text x=\"{left}\" y=\"{top}\" font-family=\"sans-serif\" font-size=\"3\">{text}</text>\n"
   spec font = ` font-family="sans-serif"` + ` font-size="3"`
-  prove not font.has('>')
   spec attributes = attribute("x", left) + attribute("y", top) + font
   proof page_text.element_shows_its_text(element.text(), attributes, text)
   element
@@ -117,8 +115,8 @@ pub fn lettered(layout: Layout, left: F64, middle: F64) -> Html {
   pitch = size * F64(layout.spacing) / 100.0
   scale = F64(layout.scale) / 100.0
   var drawn: Html = ""
-  proof page_text.text_shows_itself("")
   for at, line in layout.lines {
+    // The markup so far shows the lines so far.
     invariant shows(drawn.text(), lines_text(layout.lines[..at]))
 
     if line.is_empty() { continue }

@@ -27,6 +27,7 @@ pub fn draw(certificate: Certificate) -> Html {
   for at, entry in certificate.entries {
     spec done = certificate.entries[..at].flat_map(one => entry_text(one))
 
+    // The markup so far shows the entries so far.
     invariant shows(drawn.text(), done)
 
     middle = F64(entry.box.y) + F64(entry.box.area.height) / 2.0

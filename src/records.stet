@@ -54,7 +54,6 @@ fn read_lines(text: Str) -> List<Line> {
 
   var reader = csv.reader(text, ','), lines = List<Line>()
   while reader.next() {
-    invariant reader.separator_byte() == ',' and not reader.is_exact()
     invariant lines.size <= whole.size
       and csv.table_of(reader.remaining(), ',') == whole[lines.size..]
     invariant csv.has_same_cells(lines.map(line => line.cells), whole[..lines.size])

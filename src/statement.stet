@@ -57,7 +57,6 @@ fn range_rows(register: Register, range: Range, used: [Blank]) -> List<Row> {
   var listed = List<Row>(), next: Int = range.first
   for at, blank in used {
     invariant next == if at == 0 { range.first } else { used[at - 1] + 1 }
-    invariant goes_upward(listed)
     invariant every row in listed {
       is_true(row, register) and range.first <= row.first and row.last < next
     }
@@ -157,7 +156,6 @@ pub fn as_csv(register: Register) -> Text {
   lines = [header] + rows(register).map(row => cells(register, row))
   for at, line in lines {
     invariant csv.is_written_table(out.pending_text(), lines[..at], ',', true)
-    invariant out.escapes_formulas() and out.separator_byte() == ','
 
     spec written = out.pending_text()
     out.write_row(line)

@@ -43,17 +43,12 @@ fn first_break(text: [Cluster], capacity: Size, long_words: LongWords) -> Size? 
   var width = 0, after_space: Size? = none
   for at, cluster in text {
     invariant width == total_width(text[..at]) and width <= capacity
-    invariant if after_space is some(end) {
-      1 <= end <= at and text[end - 1].is_space() and total_width(text[..end - 1]) <= capacity
-    }
 
     if cluster.is_space() { after_space = at + 1 }
     width += cluster.width
     if width > capacity {
       // So the whole text is too wide, unless this is the space at its end.
-      prove if at < inked(text).size { total_width(inked(text)) >= width } by {
-        sum_join(text[..at + 1], inked(text)[at + 1..], one => one.width)
-      }
+      prove if at < inked(text).size { total_width(inked(text)) >= width }
 
       if after_space is none and long_words is :split and at > 0 { return at }
       return after_space
