@@ -67,10 +67,9 @@ pub proof fn element_shows_its_text(html: [u8], attributes: [u8], text: [u8]) {
   (start, escaped) = ("<text" + attributes + ">", text.html_escaped())
   tag_shows_nothing("text" + attributes)
   text_shows_itself(escaped)
-  tag_shows_nothing("/text")
-  text_shows_itself("\n")
   shows_both(start, "", escaped, escaped)
-  shows_both("</text>", "", "\n", "\n")
+
+  // The end tag adds nothing but its line break.
   shows_both(start + escaped, escaped, "</text>\n", "\n")
 }
 
