@@ -77,6 +77,9 @@ pub fn assign(edit register: Register, certificates: [Certificate], order: Order
     }
   }
 
+  // No blank is spoiled to make way, so a record that had one keeps it.
+  claim identical(register.spoils, (old register).spoils)
+
   // Every blank that's issued has a job.
   claim if succeeds {
     register.issues.size == (old register).issues.size + result.size
