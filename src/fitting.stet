@@ -63,6 +63,12 @@ fn lay_out(
     layout.size == size and layout.scale == scale and layout.spacing == spacing
   }
 
+  // It refuses only text that can't be wrapped, or whose lines really wouldn't be inside the area.
+  claim if result is none
+      and wrap(text, line_capacity(area.width, size, scale), long_words) is some(lines) {
+    not is_inside(Layout { lines, size, scale, spacing }, area)
+  }
+
   lines = try wrap(text, line_capacity(area.width, size, scale), long_words)
   if lines.size > lines_that_fit(area.height, size, spacing) { return none }
   Layout { lines, size, scale, spacing }
