@@ -40,28 +40,62 @@ Records are a UTF-8 CSV file, with an `id` column and one for each box's `field`
 register.json and batches/. Back them up together, and don't edit them.
 
 ## What's proved
-Once an entry has been split into letter clusters:
-- Its layout has all of those clusters, whole and in order, unless it's an abbreviated address.
-  Nothing but an address is abbreviated.
-- By the supplied widths, the layout is inside its box, and within the limits on size and condensing.
-- It's sent to a continuation sheet only if wrapping it at the minimum size and width didn't fit,
-  and wrapping it for that sheet loses nothing.
+Each part says where its proof stops. None of the proofs covers a crash.
 
-In the register:
-- No record has two unspoiled blanks. Only blanks that were received are used, no blank's issue is
-  ever replaced, and no spoil is forgotten.
-- When a list of checked records is given blanks, each ends up with one, and no other record gets one.
+**Records**
+- Every row of a records file that can be read, unless it's blank, is either passed or refused,
+  once. It's passed just when it has the right number of cells, an id that no other row has, no
+  faulty cell and a width for every cluster.
+- A record that passed has an id and no empty required box, and each box has all of that row's own
+  cell, in whole clusters with the widths from the table.
+- Only tested: tidying a cell's spaces and Unicode, where clusters begin and end, which ids count
+  as the same, the checks on scripts and dates, and which files are refused as a whole.
+
+**Fitting**
+- An entry's layout has all of its clusters, whole and in order, unless it's an abbreviated address.
+  Nothing but an address is abbreviated.
+- An abbreviated address differs from the full one only by abbreviations that staff listed, which
+  may take in a full stop that follows them.
+- By the supplied widths, an entry or its continuation note is inside its box, and within the limits
+  on size and condensing. Boxes are on the paper, and don't overlap.
+- An entry is continued only if wrapping it at the minimum size and width didn't fit, and an address
+  only if its abbreviated form didn't either. One that fits on a single line is never continued.
+- Only tested: that wrapping fills its lines, that the largest size is chosen, what counts as a
+  whole word, that every abbreviation that helps is used, and reading the office's files.
+
+**Pages**
+- The text that's drawn for an overlay is exactly its entries' lines, with the note for any that's
+  continued. So a name loses nothing there but the space at the end of a line.
+- A record's continuation sheets have its id, and then the label and full text of every continued
+  entry. No line is lost between sheets, and in a batch each sheet names its blank.
+- A batch has one overlay for each of its blanks, in the same order, drawn from that blank's record.
+- Only tested: where on the page each line is drawn, the correction for shift and skew, the markup
+  that surrounds each drawing and gives it a sheet of its own, what proof sheets show, and the files
+  that `proof` writes.
+
+**Blanks**
+- `print` gives blanks only to records that passed, and each of those ends up with one. No record
+  has two unspoiled blanks.
+- A batch's blanks go upward from `--first-blank`, and no unused one is skipped. Giving them out is
+  refused only if that blank isn't unused, or there are too few.
+- Only blanks that were received are used, no blank's issue is ever replaced, and no spoil is
+  forgotten.
+- Only tested: refusing a record that has changed since it was printed, and what the commands report
+  about each record.
+
+**The register**
+- The history that's saved has every receipt, issue and spoil, including those of the command that
+  saves it. Nothing that was read from register.json is dropped or altered, and what's saved always
+  keeps the rules that reading it checks.
 - A batch's folder gets its name only after the register has been saved, and `proof` never saves
   the register.
+- The CSV lists every received blank once, in order, with its true status, record and reason for
+  spoiling, and lists no other blank.
+- Only tested: the CSV's other columns, the totals, and the names of files and batch folders.
+  Crashes, power cuts, failing disks and two commands at once are tested in simulation.
 
-## What's only tested
-- Finding the clusters, the checks on records, and which words are abbreviated.
-- That wrapping fills its lines, and that the largest size is chosen, against plain models.
-- The correction for shift and skew, against simulated printers.
-- Turning layouts into pages, and the register into CSV.
-- Crashes, power cuts, failing disks and two commands at once, in simulation.
-
-register.json is checked against the register's rules each time it's read.
+register.json is checked against the register's rules each time it's read. Generated sequences of
+commands are also tested against a plain list of blanks, down to the name on each overlay.
 
 The pages haven't been tried in a browser, with a Bengali font or on a real printer, so try a batch
 on plain paper first.
