@@ -23,7 +23,6 @@ pub fn draw(certificate: Certificate) -> Html {
   claim shows(result.text(), overlay_text(certificate))
 
   var drawn: Html = ""
-  proof page_text.text_shows_itself("")
   for at, entry in certificate.entries {
     spec done = certificate.entries[..at].flat_map(one => entry_text(one))
 
