@@ -1,4 +1,5 @@
-import ./samples { monospaced, sample_form, sample_widths, shown }
+import ./form { Form }
+import ./samples { monospaced, sample_form, sample_form_json, sample_widths, shown }
 
 fn placed(field: Str, text: Str) -> Text {
   form = sample_form()
@@ -31,4 +32,12 @@ test "an address is abbreviated only if it won't fit in full" {
 test "a word is split only when nothing else fits" {
   expect placed("address", "District/Brahmanbaria") == "abbreviated: Dt/Brahmanbaria"
   expect placed("address", "Kasba/Brahmanbaria/3460") == "in full: Kasba/Brahma|nbaria/3460"
+}
+
+test "a word that has to be split doesn't get its neighbor split too" {
+  tall = sample_form_json.replace(`"height_mm": 12.7`, `"height_mm": 40`)
+  box = Form.parse(tall, sample_widths()).boxes[3]
+  approved = Abbreviations.parse("full,short\n", sample_widths())
+  entry = Entry.place(monospaced("Chapainawabganj Kasba/Brahmanbaria/3460"), box, approved)
+  expect shown(entry.layout().lines) == "Chapainawabganj|Kasba/Brahmanba|ria/3460"
 }
