@@ -1,6 +1,6 @@
 // Decides how an entry is printed: in its box, abbreviated, or on a continuation sheet.
 import ./abbreviations { Abbreviations }
-import ./fitting { Layout, fit, holds, is_allowed, is_inside }
+import ./fitting { Layout, fit, holds, is_allowed, is_inside, keeps_words_whole }
 import ./form { FormBox }
 import ./widths { Cluster }
 import ./wrapping { LongWords }
@@ -18,6 +18,10 @@ pub type Entry {
   // What's in a box stays inside it, and within the form's limits.
   claim if @placement is :in_full(layout) | :abbreviated(layout) {
     is_inside(layout, @box.area) and is_allowed(layout, @box.lettering)
+  }
+  // Only a word that the box could never take whole is split.
+  claim if @placement is :in_full(layout) | :abbreviated(layout) {
+    keeps_words_whole(layout, @box.area, @box.lettering)
   }
 
 fn try_box(

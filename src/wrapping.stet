@@ -11,6 +11,30 @@ pub spec fn without_spaces(text: [Cluster]) -> [Cluster] {
   text.filter(cluster => cluster.text != " ")
 }
 
+// Says that `text[from..to]` is one whole word.
+spec fn is_word(text: [Cluster], from: Int, to: Int) -> Bool {
+  0 <= from < to <= text.size
+    and (from == 0 or text[from - 1].text == " ")
+    and (to == text.size or text[to].text == " ")
+    and every at in from..to { text[at].text != " " }
+}
+
+// Says that one of the lines ends partway between these two positions in their text.
+spec fn is_cut(lines: [Line], from: Int, to: Int) -> Bool {
+  if lines.is_empty() { return false }
+  from < lines.flat_map(line => line).size < to or is_cut(lines[..lines.size - 1], from, to)
+}
+
+pub spec fn splits_only_words_over(width: Int, text: [Cluster], lines: [Line]) -> Bool {
+  every from: Int {
+    every to: Int {
+      if is_word(text, from, to) and is_cut(lines, from, to) {
+        text[from..to].sum(cluster => cluster.width) > width
+      }
+    }
+  }
+}
+
 // Returns the part of a line that's printed.
 pub fn inked(line: [Cluster]) -> [Cluster] {
   claim without_spaces(result) == without_spaces(line)
