@@ -11,8 +11,8 @@ SPEC.md is a brief, so these were decided here. The owner may want another answe
    record doesn't hold up the others.
 3. **Shrink first, or abbreviate first?** An address is printed in full if it fits at any allowed
    size. Abbreviations come after that.
-4. **May a word be split?** Only one that is wider than its box, between letter clusters, and only
-   when nothing else fits. That includes names. No hyphen is added.
+4. **May a word be split?** Only one that is wider than its box at the minimum size and width,
+   between letter clusters, and only when nothing else fits. That includes names. No hyphen is added.
 5. **Do blank numbers have a series, such as "KA 001234"?** They are taken to be plain numbers, of
    up to 15 digits, and leading zeros are dropped.
 6. **Should a mistyped `receive` or `spoil` be reversible?** Nothing in the register can be undone.

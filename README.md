@@ -58,6 +58,7 @@ Each part says where its proof stops. None of the proofs covers a crash.
   may take in a full stop that follows them.
 - By the supplied widths, an entry or its continuation note is inside its box, and within the limits
   on size and condensing. Boxes are on the paper, and don't overlap.
+- A word is split only if it's wider than its box even at the minimum size and width.
 - An entry is continued only if wrapping it at the minimum size and width didn't fit, and an address
   only if its abbreviated form didn't either. One that fits on a single line is never continued.
 - Only tested: that wrapping fills its lines, that the largest size is chosen, what counts as a

@@ -2,7 +2,7 @@
 import json { Json }
 import ./units { Length, Points, Scale, Spacing, TypeSize }
 import ./widths { Cluster, total_width }
-import ./wrapping { Line, LongWords, inked, splits_only_words_over, wrap }
+import ./wrapping { Line, LongWords, inked, splits_only_words_over, widest_word, wrap }
 
 // The limits within which text may be shrunk and condensed.
 pub data Lettering {
@@ -110,10 +110,15 @@ pub fn fit(text: [Cluster], area: Area, lettering: Lettering, long_words: LongWo
   }
 
   (narrowest, spacing) = (lettering.min_width_percent, lettering.line_spacing_percent)
+
+  // Larger letters are no reason to split a word that smaller ones would keep whole.
+  needed = widest_word(text, line_capacity(area.width, lettering.min_size_pt, narrowest))
   var size = lettering.size_pt
   loop {
-    if lay_out(text, area, size, narrowest, spacing, long_words) is some(tightest) {
+    if line_capacity(area.width, size, narrowest) >= needed
+        and lay_out(text, area, size, narrowest, spacing, long_words) is some(tightest) {
       for scale in reverse narrowest + 1..=100 {
+        if line_capacity(area.width, size, scale) < needed { continue }
         if lay_out(text, area, size, scale, spacing, long_words) is some(layout) { return layout }
       }
 

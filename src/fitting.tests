@@ -30,13 +30,27 @@ test "the minimum size is tried even if it isn't a whole number of steps down" {
 type Letters = u8 where 1 <= it <= 12
 type Side = u8 where it <= 60
 
+fn columns_in(width: Side, size: F64, percent: Int) -> Int {
+  (F64(width) * 72.0 / 25.4 / (size * 0.5 * F64(percent) / 100.0)).floor().to_int_clamped(0, 1000)
+}
+
 // Works in points and floats, a word at a time.
-fn model_fits(lengths: [Letters], width: Side, height: Side, size: F64, percent: Int) -> Bool {
-  columns = F64(width) * 72.0 / 25.4 / (size * 0.5 * F64(percent) / 100.0)
+fn model_fits(
+  lengths: [Letters],
+  width: Side,
+  height: Side,
+  size: F64,
+  percent: Int,
+  long_words: LongWords,
+) -> Bool {
+  columns = columns_in(width, size, percent)
   var lines = 0, used = 0
   for length in lengths {
-    if F64(length) > columns { return false }
-    if lines > 0 and F64(used + 1 + length) <= columns {
+    if length > columns {
+      may_split = long_words is :split and length > columns_in(width, 8.8, 80)
+      if not may_split or columns == 0 { return false }
+      (lines, used) = (lines + Int(length).ceil_div(columns), (Int(length) - 1) % columns + 1)
+    } else if lines > 0 and used + 1 + length <= columns {
       used += 1 + length
     } else {
       (lines, used) = (lines + 1, Int(length))
@@ -51,11 +65,12 @@ test "chooses what a search of every size and scale would" (
   width: Side,
   height: Side,
 ) {
+  long_words = each(LongWords.all)
   text = monospaced(lengths.map(length => "x".repeat(length)).join(" "))
-  layout = fit(text, Area { width: Length(width), height: Length(height) }, usual, :refuse)
+  layout = fit(text, Area { width: Length(width), height: Length(height) }, usual, long_words)
   for size in [12.0, 11.5, 11.0, 10.5, 10.0, 9.5, 9.0, 8.8] {
     for percent in reverse 80..=100 {
-      if model_fits(lengths, width, height, size, percent) {
+      if model_fits(lengths, width, height, size, percent, long_words) {
         expect layout is some(found) and F64(found.size) == size and found.scale == percent
         return
       }

@@ -49,6 +49,38 @@ pub proof fn only_spaces_are_left_out(lines: [Line]) {
   if lines.size > 0 { only_spaces_are_left_out(lines[..lines.size - 1]) }
 }
 
+// Returns the width of the widest word that's no wider than `limit`, or 0 if there's none.
+pub fn widest_word(text: [Cluster], limit: Size) -> Size {
+  claim result <= limit
+  claim every from: Int {
+    every to: Int {
+      if is_word(text, from, to) and total_width(text[from..to]) <= limit {
+        total_width(text[from..to]) <= result
+      }
+    }
+  }
+
+  var widest: Size = 0, start = 0
+  for end in 0..text.size + 1 {
+    invariant start <= end and (start == 0 or start > text.size or text[start - 1].text == " ")
+    invariant every at in start..end { text[at].text != " " }
+    invariant every from: Int {
+      every to: Int {
+        if to < end and is_word(text, from, to) and total_width(text[from..to]) <= limit {
+          total_width(text[from..to]) <= widest
+        }
+      }
+    }
+
+    if end < text.size and not text[end].is_space() { continue }
+    width = total_width(text[start..end])
+    if width <= limit { widest = max(widest, width) }
+    start = end + 1
+  }
+
+  widest
+}
+
 // Returns how many clusters go on the first line, or none if it can't be broken anywhere.
 fn first_break(text: [Cluster], capacity: Size, long_words: LongWords) -> Size? {
   require not text.is_empty()
@@ -58,6 +90,11 @@ fn first_break(text: [Cluster], capacity: Size, long_words: LongWords) -> Size? 
 
   claim if long_words is :refuse and result is some(end) {
     end == text.size or text[end - 1].is_space()
+  }
+
+  // A line ends inside a word only if the word began it, and has overflowed it.
+  claim if result is some(end) and end < text.size and not text[end - 1].is_space() {
+    total_width(text[..end + 1]) > capacity and every at in 0..=end { text[at].text != " " }
   }
 
   claim if long_words is :split and text[0].width <= capacity { result is not none }
@@ -90,6 +127,9 @@ pub fn wrap(text: [Cluster], capacity: Size, long_words: LongWords) -> List<Line
     every line in lines { total_width(inked(line)) <= capacity }
   }
 
+  // Only a word that's wider than a line is split.
+  claim if result is some(lines) { splits_only_words_over(capacity, text, lines) }
+
   // Splitting words always works, unless a single cluster is too wide.
   claim if long_words is :split and text.all(cluster => cluster.width <= capacity) {
     result is not none
@@ -100,7 +140,16 @@ pub fn wrap(text: [Cluster], capacity: Size, long_words: LongWords) -> List<Line
 
   var wrapped = List<Line>(), start = 0
   while start < text.size {
+    invariant wrapped.flat_map(line => line) == text[..start]
+    invariant splits_only_words_over(capacity, text, wrapped)
+
     end = start + try first_break(text[start..], capacity, long_words)
+    prove every from: Int {
+      every to: Int {
+        if is_word(text, from, to) and from < end < to { total_width(text[from..to]) > capacity }
+      }
+    }
+
     wrapped.push(copy text[start..end])
     start = end
   }
