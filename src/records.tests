@@ -1,4 +1,4 @@
-import ./samples { check_sample, sample_header }
+import ./samples { check_sample, sample_form_json, sample_header, sample_widths }
 
 fn refusals(rows: Str) -> List<Text> {
   check_sample("{sample_header}{rows}").refused.map(refused => refused.message())
@@ -78,4 +78,19 @@ test "a row that ends before its id is refused" {
   checked = check_sample("name,name_bn,born,address,id\nAli,,1/2/2026\n")
   expect checked.refused.map(refused => refused.message())
     == ["line 2, record : it has 3 cells, and there are 5 columns"]
+}
+
+// Gives the address's field and its column these names.
+fn passes_with(field: Str, column: Str) -> Bool {
+  widths = sample_widths()
+  renamed = sample_form_json.replace(`"field": "address"`, "\"field\": {json.encode(field)}")
+  text = "id,name,name_bn,born,{column}\n1,Ali,,1/2/2026,Savar\n"
+  none_approved = Abbreviations.parse("full,short\n", widths)
+  check(text, Form.parse(renamed, widths), widths, none_approved).passed.size == 1
+}
+
+// Bengali keyboards type antastha ya as the one character U+09DF, which NFC writes as two.
+test "a column is found when it's named exactly as the form's field is" {
+  field = "স্থা\u{9df}ী_ঠিকানা"
+  expect passes_with(field, column: field)
 }
