@@ -94,3 +94,25 @@ test "a column is found when it's named exactly as the form's field is" {
   field = "স্থা\u{9df}ী_ঠিকানা"
   expect passes_with(field, column: field)
 }
+
+// Pairs of spellings that look the same.
+table Piece | one: Str   | other: Str {
+  latin     | "a"        | "a"
+  ya        | "\u{9df}"  | "য\u{9bc}"
+  rra       | "\u{9dc}"  | "ড\u{9bc}"
+  rha       | "\u{9dd}"  | "ঢ\u{9bc}"
+  o_kar     | "ক\u{9cb}" | "ক\u{9c7}\u{9be}"
+  au_kar    | "ক\u{9cc}" | "ক\u{9c7}\u{9d7}"
+  accent    | "\u{e9}"   | "e\u{301}"
+  space     | " "        | "\u{a0} "
+}
+
+fn Piece.typed(self, is_other: Bool) -> Str {
+  if is_other { @other } else { @one }
+}
+
+test "a field finds its column, however each is typed" (pieces: List<(Piece, Bool, Bool)>) {
+  field = pieces.map(((piece, in_form, _)) => piece.typed(in_form)).join("")
+  column = pieces.map(((piece, _, in_records)) => piece.typed(in_records)).join("")
+  expect passes_with("x{field}", column: "x{column}")
+}
