@@ -1,5 +1,6 @@
 // The preprinted certificate: its paper, and the boxes that entries go in.
 import json { Json }
+import ./clusters
 import ./fitting { Area, Layout, Lettering, fit, is_allowed, is_inside }
 import ./problem { Problem }
 import ./units { Length, Mm }
@@ -80,7 +81,7 @@ fn BoxInFile.resolve(self, usual: Lettering, widths: Widths) -> FormBox {
   note = fit(note_text, area, lettering, :refuse)
     else fail @problem(`its continuation note doesn't fit. Give it a shorter "note", such as "*"`)
   FormBox {
-    field: @field,
+    field: clusters.tidy(@field),  // As the names of the records' columns are.
     label,
     kind: @kind,
     script: @script,

@@ -29,6 +29,7 @@ test "a faulty form is refused" {
   expect problem_with(`"*"`, `" "`) == "box born: its label or note is blank"
   expect problem_with("Born", "জ") == "box born: widths.csv has no width for জ (U+099C)"
   expect problem_with(`"field": "address"`, `"field": "name"`).contains("a different kind")
+  expect problem_with(`"field": "address"`, `"field": "name "`).contains("a different kind")
   expect problem_with(`"min_size_pt": 10`, `"min_size_pt": 13`).contains("above size_pt")
   expect problem_with("optional", "optinal").contains("optinal")
 }
