@@ -1,3 +1,4 @@
+import html
 import ./printer { Point }
 import ./samples { numbers_after }
 
@@ -13,9 +14,9 @@ test "a browser moves each point as the printer's correction does" (x: u8, y: u8
 // A page that spills, or a break that's missing, would put every later record on the wrong blank.
 test "each page takes one sheet, at full size, and its caption isn't printed" {
   pages = ["one", "two"].map(caption => Page { caption, drawing: "<g/>" })
-  html = document("Batch", Paper { width: 210, height: 297 }, "Nikosh", pages)
-  expect html.count("<section>") == 2
-  expect html.count(
+  source = document("Batch", Paper { width: 210, height: 297 }, "Nikosh", pages)
+  expect source.count("<section>") == 2
+  expect source.count(
     `width="210.00mm" height="296.00mm" viewBox="0 0 210.00 296.00" font-family="'Nikosh'"`
   ) == 2
   for rule in [
@@ -25,6 +26,27 @@ test "each page takes one sheet, at full size, and its caption isn't printed" {
     "section + section \{ break-before: page }",
     "@media print \{ p \{ display: none } }",
   ] {
-    expect html.lines().any(line => line.replace("<style>", "").replace("</style>", "") == rule)
+    expect source.lines().any(line => line.replace("<style>", "").replace("</style>", "") == rule)
   }
+}
+
+// Returns the font that a browser would look for, or none if it isn't named by one CSS string.
+fn font_asked_for(font: Str) -> Text? {
+  page = Page { caption: "", drawing: "" }
+  source = document("Batch", Paper { width: 210, height: 297 }, font, [page])
+  value = html.unescape_attribute((try source.cut_text(`font-family="`).1).cut('"').0)
+  var rest = try (try value.strip_prefix("'")).strip_suffix("'"), name = ""
+  loop {
+    (plain, escape) = rest.cut('\\')
+    if plain.find_in(ascii_set("'\n\r\u{c}")) is not none { return none }
+    name.add(plain)
+    (digits, after) = (escape else return name).cut(' ')
+    name.push_char(try Char.of(try u32.of(try digits.parse_digits(16))))
+    rest = try after
+  }
+}
+
+test "an apostrophe in the font's name doesn't end it" {
+  expect font_asked_for("Nikosh") == "Nikosh"
+  expect font_asked_for("Ador's Bangla") == "Ador's Bangla"
 }
