@@ -50,3 +50,8 @@ test "an apostrophe in the font's name doesn't end it" {
   expect font_asked_for("Nikosh") == "Nikosh"
   expect font_asked_for("Ador's Bangla") == "Ador's Bangla"
 }
+
+test "the pages ask for the form's font, whatever its name" (name: List<(Ascii, Char)>) {
+  font = name.map(((ascii, char)) => "{Char(ascii)}{char}").join("")
+  expect font_asked_for(font) == font
+}
