@@ -21,6 +21,15 @@ fn page_size(paper: Paper) -> Html {
   markup.any_html("<style>@page \{ size: {paper.width}mm {paper.height}mm; margin: 0 }</style>")
 }
 
+// Html escapes an attribute's value, but knows nothing of a CSS string that's in it.
+fn css_escaped(text: Str) -> Text {
+  escaped = text.char_list().map(char => {
+    if char is '\'' | '\\' or char < ' ' { "\\{Int(char).hex(2)} " } else { "{char}" }
+  })
+
+  escaped.join("")
+}
+
 // Each section is printed on a sheet of its own.
 fn section(page: Page, paper: Paper, font: Str) -> Html {
   claim result.text().starts_with("<section>")
@@ -29,7 +38,7 @@ fn section(page: Page, paper: Paper, font: Str) -> Html {
   height = paper.height - spill_allowance
   """
     <section><p>{page.caption}</p>
-    <svg xmlns="http://www.w3.org/2000/svg" width="{paper.width}mm" height="{height}mm" viewBox="0 0 {paper.width} {height}" font-family="'{font}'">
+    <svg xmlns="http://www.w3.org/2000/svg" width="{paper.width}mm" height="{height}mm" viewBox="0 0 {paper.width} {height}" font-family="'{css_escaped(font)}'">
     {page.drawing}</svg></section>
 
     """
