@@ -21,6 +21,11 @@ test "part of a word is left alone" {
 
 test "an abbreviation that's no narrower isn't used" { expect shortened("Ln 4") == "Ln 4" }
 
+test "a spreadsheet's blank row is passed over" {
+  abbreviations = Abbreviations.parse("full,short\n,\nRoad,Rd\n", monospaced_widths(""))
+  expect spelling(abbreviations.shorten(monospaced("Road 4"))) == "Rd 4"
+}
+
 test "a faulty list is refused" {
   row = each("Lane,", ",Ln", "Road,Road", "District,জে", "Lane")
   expect Abbreviations.parse("{approved}{row}\n", monospaced_widths("গ্রা")) fails Problem { .. }
