@@ -91,6 +91,17 @@ test "proof reports on every record" with scenarios {
   })
 }
 
+test "a spreadsheet's blank row changes nothing, in any file" (place: u8) with scenarios {
+  path = each("o/widths.csv", "o/abbreviations.csv", "records.csv")
+  with_office(() => {
+    before = run_command("proof o records.csv").stdout
+    var rows = written(path).lines().map(row => "{row}")
+    rows.insert(1 + Int(place) % rows.size, ",".repeat(rows[0].count(",")))
+    write_file(path, rows.join("\n"))
+    expect run_command("proof o records.csv").stdout == before
+  })
+}
+
 // Returns each row's first blank, last blank, status, record and batch.
 fn register_rows() -> List<Text> {
   csv.rows(run_command("register o").stdout, ',')[1..].map(row => "{row[..5].join(" ").trim()}")
