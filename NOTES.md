@@ -39,6 +39,7 @@ SPEC.md is a brief, so these were decided here. The owner may want another answe
 - Continuation sheets are A4 at 12 pt, and each has its blank's number.
 - Entries, and the names of fields and columns, are put in Unicode's composed form (NFC), and runs of
   whitespace become one space.
+- A row of empty cells is passed over, in any CSV file.
 - Ids ignore case and the script of their digits. Rows that share an id are all refused.
 - A Bengali box refuses English letters, and an English box refuses Bengali letters and digits.
 - A date is day, month and year, or year, month and day, with four digits in the year. It's printed

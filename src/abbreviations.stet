@@ -16,7 +16,7 @@ Row is csv.Csv
 
 pub fn Abbreviations.parse(text: Str, widths: Widths) -> Abbreviations {
   rows = csv.decode<Row>(text, ',') catch e { fail Problem { message: "{e}" } }
-  Abbreviations.of(rows, widths)
+  Abbreviations.of(rows.filter(row => not (row.full.is_blank() and row.short.is_blank())), widths)
 }
 
 spec fn Abbreviation.is_from(self, row: Row) -> Bool {
