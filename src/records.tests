@@ -1,4 +1,6 @@
-import ./samples { check_sample, sample_form_json, sample_header, sample_widths }
+import ./samples {
+  check_sample, sample_certificate, sample_form_json, sample_header, sample_widths,
+}
 
 fn refusals(rows: Str) -> List<Text> {
   check_sample("{sample_header}{rows}").refused.map(refused => refused.message())
@@ -51,6 +53,15 @@ test "a fingerprint changes with the entries, and not with stray spaces" {
   rows = "1,Ali,,1/2/2026,Savar\n2, Ali,,1/2/2026,Savar\n3,Savar,,1/2/2026,Ali\n"
   prints = check_sample(sample_header + rows).passed.map(certificate => certificate.fingerprint())
   expect prints[0] == prints[1] and prints[0] != prints[2]
+}
+
+test "a fingerprint changes with any one entry, and is still the one that registers have" {
+  row = "1,Ali,রানী,1/2/2026,Savar"
+  printed = sample_certificate(row).fingerprint()
+  expect printed == "643197ca6984224802ddde20fa4d291d0f37b9ba7c99d2eb0f853113cd271b5a"
+
+  (entry, correction) = each(("Ali", "Aly"), ("রানী", ""), ("1/2", "2/1"), ("Savar", "savar"))
+  expect sample_certificate(row.replace(entry, correction)).fingerprint() != printed
 }
 
 table Cell       | text: Str  | has_latin: Bool | has_bengali: Bool | is_measured: Bool {
