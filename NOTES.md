@@ -18,6 +18,31 @@ SPEC.md is a brief, so these were decided here. The owner may want another answe
 6. **Should a mistyped `receive` or `spoil` be reversible?** Nothing in the register can be undone.
 7. **Is English enough for the heading and signature line of a continuation sheet?** They are fixed.
    The labels and entries on it come from the form and the record.
+8. **Should a damaged-looking records file be refused?** Anything that's valid CSV is taken as it is.
+   A file that's cut off in its last cell prints "Dha" for "Dhaka". Two stray quotes in one column
+   make the rows between them into one entry, which gets a blank. One stray quote refuses the whole
+   file. The alternative is to require a final line break, and to refuse one inside a cell.
+9. **Do ids have a fixed shape?** Any text will do, so 0012, 12 and '12 are three records, and can
+   get three blanks. A 17-digit id that a spreadsheet has rounded, or written as 2.02627E+16, is
+   printed. The form could give the number of digits.
+10. **Should a date or a name have to be plausible?** 31/12/9999 and 1/1/0026 pass as dates of birth,
+    and "-" passes as a required name. Dates could be limited to the past 150 years.
+11. **Should a printer's file say which paper it was measured on?** It doesn't. If the form's width
+    goes from 210 to 216 mm, the old measurements are accepted, and text lands up to 5 mm out.
+12. **Should `print` say more about batches that may never have been printed?** If it's cut off after
+    it saves the register, the next run says that those records already have blanks, and that
+    there's nothing to print. Their pages are in batches/. It says the same if they've been deleted,
+    and can't write them again.
+13. **Should spoiling a blank change its batch's pages?** They're left alone. If it's taken out of
+    the stack before the batch is printed, staff have to skip its page, or every later record lands
+    on the wrong blank.
+14. **Is it enough that an old copy of the register is noticed only by a missing batch?** One that
+    lacks only spoils or receipts is accepted, and those spoiled blanks count as good again.
+15. **May a field be renamed once records are printed?** Each of them then counts as changed, and
+    `print` advises spoiling its blank. The same goes for adding or removing a box that they fill.
+16. **Should abbreviations know more about Bengali?** A visarga that's typed for a colon is part of
+    the word, so উপজেলাঃ has to be listed apart from উপজেলা. And a listed short form is used even if
+    it puts English letters in a Bengali box.
 
 ## Rules that must always hold
 1. A name is never shortened: every letter of it is printed, in order.
@@ -34,13 +59,14 @@ SPEC.md is a brief, so these were decided here. The owner may want another answe
 - Text is condensed before it's shrunk. The largest size that fits wins, in steps of 0.5 pt, and is
   condensed no more than it needs. Lines are left-aligned, and centered from top to bottom.
 - If an address is abbreviated, every approved abbreviation that saves room is used. They match
-  whole words, with exact case, longest first. A full stop isn't doubled after one that ends with
-  its own. A continuation sheet has the address in full.
+  whole words, with exact case, from left to right and longest first. A full stop isn't doubled after
+  one that ends with its own. A continuation sheet has the address in full.
 - Continuation sheets are A4 at 12 pt, and each has its blank's number.
 - Entries, and the names of fields and columns, are put in Unicode's composed form (NFC), and runs of
   whitespace become one space.
-- A row of empty cells is passed over, in any CSV file.
-- Ids ignore case and the script of their digits. Rows that share an id are all refused.
+- A row of empty cells below the header is passed over, in any CSV file.
+- Ids ignore case and the script of their digits. Rows that share an id are all refused. The
+  register and continuation sheets write an id in capitals and English digits, which need widths.
 - A Bengali box refuses English letters, and an English box refuses Bengali letters and digits.
 - A date is day, month and year, or year, month and day, with four digits in the year. It's printed
   as it was typed.
@@ -48,7 +74,8 @@ SPEC.md is a brief, so these were decided here. The owner may want another answe
 - Blanks are given out upward from `--first-blank`, which has to be unused. Used and spoiled ones
   are passed over. If there are too few for the batch, none is used.
 - A blank counts as issued as soon as its overlay is written. The register's times are in UTC.
-- In the register's CSV, a long id has a `'` before it, so that a spreadsheet won't round it.
+- In the register's CSV, a `'` goes before a cell that a spreadsheet might change or run, such as a
+  long id.
 - A register that lacks a batch in batches/ is refused, since it must be an old copy.
 - A form is refused if boxes overlap, run off the paper, or have no room for their continuation note.
 - A printer is refused if a cross is over 10 mm out, the crosses disagree by over 2 mm, or it can't
