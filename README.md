@@ -34,13 +34,14 @@ example/ has one of each file. Its widths are made up, and cover only its own re
 | form.json | The paper, the font, the limits on `lettering`, and each box's usable area in mm from the top left. A box has a `kind` (name, address, date or text) and a `script` (bengali, english or any). It may be `optional`, and have its own `lettering`, and its own `note` for an entry that's continued. |
 | widths.csv | Each letter cluster's width, in thousandths of the type size. `space` stands for a space. `proof` names any that are missing. |
 | abbreviations.csv | The approved abbreviations for addresses. It may have just its header. |
-| printers/NAME.json | Where the test page's four crosses landed, in mm from the left and top edges, and optionally `unprintable_mm`. `test-page --printer NAME` shows whether the correction works. |
+| printers/NAME.json | Where the test page's four crosses landed, in mm from the left and top edges, and optionally `unprintable_mm`. `test-page --printer NAME` shows whether the correction works. Measure again if the paper's size changes. |
 
 Records are a UTF-8 CSV file, with an `id` column and one for each box's `field`. The program keeps
 register.json and batches/. Back them up together, and don't edit them.
 
 ## What's proved
-Each part says where its proof stops. None of the proofs covers a crash.
+Each part says where its proof stops. None of the proofs covers a crash. They also take the form,
+the widths and the abbreviations as the program has read them: reading those files is only tested.
 
 **Records**
 - Every row of a records file that can be read, unless it's blank, is either passed or refused,
@@ -52,17 +53,17 @@ Each part says where its proof stops. None of the proofs covers a crash.
   as the same, the checks on scripts and dates, and which files are refused as a whole.
 
 **Fitting**
-- An entry's layout has all of its clusters, whole and in order, unless it's an abbreviated address.
-  Nothing but an address is abbreviated.
+- A box's lines have all of its entry's clusters, whole and in order, unless the entry is continued
+  or abbreviated. Nothing but an address is abbreviated.
 - An abbreviated address differs from the full one only by abbreviations that staff listed, which
   may take in a full stop that follows them.
-- By the supplied widths, an entry or its continuation note is inside its box, and within the limits
-  on size and condensing. Boxes are on the paper, and don't overlap.
+- By the supplied widths, an entry or its continuation note fits its box, at a size and width that
+  the form allows. Boxes are on the paper, and don't overlap.
 - A word is split only if it's wider than its box even at the minimum size and width.
 - An entry is continued only if wrapping it at the minimum size and width didn't fit, and an address
   only if its abbreviated form didn't either. One that fits on a single line is never continued.
-- Only tested: that wrapping fills its lines, that the largest size is chosen, what counts as a
-  whole word, that every abbreviation that helps is used, and reading the office's files.
+- Only tested: that wrapping fills its lines, that the largest size is chosen, what an abbreviation
+  counts as a whole word, and that every one that helps is used.
 
 **Pages**
 - The text that's drawn for an overlay is exactly its entries' lines, with the note for any that's
@@ -70,13 +71,14 @@ Each part says where its proof stops. None of the proofs covers a crash.
 - A record's continuation sheets have its id, and then the label and full text of every continued
   entry. No line is lost between sheets, and in a batch each sheet names its blank.
 - A batch has one overlay for each of its blanks, in the same order, drawn from that blank's record.
-- Only tested: where on the page each line is drawn, the correction for shift and skew, the markup
-  that surrounds each drawing and gives it a sheet of its own, what proof sheets show, and the files
-  that `proof` writes.
+- Only tested: that each line is drawn in its own box, at the size and width that were chosen, and
+  corrected for shift and skew. So it's not proved that the ink is inside the box. Also only tested:
+  the font, the markup that gives each page a sheet of its own, what proof sheets show, and the
+  files that `proof` writes.
 
 **Blanks**
-- `print` gives blanks only to records that passed, and each of those ends up with one. No record
-  has two unspoiled blanks.
+- `print` gives blanks only to records that passed, and each of those ends up with one. No id has
+  two unspoiled blanks.
 - A batch's blanks go upward from `--first-blank`, and no unused one is skipped. Giving them out is
   refused only if that blank isn't unused, or there are too few.
 - Only blanks that were received are used, no blank's issue is ever replaced, and no spoil is
