@@ -28,7 +28,7 @@ SPEC.md is a brief, so these were decided here. The owner may want another answe
 10. **Should a date or a name have to be plausible?** 31/12/9999 and 1/1/0026 pass as dates of birth,
     and "-" passes as a required name. Dates could be limited to the past 150 years.
 11. **Should a printer's file say which paper it was measured on?** It doesn't. If the form's width
-    goes from 210 to 216 mm, the old measurements are accepted, and text lands up to 5 mm out.
+    goes from 210 to 216 mm, the old measurements are accepted, and text lands up to 6 mm out.
 12. **Should `print` say more about batches that may never have been printed?** If it's cut off after
     it saves the register, the next run says that those records already have blanks, and that
     there's nothing to print. Their pages are in batches/. It says the same if they've been deleted,
