@@ -3,7 +3,7 @@ import csv
 import server/scenarios {
   CommandResult, check_all_or_nothing, check_concurrent, read_file, run_command, write_file,
 }
-import ./samples { printed_lines }
+import ./samples { monospaced_widths_csv, printed_lines }
 
 const form_json: [u8] = embed "../example/form.json"
 const widths_csv: [u8] = embed "../example/widths.csv"
@@ -246,6 +246,76 @@ test "a register that's older than the batches is refused" with scenarios {
     write_file("o/register.json", backup)
     expect run_command(print_from(101))
       == refusal("register.json is missing or out of date: it doesn't have batch 1")
+  })
+}
+
+// Each box takes two lines, of 23 clusters as they are.
+const plain_form_json = """
+  \{"width_mm": 210, "height_mm": 297, "font": "Nikosh",
+   "lettering": \{"size_pt": 12, "min_size_pt": 9, "min_width_percent": 80,
+                 "line_spacing_percent": 120},
+   "boxes": [
+    \{"field": "born", "label": "born", "kind": "date", "script": "any", "note": "*",
+     "x_mm": 30, "y_mm": 40, "width_mm": 50, "height_mm": 11},
+    \{"field": "name", "label": "name", "kind": "name", "script": "any", "note": "*",
+     "x_mm": 30, "y_mm": 60, "width_mm": 50, "height_mm": 11},
+    \{"field": "father", "label": "father", "kind": "name", "script": "any", "note": "*",
+     "x_mm": 30, "y_mm": 80, "width_mm": 50, "height_mm": 11, "optional": true},
+    \{"field": "address", "label": "address", "kind": "address", "script": "any", "note": "*",
+     "x_mm": 30, "y_mm": 100, "width_mm": 50, "height_mm": 11}]}
+  """
+
+// An office with that form, blanks 101 to 200, and these records.
+fn with_plain_office(rows: Str, scene: fn()) {
+  with_office(() => {
+    write_file("o/form.json", plain_form_json)
+    write_file("o/widths.csv", monospaced_widths_csv("০১২৩৪৫৬৭৮৯"))
+    write_file("o/abbreviations.csv", "full,short\n")
+    write_file("records.csv", "id,born,name,father,address\n{rows}\n")
+    expect run_command("receive o 101 200").exit_code == 0
+    scene()
+  })
+}
+
+// Expects `proof` and `print` to refuse this row in the same words, and no blank to be used.
+fn expect_refused(row: Str, message: Str) {
+  with_plain_office(row, () => {
+    for command in ["proof o records.csv", print_from(101)] {
+      run = run_command(command)
+      expect run.exit_code == 1 and run.stderr == "certs: refused line 2, {message}\n"
+    }
+
+    expect register_rows() == ["101 200 unused"]
+  })
+}
+
+test "an id that a spreadsheet has rewritten gets no blank" with scenarios {
+  expect_refused(
+    "2.02627E+16,1/2/2020,Ali,,Dhaka",
+    "record 2.02627E+16: id: a spreadsheet has rewritten it, and digits are lost",
+  )
+}
+
+test "an id has as many digits as the form asks for" with scenarios {
+  rows = ["0012", "12", "'012", "০০১৩", "00014", "A015"].map(id => "{id},1/2/2020,Ali,,Dhaka")
+  with_plain_office(rows.join("\n"), () => {
+    write_file("o/form.json", plain_form_json.replace(`"font"`, `"id_digits": 4, "font"`))
+    expect run_command("proof o records.csv") == CommandResult {
+      exit_code: 1,
+      stdout: """
+        0012: fits as it is
+        0013: fits as it is
+        Wrote proof.html and proof-continuation.html in o
+
+        """,
+      stderr: """
+        certs: refused line 3, record 12: id: it has to be exactly 4 digits
+        certs: refused line 4, record '012: id: it has to be exactly 4 digits
+        certs: refused line 6, record 00014: id: it has to be exactly 4 digits
+        certs: refused line 7, record A015: id: it has to be exactly 4 digits
+
+        """,
+    }
   })
 }
 

@@ -15,7 +15,7 @@ pub fn monospaced(text: Str) -> List<Cluster> {
 pub fn shown(lines: [Line]) -> Text { lines.map(line => spelling(inked(line))).join("|") }
 
 // A table in which printable ASCII, and each cluster of `bengali`, is half an em wide.
-pub fn monospaced_widths(bengali: Str) -> Widths {
+pub fn monospaced_widths_csv(bengali: Str) -> Text {
   var known = Set.of(clusters.split(clusters.tidy(bengali)))
   for code in u8(' ')..=u8('~') { known.add("{Char(code)}") }
 
@@ -25,8 +25,10 @@ pub fn monospaced_widths(bengali: Str) -> Widths {
     file.write_row([if cluster == " " { "space" } else { cluster }, "500"])
   }
 
-  Widths.parse(file.take_text())
+  file.take_text()
 }
+
+pub fn monospaced_widths(bengali: Str) -> Widths { Widths.parse(monospaced_widths_csv(bengali)) }
 
 pub fn sample_widths() -> Widths { monospaced_widths("সংযুক্ত পাতা দেখুন লক্ষ্মী রানী ০১২৩৪৫৬৭৮৯") }
 
