@@ -1,6 +1,4 @@
-import ./samples {
-  check_sample, sample_certificate, sample_form_json, sample_header, sample_widths,
-}
+import ./samples { check_sample, sample_certificate, sample_form_json, sample_header }
 
 fn refusals(rows: Str) -> List<Text> {
   check_sample("{sample_header}{rows}").refused.map(refused => refused.message())
@@ -93,11 +91,8 @@ test "a row that ends before its id is refused" {
 
 // Gives the address's field and its column these names.
 fn passes_with(field: Str, column: Str) -> Bool {
-  widths = sample_widths()
   renamed = sample_form_json.replace(`"field": "address"`, "\"field\": {json.encode(field)}")
-  text = "id,name,name_bn,born,{column}\n1,Ali,,1/2/2026,Savar\n"
-  none_approved = Abbreviations.parse("full,short\n", widths)
-  check(text, Form.parse(renamed, widths), widths, none_approved).passed.size == 1
+  check_sample("id,name,name_bn,born,{column}\n1,Ali,,1/2/2026,Savar\n", renamed).passed.size == 1
 }
 
 // Bengali keyboards type antastha ya as the one character U+09DF, which NFC writes as two.
@@ -126,4 +121,34 @@ test "a field finds its column, however each is typed" (pieces: List<(Piece, Boo
   field = pieces.map(((piece, in_form, _)) => piece.typed(in_form)).join("")
   column = pieces.map(((piece, _, in_records)) => piece.typed(in_records)).join("")
   expect passes_with("x{field}", column: "x{column}")
+}
+
+table IdPiece | text: Str {
+  english     | "0"
+  bengali     | "৭"
+  arabic      | "٧"
+  exponent    | "E+"
+  lower_case  | "e+"
+  letter      | "E"
+  point       | "."
+}
+
+type IdPieces = List<IdPiece> where 1 <= it.size <= 5
+
+test "just the ids that have the right shape pass" (pieces: IdPieces) {
+  digits = each(0..=3)  // With 0, the form doesn't say.
+  setting = if digits == 0 { "" } else { "\"id_digits\": {digits}, " }
+  form_json = sample_form_json.replace(`"font"`, "{setting}\"font\"")
+
+  is_sound = if digits > 0 {
+    pieces.size == digits and pieces.all(piece => piece is :english | :bengali)
+  } else if pieces.find_last_where(piece => piece is not :english | :bengali | :arabic)
+      is some(at) {
+    pieces[at] is :letter | :point or at == pieces.size - 1
+  } else {
+    true
+  }
+
+  row = " {pieces.map(piece => piece.text).join("")} ,Ali,,1/2/2026,Savar"
+  expect check_sample(sample_header + row, form_json).passed.size == Int(is_sound)
 }

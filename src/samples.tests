@@ -53,9 +53,10 @@ pub fn sample_form() -> Form { Form.parse(sample_form_json, sample_widths()) }
 
 pub const sample_header = "id,name,name_bn,born,address\n"
 
-pub fn check_sample(text: Str) -> Checked {
+pub fn check_sample(text: Str, form_json: Str = sample_form_json) -> Checked {
   widths = sample_widths()
-  records.check(text, sample_form(), widths, Abbreviations.parse("full,short\nRoad,Rd\n", widths))
+  approved = Abbreviations.parse("full,short\nRoad,Rd\n", widths)
+  records.check(text, Form.parse(form_json, widths), widths, approved)
 }
 
 pub fn sample_certificate(row: Str) -> Certificate { check_sample(sample_header + row).passed[0] }
