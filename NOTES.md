@@ -22,9 +22,6 @@ SPEC.md is a brief, so these were decided here. The owner may want another answe
    A file that's cut off in its last cell prints "Dha" for "Dhaka". Two stray quotes in one column
    make the rows between them into one entry, which gets a blank. One stray quote refuses the whole
    file. The alternative is to require a final line break, and to refuse one inside a cell.
-9. **Do ids have a fixed shape?** Any text will do, so 0012, 12 and '12 are three records, and can
-   get three blanks. A 17-digit id that a spreadsheet has rounded, or written as 2.02627E+16, is
-   printed. The form could give the number of digits.
 10. **Should a date or a name have to be plausible?** 31/12/9999 and 1/1/0026 pass as dates of birth,
     and "-" passes as a required name. Dates could be limited to the past 150 years.
 11. **Should a printer's file say which paper it was measured on?** It doesn't. If the form's width
@@ -67,6 +64,8 @@ SPEC.md is a brief, so these were decided here. The owner may want another answe
 - A row of empty cells below the header is passed over, in any CSV file.
 - Ids ignore case and the script of their digits. Rows that share an id are all refused. The
   register and continuation sheets write an id in capitals and English digits, which need widths.
+- An id that ends in `E+` and digits is refused, in either case. Without `id_digits`, any other text
+  will do, so 0012 and 12 are two records. With it, English and Bengali digits may be mixed.
 - A Bengali box refuses English letters, and an English box refuses Bengali letters and digits.
 - A date is day, month and year, or year, month and day, with four digits in the year. It's printed
   as it was typed.

@@ -31,7 +31,7 @@ example/ has one of each file. Its widths are made up, and cover only its own re
 
 | File | What staff put in it |
 |-|-|
-| form.json | The paper, the font, the limits on `lettering`, and each box's usable area in mm from the top left. A box has a `kind` (name, address, date or text) and a `script` (bengali, english or any). It may be `optional`, and have its own `lettering`, and its own `note` for an entry that's continued. |
+| form.json | The paper, the font, the limits on `lettering`, and each box's usable area in mm from the top left. A box has a `kind` (name, address, date or text) and a `script` (bengali, english or any). It may be `optional`, and have its own `lettering`, and its own `note` for an entry that's continued. If the form gives `id_digits`, from 1 to 30, each id has to be exactly that many English or Bengali digits. |
 | widths.csv | Each letter cluster's width, in thousandths of the type size. `space` stands for a space. `proof` names any that are missing. |
 | abbreviations.csv | The approved abbreviations for addresses. It may have just its header. |
 | printers/NAME.json | Where the test page's four crosses landed, in mm from the left and top edges, and optionally `unprintable_mm`. `test-page --printer NAME` shows whether the correction works. Measure again if the paper's size changes. |

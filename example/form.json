@@ -2,6 +2,7 @@
   "width_mm": 210,
   "height_mm": 297,
   "font": "Nikosh",
+  "id_digits": 17,
   "lettering": {"size_pt": 12, "min_size_pt": 9, "min_width_percent": 80, "line_spacing_percent": 140},
   "boxes": [
     {"field": "id", "label": "Registration number", "kind": "text", "script": "english",

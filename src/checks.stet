@@ -1,8 +1,8 @@
-// The checks on a single entry, and the spelling that ids are compared by.
+// The checks on a single id or entry, and the spelling that ids are compared by.
 import time
 import unicode
 import ./clusters
-import ./form { FormBox, Script }
+import ./form { FormBox, IdDigits, Script }
 
 fn with_ascii_digits(text: Str) -> Text {
   var converted = ""
@@ -19,6 +19,29 @@ fn with_ascii_digits(text: Str) -> Text {
 
 // Without this, "b-১২" and "B-12" could each get a blank.
 pub fn canonical_id(typed: Str) -> Text { with_ascii_digits(clusters.tidy(typed)).upper_ascii() }
+
+// A spreadsheet takes a long id for a number, and writes it as 2.02627E+16.
+fn ends_in_exponent(id: Str) -> Bool {
+  (before, some(power)) = id.cut_last('+') else return false
+  before.ends_with("E") and not power.is_empty() and power.bytes.all(byte => byte.is_digit())
+}
+
+fn is_digits(text: Str, count: IdDigits) -> Bool {
+  text.char_count() == count and text.char_list().all(char => char is '0'..='9' | '০'..='৯')
+}
+
+// Says why this can't be a record's id, or returns none if it can.
+pub fn id_fault(typed: Str, digits: IdDigits?) -> Text? {
+  if ends_in_exponent(canonical_id(typed)) {
+    return "a spreadsheet has rewritten it, and digits are lost"
+  }
+
+  if digits is some(count) and not is_digits(clusters.tidy(typed), count) {
+    return "it has to be exactly {count.with_noun("digit", "digits")}"
+  }
+
+  none
+}
 
 // Accepts 31/12/2026, 31-12-2026, 31.12.2026 and 2026-12-31, in either script's digits.
 fn read_date(text: Str) -> time.Date? {

@@ -39,12 +39,15 @@ pub type FormBox {
   // The note that stands in for a continued entry obeys the same limits as an entry.
   claim is_inside(@note, @area) and is_allowed(@note, @lettering)
 
-pub data Form { paper: Paper, font: Text, boxes: List<Frozen<FormBox>> }
+pub type IdDigits = Int where 1 <= it <= 30
+
+pub data Form { paper: Paper, font: Text, id_digits: IdDigits?, boxes: List<Frozen<FormBox>> }
 
 data FormFile {
   width_mm: PaperSide,
   height_mm: PaperSide,
   font: Text,
+  id_digits: IdDigits?,
   lettering: Lettering,
   boxes: List<BoxInFile>,
 } where not boxes.is_empty(), "a form needs at least one box"
@@ -151,5 +154,6 @@ pub fn Form.parse(text: Str, widths: Widths) -> Form {
     boxes.push(Frozen.of(box))
   }
 
-  Form { paper: Paper { width: file.width_mm, height: file.height_mm }, font: file.font, boxes }
+  paper = Paper { width: file.width_mm, height: file.height_mm }
+  Form { paper, font: file.font, id_digits: file.id_digits, boxes }
 }

@@ -33,3 +33,9 @@ test "a faulty form is refused" {
   expect problem_with(`"min_size_pt": 10`, `"min_size_pt": 13`).contains("above size_pt")
   expect problem_with("optional", "optinal").contains("optinal")
 }
+
+test "an id may be given 1 to 30 digits" {
+  digits = each(0, 1, 30, 31)
+  problem = problem_with(`"font"`, "\"id_digits\": {digits}, \"font\"")
+  expect (problem == "none") == (1 <= digits <= 30)
+}

@@ -112,9 +112,9 @@ fn Sheet.of(lines: [Line], form: Form) -> Sheet {
   Sheet { header, columns, rows }
 }
 
-// What the row has in the column that's named for this box.
-spec fn Sheet.cell(self, row: Row, box: FormBox) -> Str {
-  row.cells.get(@columns.get(box.field) else -1) else ""
+// What the row has in the column that's named for this field.
+spec fn Sheet.cell(self, row: Row, field: Str) -> Str {
+  row.cells.get(@columns.get(field) else -1) else ""
 }
 
 spec fn can_measure(text: Str, widths: Widths) -> Bool {
@@ -134,9 +134,10 @@ spec fn can_fill(cell: Str, box: FormBox, widths: Widths) -> Bool {
 spec fn Sheet.is_sound(self, row: Row, form: Form, widths: Widths) -> Bool {
   row.cells.size == @header.size
     and not row.id.is_empty()
+    and checks.id_fault(@cell(row, "id"), form.id_digits) is none
     and @rows.count(other => other.id == row.id) <= 1
     and can_measure(row.id, widths)
-    and every box in form.boxes { can_fill(@cell(row, box), box, widths) }
+    and every box in form.boxes { can_fill(@cell(row, box.field), box, widths) }
 }
 
 // The certificate has the row's id, and each of the form's boxes has all of the row's own cell.
@@ -145,7 +146,7 @@ spec fn Sheet.became(self, row: Row, form: Form, widths: Widths, certificate: Ce
     and is_measure_of(certificate.measured_id, row.id, widths)
     and certificate.entries.size == form.boxes.size
     and every at, entry in certificate.entries {
-      entry.box == form.boxes[at] and is_measure_of(entry.text, @cell(row, entry.box), widths)
+      entry.box == form.boxes[at] and is_measure_of(entry.text, @cell(row, entry.box.field), widths)
     }
 }
 
@@ -176,8 +177,12 @@ fn Sheet.certificate(
 
   if row.id.is_empty() {
     faults.push("id: it's empty")
-  } else if is_repeated {
-    faults.push("id: another row has it too")
+  } else {
+    if checks.id_fault(row.cells[@columns["id"]], form.id_digits) is some(fault) {
+      faults.push("id: {fault}")
+    }
+
+    if is_repeated { faults.push("id: another row has it too") }
   }
 
   measured_id = widths.measure(row.id) catch e {
@@ -189,10 +194,11 @@ fn Sheet.certificate(
   for at, box in form.boxes {
     invariant faults.is_empty()
       == (id_is_sound
-        and every done in form.boxes[..at] { can_fill(@cell(row, done), done, widths) })
+        and every done in form.boxes[..at] { can_fill(@cell(row, done.field), done, widths) })
     invariant if faults.is_empty() {
       entries.size == at and every i, entry in entries {
-        entry.box == form.boxes[i] and is_measure_of(entry.text, @cell(row, entry.box), widths)
+        entry.box == form.boxes[i]
+          and is_measure_of(entry.text, @cell(row, entry.box.field), widths)
       }
     }
 

@@ -8,7 +8,7 @@ records() {
   awk -v first="$1" -v last="$2" '
     NR == 1 { print; next }
     { sub(/^[0-9]+/, ""); rest[NR - 2] = $0 }
-    END { for (id = first; id <= last; id++) print id rest[id % 3] }
+    END { for (id = first; id <= last; id++) printf "2026%013d%s\n", id, rest[id % 3] }
   ' office/records.csv
 }
 
@@ -22,10 +22,10 @@ wait $!
 
 "$PROGRAM" register office > register.csv 2> totals
 grep -q ' 5000 issued, 0 spoiled' totals
-[ "$(grep ',issued,[0-9]' register.csv | cut -d, -f4 | sort -u | wc -l)" -eq 5000 ]
+[ "$(grep ',"issued",' register.csv | cut -d, -f4 | sort -u | wc -l)" -eq 5000 ]
 [ "$(cat office/batches/*/overlays.html | grep -c '<svg')" -eq 5000 ]
 
 words=$(yes Karim | head -n 100000 | tr '\n' ' ')
-{ head -n 1 early.csv; echo "9999,1/1/2026,আলী,Ali,$words,,ঢাকা,Dhaka"; } > long.csv
+{ head -n 1 early.csv; echo "20260000000009999,1/1/2026,আলী,Ali,$words,,ঢাকা,Dhaka"; } > long.csv
 "$PROGRAM" print office long.csv --printer front-desk --first-blank 20001 > out
 [ "$(grep -o Karim office/batches/3/continuation.html | wc -l)" -eq 100000 ]
