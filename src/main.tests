@@ -319,6 +319,11 @@ test "an id has as many digits as the form asks for" with scenarios {
   })
 }
 
+test "a date before 1900 or in the future gets no blank" with scenarios {
+  expect_refused("2,31/12/1899,Ali,,Dhaka", "record 2: born: it's before 1900")
+  expect_refused("3,14/11/2062,Ali,,Dhaka", "record 3: born: it's after today")
+}
+
 table Writer | arguments: Str {
   print_low  | "print o records.csv --printer desk --first-blank 101"
   print_high | "print o records.csv --printer desk --first-blank 103"
