@@ -1,8 +1,10 @@
 // These tests run the real main on a simulated machine, with the example office in o/.
 import csv
 import server/scenarios {
-  CommandResult, check_all_or_nothing, check_concurrent, read_file, run_command, write_file,
+  CommandResult, check_all_or_nothing, check_concurrent, move_clock, read_file, run_command,
+  write_file,
 }
+import time
 import ./samples { monospaced_widths_csv, printed_lines }
 
 const form_json: [u8] = embed "../example/form.json"
@@ -322,6 +324,27 @@ test "an id has as many digits as the form asks for" with scenarios {
 test "a date before 1900 or in the future gets no blank" with scenarios {
   expect_refused("2,31/12/1899,Ali,,Dhaka", "record 2: born: it's before 1900")
   expect_refused("3,14/11/2062,Ali,,Dhaka", "record 3: born: it's after today")
+}
+
+fn days_after(date: time.Date, days: Int) -> time.Date {
+  date.plus_days(days) else panic("it's far from the calendar's ends")
+}
+
+test "just the dates from 1900 to today in Bangladesh pass" (days_on: u16, drawn: time.Date)
+    with scenarios {
+  // A test's clock starts at 09:00 UTC on 1 March 2027, which is nine hours before midnight there.
+  (later, midnights) = each((0h, 0), (8h + 59m, 0), (9h, 1), (15h, 1))
+  today = days_after(time.Date { year: 2027, month: 3, day: 1 }, Int(days_on) + midnights)
+  earliest = time.Date { year: 1900, month: 1, day: 1 }
+  dates = [days_after(earliest, -1), earliest, today, days_after(today, 1), drawn]
+  rows = List.filled_by(dates.size, at => "{at},{dates[at]},Ali,,Dhaka")
+  with_plain_office(rows.join("\n"), () => {
+    move_clock(24h * Int(days_on) + later)
+    report = run_command("proof o records.csv").stdout
+    for at, date in dates {
+      expect report.contains("{at}: fits as it is") == (earliest <= date <= today)
+    }
+  })
 }
 
 table Writer | arguments: Str {
