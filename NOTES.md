@@ -68,7 +68,7 @@ SPEC.md is a brief, so these were decided here. The owner may want another answe
   will do, so 0012 and 12 are two records. With it, English and Bengali digits may be mixed.
 - A Bengali box refuses English letters, and an English box refuses Bengali letters and digits.
 - A date is day, month and year, or year, month and day, with four digits in the year. It's printed
-  as it was typed.
+  as it was typed. It has to be from 1900 to today in Bangladesh (UTC+6), by the computer's clock.
 - A record that has a good blank is passed over, or refused if its entries have changed since.
 - Blanks are given out upward from `--first-blank`, which has to be unused. Used and spoiled ones
   are passed over. If there are too few for the batch, none is used.

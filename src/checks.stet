@@ -53,18 +53,28 @@ fn read_date(text: Str) -> time.Date? {
   time.Date.of(try year.parse_digits(10), try month.parse_digits(10), try day.parse_digits(10))
 }
 
+// Bangladesh keeps UTC+6 all year.
+pub fn date_in_bangladesh(now: Moment) -> time.Date { time.date(now + 6h) }
+
+fn date_fault(text: Str, today: time.Date) -> Text? {
+  date = read_date(text) else return "it isn't a date such as 31/12/2026"
+  if date.year < 1900 { return "it's before 1900" }
+  if date > today { return "it's after today" }
+  none
+}
+
 fn has_script(text: Str, script: unicode.Script) -> Bool {
   text.char_list().any(char => unicode.script(char) == script)
 }
 
 // Says why this tidy text can't go in the box, or returns none if it can.
-pub fn fault(text: Str, box: FormBox) -> Text? {
+pub fn fault(text: Str, box: FormBox, today: time.Date) -> Text? {
   if text.is_empty() {
     return if box.is_optional { none } else { "it's empty" }
   }
 
   if box.script is :bengali and has_script(text, :latin) { return "it has English letters" }
   if box.script is :english and has_script(text, :bengali) { return "it has Bengali characters" }
-  if box.kind is :date and read_date(text) is none { return "it isn't a date such as 31/12/2026" }
+  if box.kind is :date { return date_fault(text, today) }
   none
 }

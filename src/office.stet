@@ -1,6 +1,7 @@
 // Reads the files that staff supply.
 import io
 import ./abbreviations { Abbreviations }
+import ./checks
 import ./form { Form }
 import ./printer { Transform }
 import ./problem { Problem }
@@ -40,7 +41,9 @@ pub fn Office.correction(self, printer_name: Str) -> Transform {
 }
 
 pub fn Office.check_records(self, file: Path) -> Checked {
-  records.check(io.read_text(file), @form, @widths, @abbreviations) catch Problem(problem) {
+  text = io.read_text(file)
+  today = checks.date_in_bangladesh(Clock.now())
+  records.check(text, @form, @widths, @abbreviations, today) catch Problem(problem) {
     fail in_file("the records", problem)
   }
 }

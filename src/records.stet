@@ -3,6 +3,7 @@ import codec
 import csv
 import json
 import sha256
+import time
 import ./abbreviations { Abbreviations }
 import ./checks
 import ./clusters
@@ -127,17 +128,17 @@ spec fn is_measure_of(measured: [Cluster], text: Str, widths: Widths) -> Bool {
     and widths.gives(clusters.split(clusters.tidy(text)), measured)
 }
 
-spec fn can_fill(cell: Str, box: FormBox, widths: Widths) -> Bool {
-  checks.fault(clusters.tidy(cell), box) is none and can_measure(cell, widths)
+spec fn can_fill(cell: Str, box: FormBox, widths: Widths, today: time.Date) -> Bool {
+  checks.fault(clusters.tidy(cell), box, today) is none and can_measure(cell, widths)
 }
 
-spec fn Sheet.is_sound(self, row: Row, form: Form, widths: Widths) -> Bool {
+spec fn Sheet.is_sound(self, row: Row, form: Form, widths: Widths, today: time.Date) -> Bool {
   row.cells.size == @header.size
     and not row.id.is_empty()
     and checks.id_fault(@cell(row, "id"), form.id_digits) is none
     and @rows.count(other => other.id == row.id) <= 1
     and can_measure(row.id, widths)
-    and every box in form.boxes { can_fill(@cell(row, box.field), box, widths) }
+    and every box in form.boxes { can_fill(@cell(row, box.field), box, widths, today) }
 }
 
 // The certificate has the row's id, and each of the form's boxes has all of the row's own cell.
@@ -158,9 +159,10 @@ fn Sheet.certificate(
   form: Form,
   widths: Widths,
   abbreviations: Abbreviations,
+  today: time.Date,
 ) -> Certificate {
   proved require is_repeated == (@rows.count(other => other.id == row.id) > 1)
-  claim succeeds == @is_sound(row, form, widths)
+  claim succeeds == @is_sound(row, form, widths, today)
   claim if succeeds { @became(row, form, widths, result) }
   claim if fails refused {
     refused.line == row.line and refused.record == row.id and not refused.faults.is_empty()
@@ -193,8 +195,10 @@ fn Sheet.certificate(
   spec id_is_sound = faults.is_empty()
   for at, box in form.boxes {
     invariant faults.is_empty()
-      == (id_is_sound
-        and every done in form.boxes[..at] { can_fill(@cell(row, done.field), done, widths) })
+      == (id_is_sound and every done in form.boxes[..at] {
+        can_fill(@cell(row, done.field), done, widths, today)
+      })
+
     invariant if faults.is_empty() {
       entries.size == at and every i, entry in entries {
         entry.box == form.boxes[i]
@@ -203,7 +207,7 @@ fn Sheet.certificate(
     }
 
     cell = row.cells[@columns[box.field]]
-    if checks.fault(clusters.tidy(cell), box) is some(fault) {
+    if checks.fault(clusters.tidy(cell), box, today) is some(fault) {
       faults.push("{box.field}: {fault}")
       continue
     }
@@ -221,10 +225,16 @@ fn Sheet.certificate(
 }
 
 // Rows that share an id all fail, since there's no telling which is right.
-fn Sheet.check(self, form: Form, widths: Widths, abbreviations: Abbreviations) -> Checked {
+fn Sheet.check(
+  self,
+  form: Form,
+  widths: Widths,
+  abbreviations: Abbreviations,
+  today: time.Date,
+) -> Checked {
   // Each sound row is passed, and each other row is refused, once and in order.
-  spec sound = @rows.filter(row => @is_sound(row, form, widths))
-  spec unsound = @rows.filter(row => not @is_sound(row, form, widths))
+  spec sound = @rows.filter(row => @is_sound(row, form, widths, today))
+  spec unsound = @rows.filter(row => not @is_sound(row, form, widths, today))
   claim result.passed.size == sound.size
     and every at, row in sound { @became(row, form, widths, result.passed[at]) }
   claim result.refused.map(refused => refused.line) == unsound.map(row => row.line)
@@ -244,15 +254,15 @@ fn Sheet.check(self, form: Form, widths: Widths, abbreviations: Abbreviations) -
   }
 
   for at, row in @rows {
-    spec passed = @rows[..at].filter(done => @is_sound(done, form, widths))
+    spec passed = @rows[..at].filter(done => @is_sound(done, form, widths, today))
 
     invariant checked.passed.size == passed.size
       and every i, done in passed { @became(done, form, widths, checked.passed[i]) }
     invariant checked.refused.map(refused => refused.line)
-      == @rows[..at].filter(done => not @is_sound(done, form, widths)).map(done => done.line)
+      == @rows[..at].filter(done => not @is_sound(done, form, widths, today)).map(done => done.line)
 
     is_repeated = rows_with_id[row.id] > 1
-    certificate = @certificate(row, is_repeated, form, widths, abbreviations) catch refused {
+    certificate = @certificate(row, is_repeated, form, widths, abbreviations, today) catch refused {
       checked.refused.push(refused)
       continue
     }
@@ -263,11 +273,17 @@ fn Sheet.check(self, form: Form, widths: Widths, abbreviations: Abbreviations) -
   checked
 }
 
-pub fn check(text: Str, form: Form, widths: Widths, abbreviations: Abbreviations) -> Checked {
+pub fn check(
+  text: Str,
+  form: Form,
+  widths: Widths,
+  abbreviations: Abbreviations,
+  today: time.Date,
+) -> Checked {
   claim if succeeds {
-    result == Sheet.of(read_lines(text), form).check(form, widths, abbreviations)
+    result == Sheet.of(read_lines(text), form).check(form, widths, abbreviations, today)
   }
 
   lines = read_lines(text) catch e { fail Problem { message: "{e}" } }
-  Sheet.of(lines, form).check(form, widths, abbreviations)
+  Sheet.of(lines, form).check(form, widths, abbreviations, today)
 }

@@ -1,5 +1,6 @@
 // Helpers that the tests of several modules share.
 import csv
+import time
 import ./abbreviations { Abbreviations }
 import ./clusters
 import ./form { Form }
@@ -56,7 +57,8 @@ pub const sample_header = "id,name,name_bn,born,address\n"
 pub fn check_sample(text: Str, form_json: Str = sample_form_json) -> Checked {
   widths = sample_widths()
   approved = Abbreviations.parse("full,short\nRoad,Rd\n", widths)
-  records.check(text, Form.parse(form_json, widths), widths, approved)
+  today = time.Date { year: 2027, month: 1, day: 9 }
+  records.check(text, Form.parse(form_json, widths), widths, approved, today)
 }
 
 pub fn sample_certificate(row: Str) -> Certificate { check_sample(sample_header + row).passed[0] }
