@@ -347,6 +347,14 @@ test "just the dates from 1900 to today in Bangladesh pass" (days_on: u16, drawn
   })
 }
 
+test "a name or an address with no letter gets no blank" with scenarios {
+  expect_refused("4,1/2/2020,???? ???,,Dhaka", "record 4: name: it has no letters")
+  expect_refused("4,1/2/2020,12345,,Dhaka", "record 4: name: it has no letters")
+  expect_refused("5,1/2/2020,-,,Dhaka", "record 5: name: it has no letters")
+  expect_refused("6,1/2/2020,Ali,???,Dhaka", "record 6: father: it has no letters")
+  expect_refused("7,1/2/2020,Ali,,1207", "record 7: address: it has no letters")
+}
+
 table Writer | arguments: Str {
   print_low  | "print o records.csv --printer desk --first-blank 101"
   print_high | "print o records.csv --printer desk --first-blank 103"
