@@ -4,6 +4,7 @@ import csv
 import json
 import sha256
 import time
+import unicode
 import ./abbreviations { Abbreviations }
 import ./checks
 import ./clusters
@@ -21,6 +22,15 @@ pub type Certificate {
   // No blank is spent on a record with no id, or with a required box left empty.
   claim not @record.is_empty()
   claim every entry in @entries { entry.box.is_optional or not entry.text.is_empty() }
+  // Nor on a name or an address that has no letter, unless it's optional and was left out.
+  claim every entry in @entries {
+    if entry.box.kind is :name | :address { is_legible(spelling(entry.text), entry.box) }
+  }
+
+spec fn is_legible(text: Str, box: FormBox) -> Bool {
+  text.char_list().any(char => unicode.is_letter(char))
+    or (box.is_optional and (text == "" or text == "-"))
+}
 
 // Tells a record that was printed before from a different one with the same id, without keeping
 // anybody's details in the register.

@@ -62,25 +62,40 @@ test "a fingerprint changes with any one entry, and is still the one that regist
   expect sample_certificate(row.replace(entry, correction)).fingerprint() != printed
 }
 
-table Cell       | text: Str  | has_latin: Bool | has_bengali: Bool | is_measured: Bool {
-  empty          | " "        | false           | false             | true
-  english        | "Md  Ali"  | true            | false             | true
-  bengali        | "রানী"     | false           | true              | true
-  mixed          | "Ali রানী" | true            | true              | true
-  digits         | "12"       | false           | false             | true
-  bengali_digits | "১২"       | false           | true              | true
-  unmeasured     | "আলী"      | false           | true              | false
+table Cell | text: Str | has_latin: Bool | has_bengali: Bool | has_letter: Bool
+    | is_measured: Bool {
+  empty          | " "        | false | false | false | true
+  english        | "Md  Ali"  | true  | false | true  | true
+  bengali        | "রানী"     | false | true  | true  | true
+  mixed          | "Ali রানী" | true  | true  | true  | true
+  digits         | "12"       | false | false | false | true
+  bengali_digits | "১২"       | false | true  | false | true
+  unmeasured     | "আলী"      | false | true  | true  | false
+  dash           | " - "      | false | false | false | true
+  dashes         | "--"       | false | false | false | true
+  vowel_sign     | "\u{9be}"  | false | true  | false | true
 }
 
 test "each box takes just the cells that the rules allow" {
-  (name, name_bn, address) = (each(Cell.all), each(Cell.all), each(Cell.empty, :mixed, :unmeasured))
-  is_sound = name is not :empty
+  (name, name_bn, address) = (each(Cell.all), each(Cell.all), each(Cell.all))
+  is_sound = name.has_letter
     and not name.has_bengali
+    and (name_bn.has_letter or name_bn is :empty | :dash)
     and not name_bn.has_latin
     and name_bn.is_measured
-    and address is :mixed
+    and address.has_letter
+    and address.is_measured
   checked = check_sample("{sample_header}1,{name.text},{name_bn.text},1/2/2026,{address.text}\n")
   expect (checked.passed.size, checked.refused.size) == if is_sound { (1, 0) } else { (0, 1) }
+}
+
+test "other text needs no letter, and an optional date can't be a dash" {
+  as_text = sample_form_json.replace(`"kind": "address"`, `"kind": "text"`)
+  expect check_sample("{sample_header}1,Ali,,1/2/2026,1207", as_text).passed.size == 1
+
+  optional = sample_form_json.replace(`"kind": "date"`, `"kind": "date", "optional": true`)
+  checked = check_sample("{sample_header}1,Ali,,,Savar\n2,Ali,,-,Savar", optional)
+  expect checked.passed.map(certificate => certificate.record) == ["1"]
 }
 
 test "a row that ends before its id is refused" {

@@ -31,7 +31,9 @@ pub fn monospaced_widths_csv(bengali: Str) -> Text {
 
 pub fn monospaced_widths(bengali: Str) -> Widths { Widths.parse(monospaced_widths_csv(bengali)) }
 
-pub fn sample_widths() -> Widths { monospaced_widths("সংযুক্ত পাতা দেখুন লক্ষ্মী রানী ০১২৩৪৫৬৭৮৯") }
+pub fn sample_widths() -> Widths {
+  monospaced_widths("সংযুক্ত পাতা দেখুন লক্ষ্মী রানী \u{9be} ০১২৩৪৫৬৭৮৯")
+}
 
 // Each box takes 12 clusters on a line as they are, and 18 at the limits. The address has two
 // lines.
