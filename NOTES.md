@@ -22,8 +22,6 @@ SPEC.md is a brief, so these were decided here. The owner may want another answe
    A file that's cut off in its last cell prints "Dha" for "Dhaka". Two stray quotes in one column
    make the rows between them into one entry, which gets a blank. One stray quote refuses the whole
    file. The alternative is to require a final line break, and to refuse one inside a cell.
-10. **Should a date or a name have to be plausible?** 31/12/9999 and 1/1/0026 pass as dates of birth,
-    and "-" passes as a required name. Dates could be limited to the past 150 years.
 11. **Should a printer's file say which paper it was measured on?** It doesn't. If the form's width
     goes from 210 to 216 mm, the old measurements are accepted, and text lands up to 6 mm out.
 12. **Should `print` say more about batches that may never have been printed?** If it's cut off after
@@ -67,6 +65,8 @@ SPEC.md is a brief, so these were decided here. The owner may want another answe
 - An id that ends in `E+` and digits is refused, in either case. Without `id_digits`, any other text
   will do, so 0012 and 12 are two records. With it, English and Bengali digits may be mixed.
 - A Bengali box refuses English letters, and an English box refuses Bengali letters and digits.
+- A name or an address needs a letter, and a vowel sign alone isn't one. An optional one may be just
+  `-`, which is printed. An optional date may be empty, but not `-`.
 - A date is day, month and year, or year, month and day, with four digits in the year. It's printed
   as it was typed. It has to be from 1900 to today in Bangladesh (UTC+6), by the computer's clock.
 - A record that has a good blank is passed over, or refused if its entries have changed since.

@@ -67,8 +67,21 @@ fn has_script(text: Str, script: unicode.Script) -> Bool {
   text.char_list().any(char => unicode.script(char) == script)
 }
 
+// A vowel sign is a mark to Unicode, and not a letter.
+fn has_letter(text: Str) -> Bool { text.char_list().any(char => unicode.is_letter(char)) }
+
+// A name or an address has a letter, unless it's optional and was left out.
+pub spec fn is_legible(text: [u8], box: FormBox) -> Bool {
+  opaque
+  box.kind is not :name | :address
+    or (box.is_optional and (text == "" or text == "-"))
+    or any char: Char { unicode.is_letter(char) and utf8_chars(text).has(Int(char)) }
+}
+
 // Says why this tidy text can't go in the box, or returns none if it can.
 pub fn fault(text: Str, box: FormBox, today: time.Date) -> Text? {
+  claim if result is none { is_legible(text, box) }
+
   if text.is_empty() {
     return if box.is_optional { none } else { "it's empty" }
   }
@@ -76,5 +89,9 @@ pub fn fault(text: Str, box: FormBox, today: time.Date) -> Text? {
   if box.script is :bengali and has_script(text, :latin) { return "it has English letters" }
   if box.script is :english and has_script(text, :bengali) { return "it has Bengali characters" }
   if box.kind is :date { return date_fault(text, today) }
+  if box.kind is :name | :address and not has_letter(text) {
+    return if box.is_optional and text == "-" { none } else { "it has no letters" }
+  }
+
   none
 }

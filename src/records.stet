@@ -4,7 +4,6 @@ import csv
 import json
 import sha256
 import time
-import unicode
 import ./abbreviations { Abbreviations }
 import ./checks
 import ./clusters
@@ -23,14 +22,7 @@ pub type Certificate {
   claim not @record.is_empty()
   claim every entry in @entries { entry.box.is_optional or not entry.text.is_empty() }
   // Nor on a name or an address that has no letter, unless it's optional and was left out.
-  claim every entry in @entries {
-    if entry.box.kind is :name | :address { is_legible(spelling(entry.text), entry.box) }
-  }
-
-spec fn is_legible(text: Str, box: FormBox) -> Bool {
-  text.char_list().any(char => unicode.is_letter(char))
-    or (box.is_optional and (text == "" or text == "-"))
-}
+  claim every entry in @entries { checks.is_legible(letters(entry.text), entry.box) }
 
 // Tells a record that was printed before from a different one with the same id, without keeping
 // anybody's details in the register.
