@@ -355,6 +355,41 @@ test "a name or an address with no letter gets no blank" with scenarios {
   expect_refused("7,1/2/2020,Ali,,1207", "record 7: address: it has no letters")
 }
 
+test "rows that stray quotes have merged get no blank" with scenarios {
+  expect_refused(
+    "8,1/2/2020,Ali,,\"Savar\n9,1/2/2020,Rina,,Dhaka\"",
+    "record 8: stray quotes seem to have merged it with the next row",
+  )
+}
+
+test "garbled records don't hold up the sound ones" with scenarios {
+  rows = """
+    1,1/1/1900,Ali,-,Dhaka
+    2,31/12/1899,Ali,,Dhaka
+    3,14/11/2062,Ali,,Dhaka
+    4,1/2/2020,???? ???,,Dhaka
+    5,1/2/2020,-,,Dhaka
+    6,1/2/2020,Ali,???,Dhaka
+    7,1/2/2020,Ali,,1207
+    2.02627E+16,1/2/2020,Ali,,Dhaka
+    8,1/2/2020,Ali,,"Savar
+    9,1/2/2020,Rina,,Dhaka"
+    10,1/2/2020,Ali,,"House 1, Road 2,
+    Savar, Dhaka"
+    """
+  with_plain_office(rows, () => {
+    run = run_command(print_from(101))
+    expect run.stdout == """
+      1: blank 101, fits as it is
+      10: blank 102, fits as it is
+      Wrote o/batches/1, for 2 blanks
+
+      """
+    expect run.exit_code == 1 and run.stderr.lines().size == 8
+    expect run.stderr.contains("2.02627E+16")
+  })
+}
+
 table Writer | arguments: Str {
   print_low  | "print o records.csv --printer desk --first-blank 101"
   print_high | "print o records.csv --printer desk --first-blank 103"
