@@ -136,6 +136,9 @@ spec fn can_fill(cell: Str, box: FormBox, widths: Widths, today: time.Date) -> B
 
 spec fn Sheet.is_sound(self, row: Row, form: Form, widths: Widths, today: time.Date) -> Bool {
   row.cells.size == @header.size
+    and (every cell in row.cells {
+      not (cell.has('\n') or cell.has('\r')) or cell.count(",") < @header.size - 1
+    })
     and not row.id.is_empty()
     and checks.id_fault(@cell(row, "id"), form.id_digits) is none
     and @rows.count(other => other.id == row.id) <= 1

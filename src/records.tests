@@ -167,3 +167,22 @@ test "just the ids that have the right shape pass" (pieces: IdPieces) {
   row = " {pieces.map(piece => piece.text).join("")} ,Ali,,1/2/2026,Savar"
   expect check_sample(sample_header + row, form_json).passed.size == Int(is_sound)
 }
+
+test "stray quotes in any column spoil just the rows between them" {
+  (column, first, span, line_end) = (each(0..6), each(0..3), each(1, 2), each("\n", "\r\n"))
+  var rows = List.filled_by(5, id => ["{id}", "Ali", "", "1/2/2026", "Savar", "a remark"])
+  rows[first][column] = "\"{rows[first][column]}"
+  rows[first + span][column].add("\"")
+  lines = ["id,name,name_bn,born,address,remarks"] + rows.map(row => row.join(","))
+  checked = check_sample(lines.join(line_end))
+  expect checked.refused.map(refused => refused.line) == [first + 2]
+  expect checked.passed.map(certificate => certificate.record)
+    == [0, 1, 2, 3, 4].filter(id => id < first or id > first + span).map(id => "{id}")
+}
+
+test "a cell may have a line break, or a row's worth of commas, but not both" {
+  (commas, gap) = (each(0..=5), each(" ", "\n", "\r\n", "\r"))
+  address = "Savar{", Dhaka".repeat(commas)}{gap}1340"
+  checked = check_sample("{sample_header}1,\"Md,{gap}Ali\",,1/2/2026,\"{address}\"")
+  expect checked.passed.size == Int(gap == " " or commas < 4)
+}
