@@ -6,9 +6,6 @@ SPEC.md is a brief, so these were decided here. The owner may want another answe
 1. **What happens to a record whose blank is spoiled?** "Exactly one numbered blank" is read as one
    *good* blank. The spoiled one stays in the register with the record's id and the reason, and the
    record may then be given another.
-2. **Which checks must a record pass?** It needs an id that no other row has, every required entry,
-   the script that each box asks for, real dates, and a width for every letter cluster. One bad
-   record doesn't hold up the others.
 3. **Shrink first, or abbreviate first?** An address is printed in full if it fits at any allowed
    size. Abbreviations come after that.
 4. **May a word be split?** Only one that is wider than its box at the minimum size and width,
@@ -18,10 +15,6 @@ SPEC.md is a brief, so these were decided here. The owner may want another answe
 6. **Should a mistyped `receive` or `spoil` be reversible?** Nothing in the register can be undone.
 7. **Is English enough for the heading and signature line of a continuation sheet?** They are fixed.
    The labels and entries on it come from the form and the record.
-8. **Should a damaged-looking records file be refused?** Anything that's valid CSV is taken as it is.
-   A file that's cut off in its last cell prints "Dha" for "Dhaka". Two stray quotes in one column
-   make the rows between them into one entry, which gets a blank. One stray quote refuses the whole
-   file. The alternative is to require a final line break, and to refuse one inside a cell.
 11. **Should a printer's file say which paper it was measured on?** It doesn't. If the form's width
     goes from 210 to 216 mm, the old measurements are accepted, and text lands up to 6 mm out.
 12. **Should `print` say more about batches that may never have been printed?** If it's cut off after
@@ -51,6 +44,11 @@ SPEC.md is a brief, so these were decided here. The owner may want another answe
 7. Text lands on its box, whatever shift and skew the printer's test page showed.
 
 ## Other rules
+- A record needs an id, every required entry, real dates and a width for every letter cluster. One
+  that's refused doesn't hold up the others.
+- A row is refused if any cell has both a line break and as many commas as separate the header's
+  columns, or more, since two stray quotes have probably merged rows. One stray quote refuses the
+  whole file.
 - Text is condensed before it's shrunk. The largest size that fits wins, in steps of 0.5 pt, and is
   condensed no more than it needs. Lines are left-aligned, and centered from top to bottom.
 - If an address is abbreviated, every approved abbreviation that saves room is used. They match

@@ -45,12 +45,15 @@ the widths and the abbreviations as the program has read them: reading those fil
 
 **Records**
 - Every row of a records file that can be read, unless it's blank, is either passed or refused,
-  once. It's passed just when it has the right number of cells, an id that no other row has, no
-  faulty cell and a width for every cluster.
+  once. It's passed just when it has the right number of cells, none with both a line break and a
+  row's worth of commas, an id that no other row has, no faulty id or cell, and a width for every
+  cluster.
 - A record that passed has an id and no empty required box, and each box has all of that row's own
-  cell, in whole clusters with the widths from the table.
+  cell, in whole clusters with the widths from the table. Each name and address has a letter,
+  unless it's optional and is empty or `-`.
 - Only tested: tidying a cell's spaces and Unicode, where clusters begin and end, which ids count
-  as the same, the checks on scripts and dates, and which files are refused as a whole.
+  as the same, the checks on ids, scripts and dates, which day it is in Bangladesh, and which files
+  are refused as a whole.
 
 **Fitting**
 - A box's lines have all of its entry's clusters, whole and in order, unless the entry is continued

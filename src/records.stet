@@ -156,6 +156,11 @@ spec fn Sheet.became(self, row: Row, form: Form, widths: Widths, certificate: Ce
     }
 }
 
+// Two stray quotes make one cell of all that's between them, which has a row's worth of commas.
+fn Sheet.is_merged(self, row: Row) -> Bool {
+  row.cells.any(cell => (cell.has('\n') or cell.has('\r')) and cell.count(",") >= @header.size - 1)
+}
+
 // Fails with all that's wrong with the row, so that staff can mend it in one go.
 fn Sheet.certificate(
   self,
@@ -182,6 +187,10 @@ fn Sheet.certificate(
     fail Refused { line: row.line, record: row.id, faults }
   }
 
+  if @is_merged(row) {
+    faults.push("stray quotes seem to have merged it with the next row")
+  }
+
   if row.id.is_empty() {
     faults.push("id: it's empty")
   } else {
@@ -197,10 +206,10 @@ fn Sheet.certificate(
     []
   }
 
-  spec id_is_sound = faults.is_empty()
+  spec was_sound = faults.is_empty()
   for at, box in form.boxes {
     invariant faults.is_empty()
-      == (id_is_sound and every done in form.boxes[..at] {
+      == (was_sound and every done in form.boxes[..at] {
         can_fill(@cell(row, done.field), done, widths, today)
       })
 
