@@ -390,6 +390,38 @@ test "garbled records don't hold up the sound ones" with scenarios {
   })
 }
 
+test "a place name isn't cut in two for want of a space after a comma" with scenarios {
+  address = "Charpara,Ashuganj-Bazar,Ashuganj,Brahmanbaria,Chattogram-3402,Bangladesh"
+  with_office(() => {
+    lines = written("records.csv").lines()[..2].join("\n")
+    write_file("records.csv", lines.replace("Charpara, Savar, Dhaka", address))
+    expect not run_command("proof o records.csv").stdout.contains("split")
+    expect printed_lines(written("o/proof.html")).last_items(2)
+      == ["Charpara,Ashuganj-Bazar,Ashuganj,", "Brahmanbaria,Chattogram-3402,Bangladesh"]
+  })
+}
+
+test "only an address breaks after a comma, and at no other mark" with scenarios {
+  rows = """
+    1,1/2/2020,Ali,,"Charpara,Ashuganj,Brahmanbaria"
+    2,1/2/2020,Ali,,"Charpara,Ashuganj,Brahmanbaria,Chattogram,3402"
+    3,1/2/2020,"Abdullah,Mohammad,Shamsuzzaman",,Dhaka
+    4,1/2/2020,Ali,,Charpara-Ashuganj-Brahmanbaria
+    """
+  with_plain_office(rows, () => {
+    expect run_command("proof o records.csv") == CommandResult {
+      stdout: """
+        1: fits as it is
+        2: address: 84% wide
+        3: name: 11.5 pt, 82% wide
+        4: address: 11.5 pt, 82% wide
+        Wrote proof.html and proof-continuation.html in o
+
+        """,
+    }
+  })
+}
+
 table Writer | arguments: Str {
   print_low  | "print o records.csv --printer desk --first-blank 101"
   print_high | "print o records.csv --printer desk --first-blank 103"
