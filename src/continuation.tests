@@ -1,4 +1,5 @@
 import ./overlay
+import ./proof_sheet
 import ./samples { drawn_lines, printed_lines, sample_certificate }
 
 test "there's no sheet if everything fits" {
@@ -60,4 +61,36 @@ test "a sheet is filled before the next is begun, and no line reaches the signat
       above = line.bottom
     }
   }
+}
+
+type PlaceLetters = u8 where 1 <= it <= 17  // With its comma, the box can take it on a line.
+type Places = List<(PlaceLetters, Bool)> where it.size > 0
+
+test "an address breaks only between its places, in its box or on a sheet" (places: Places) {
+  // Repeating it makes sure that it fills several lines of a sheet.
+  typed =
+    places.map(((length, is_spaced)) => "x".repeat(length) + if is_spaced { ", " } else { "," })
+  address = typed.join("").repeat(each(1, 40)) + "x"
+  certificate = sample_certificate("B1,Ali,,1/2/2026,\"{address}\"")
+  pages = draw(certificate, "blank 7")
+  lines = if pages.is_empty() {
+    printed_lines(overlay.draw(certificate).text())
+  } else {
+    pages.flat_map(page => printed_lines(page.drawing.text()))
+  }
+
+  // Two lines come before it in either place. Nothing is lost but the space at a break.
+  var rest = address[..]
+  for line in lines[2..] {
+    rest = (rest.strip_prefix(line) else panic("{line} isn't next")).trim_prefix(" ")
+    expect rest.is_empty() or line.ends_with(",")
+  }
+
+  expect rest.is_empty() and not proof_sheet.summary(certificate).contains("split")
+}
+
+test "a name breaks on a sheet as it does in its box, and not at commas" {
+  name = "Abdullah,".repeat(10)
+  pages = draw(sample_certificate("B1,\"{name}\",,1/2/2026,Savar"), "blank 7")
+  expect printed_lines(pages[0].drawing.text()) == ["B1", "Name", name[..76], name[76..]]
 }

@@ -3,7 +3,7 @@ import ./abbreviations { Abbreviations }
 import ./fitting { Layout, fit, holds, is_allowed, is_inside, keeps_words_whole }
 import ./form { FormBox }
 import ./widths { Cluster }
-import ./wrapping { LongWords }
+import ./wrapping { Breaks, LongWords }
 
 pub type Placement = in_full(Layout) | abbreviated(Layout) | continued
 
@@ -19,9 +19,10 @@ pub type Entry {
   claim if @placement is :in_full(layout) | :abbreviated(layout) {
     is_inside(layout, @box.area) and is_allowed(layout, @box.lettering)
   }
-  // Only a word that the box could never take whole is split.
+  // Only a word that the box could never take whole is split. In an address, a comma ends a word.
   claim if @placement is :in_full(layout) | :abbreviated(layout) {
-    keeps_words_whole(layout, @box.area, @box.lettering)
+    breaks: Breaks = if @box.kind is :address { :at_spaces_and_commas } else { :at_spaces }
+    keeps_words_whole(layout, @box.area, @box.lettering, breaks)
   }
 
 fn try_box(

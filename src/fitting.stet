@@ -2,7 +2,7 @@
 import json { Json }
 import ./units { Length, Points, Scale, Spacing, TypeSize }
 import ./widths { Cluster, total_width }
-import ./wrapping { Line, LongWords, inked, splits_only_words_over, widest_word, wrap }
+import ./wrapping { Breaks, Line, LongWords, inked, splits_only_words_over, widest_word, wrap }
 
 // The limits within which text may be shrunk and condensed.
 pub data Lettering {
@@ -42,9 +42,9 @@ pub spec fn holds(layout: Layout, text: [Cluster]) -> Bool {
 }
 
 // A word is never split if the area is wide enough for it at the minimum size and width.
-pub spec fn keeps_words_whole(layout: Layout, area: Area, lettering: Lettering) -> Bool {
+pub spec fn keeps_words_whole(layout: Layout, area: Area, lettering: Lettering, breaks: Breaks) -> Bool {
   widest = line_capacity(area.width, lettering.min_size_pt, lettering.min_width_percent)
-  splits_only_words_over(widest, layout.lines.flat_map(line => line), layout.lines)
+  splits_only_words_over(widest, layout.lines.flat_map(line => line), layout.lines, breaks)
 }
 
 // Returns the total of cluster widths that a line has room for.
@@ -86,7 +86,7 @@ pub fn fit(text: [Cluster], area: Area, lettering: Lettering, long_words: LongWo
     holds(layout, text) and is_inside(layout, area) and is_allowed(layout, lettering)
   }
 
-  claim if result is some(layout) { keeps_words_whole(layout, area, lettering) }
+  claim if result is some(layout) { keeps_words_whole(layout, area, lettering, :at_spaces) }
 
   // It gives up only if the text doesn't fit at the minimum size and width.
   claim if result is none {

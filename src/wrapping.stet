@@ -7,16 +7,24 @@ pub type Line = List<Cluster>
 // What to do with a word that's wider than a whole line.
 pub type LongWords = refuse | split
 
+// Where one word ends and the next begins. A comma stays with the word that it ends.
+pub type Breaks = at_spaces | at_spaces_and_commas
+
 pub spec fn without_spaces(text: [Cluster]) -> [Cluster] {
   text.filter(cluster => cluster.text != " ")
 }
 
+spec fn ends_its_word(cluster: Cluster, breaks: Breaks) -> Bool {
+  breaks is :at_spaces_and_commas and cluster.text == ","
+}
+
 // Says that `text[from..to]` is one whole word.
-spec fn is_word(text: [Cluster], from: Int, to: Int) -> Bool {
+spec fn is_word(text: [Cluster], from: Int, to: Int, breaks: Breaks) -> Bool {
   0 <= from < to <= text.size
-    and (from == 0 or text[from - 1].text == " ")
-    and (to == text.size or text[to].text == " ")
-    and every at in from..to { text[at].text != " " }
+    and (from == 0 or text[from - 1].text == " " or ends_its_word(text[from - 1], breaks))
+    and (to == text.size or text[to].text == " " or ends_its_word(text[to - 1], breaks))
+    and (every at in from..to { text[at].text != " " })
+    and every at in from..to - 1 { not ends_its_word(text[at], breaks) }
 }
 
 // Says that one of the lines ends partway between these two positions in their text.
@@ -25,10 +33,10 @@ spec fn is_cut(lines: [Line], from: Int, to: Int) -> Bool {
   from < lines.flat_map(line => line).size < to or is_cut(lines[..lines.size - 1], from, to)
 }
 
-pub spec fn splits_only_words_over(width: Int, text: [Cluster], lines: [Line]) -> Bool {
+pub spec fn splits_only_words_over(width: Int, text: [Cluster], lines: [Line], breaks: Breaks) -> Bool {
   every from: Int {
     every to: Int {
-      if is_word(text, from, to) and is_cut(lines, from, to) {
+      if is_word(text, from, to, breaks) and is_cut(lines, from, to) {
         text[from..to].sum(cluster => cluster.width) > width
       }
     }
@@ -54,7 +62,7 @@ pub fn widest_word(text: [Cluster], limit: Size) -> Size {
   claim result <= limit
   claim every from: Int {
     every to: Int {
-      if is_word(text, from, to) and total_width(text[from..to]) <= limit {
+      if is_word(text, from, to, :at_spaces) and total_width(text[from..to]) <= limit {
         total_width(text[from..to]) <= result
       }
     }
@@ -66,7 +74,7 @@ pub fn widest_word(text: [Cluster], limit: Size) -> Size {
     invariant every at in start..end { text[at].text != " " }
     invariant every from: Int {
       every to: Int {
-        if to < end and is_word(text, from, to) and total_width(text[from..to]) <= limit {
+        if to < end and is_word(text, from, to, :at_spaces) and total_width(text[from..to]) <= limit {
           total_width(text[from..to]) <= widest
         }
       }
@@ -128,7 +136,7 @@ pub fn wrap(text: [Cluster], capacity: Size, long_words: LongWords) -> List<Line
   }
 
   // Only a word that's wider than a line is split.
-  claim if result is some(lines) { splits_only_words_over(capacity, text, lines) }
+  claim if result is some(lines) { splits_only_words_over(capacity, text, lines, :at_spaces) }
 
   // Splitting words always works, unless a single cluster is too wide.
   claim if long_words is :split and text.all(cluster => cluster.width <= capacity) {
@@ -141,12 +149,12 @@ pub fn wrap(text: [Cluster], capacity: Size, long_words: LongWords) -> List<Line
   var wrapped = List<Line>(), start = 0
   while start < text.size {
     invariant wrapped.flat_map(line => line) == text[..start]
-    invariant splits_only_words_over(capacity, text, wrapped)
+    invariant splits_only_words_over(capacity, text, wrapped, :at_spaces)
 
     end = start + try first_break(text[start..], capacity, long_words)
     prove every from: Int {
       every to: Int {
-        if is_word(text, from, to) and from < end < to { total_width(text[from..to]) > capacity }
+        if is_word(text, from, to, :at_spaces) and from < end < to { total_width(text[from..to]) > capacity }
       }
     }
 
