@@ -8,8 +8,6 @@ SPEC.md is a brief, so these were decided here. The owner may want another answe
    record may then be given another.
 3. **Shrink first, or abbreviate first?** An address is printed in full if it fits at any allowed
    size. Abbreviations come after that.
-4. **May a word be split?** Only one that is wider than its box at the minimum size and width,
-   between letter clusters, and only when nothing else fits. That includes names. No hyphen is added.
 5. **Do blank numbers have a series, such as "KA 001234"?** They are taken to be plain numbers, of
    up to 15 digits, and leading zeros are dropped.
 6. **Should a mistyped `receive` or `spoil` be reversible?** Nothing in the register can be undone.
@@ -51,6 +49,10 @@ SPEC.md is a brief, so these were decided here. The owner may want another answe
   whole file.
 - Text is condensed before it's shrunk. The largest size that fits wins, in steps of 0.5 pt, and is
   condensed no more than it needs. Lines are left-aligned, and centered from top to bottom.
+- A word is split, between clusters and with no hyphen, only when nothing else fits. That includes
+  names.
+- In an address, in its box or on a continuation sheet, a comma ends a word even if no space follows.
+  A break there isn't reported as a split word.
 - If an address is abbreviated, every approved abbreviation that saves room is used. They match
   whole words, with exact case, from left to right and longest first. A full stop isn't doubled after
   one that ends with its own. A continuation sheet has the address in full.

@@ -62,10 +62,12 @@ the widths and the abbreviations as the program has read them: reading those fil
   may take in a full stop that follows them.
 - By the supplied widths, an entry or its continuation note fits its box, at a size and width that
   the form allows. Boxes are on the paper, and don't overlap.
-- A word is split only if it's wider than its box even at the minimum size and width.
+- A word is split only if it's wider than its box even at the minimum size and width. In an
+  address, a comma ends a word.
 - An entry is continued only if wrapping it at the minimum size and width didn't fit, and an address
   only if its abbreviated form didn't either. One that fits on a single line is never continued.
-- Only tested: that wrapping fills its lines, that the largest size is chosen, what an abbreviation
+- Only tested: that wrapping fills its lines, that the largest size is chosen, that other kinds of
+  entry don't break at commas, where lines break on a continuation sheet, what an abbreviation
   counts as a whole word, and that every one that helps is used.
 
 **Pages**

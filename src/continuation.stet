@@ -8,7 +8,7 @@ import ./page_text { shows }
 import ./records { Certificate }
 import ./units { Length, TypeSize }
 import ./widths { Cluster, total_width }
-import ./wrapping { Line, inked, wrap }
+import ./wrapping { Breaks, Line, inked, wrap }
 
 pub const paper = Paper { width: 210, height: 297 }
 
@@ -34,11 +34,11 @@ spec fn is_within_margins(row: Row) -> Bool {
   total_width(inked(row.line)) <= line_capacity(line_width, type_size, 100)
 }
 
-fn rows(text: [Cluster], indent: Indent) -> List<Row> {
+fn rows(text: [Cluster], indent: Indent, breaks: Breaks) -> List<Row> {
   claim result.flat_map(row => row.line) == text
   claim every row in result { is_within_margins(row) }
 
-  lines = wrap(text, line_capacity(line_width, type_size, 100), :split)
+  lines = wrap(text, line_capacity(line_width, type_size, 100), breaks, :split)
     else panic("the widest cluster is narrower than a sheet")
   lines.map(line => Row { indent, line })
 }
@@ -76,10 +76,13 @@ fn body(certificate: Certificate) -> List<Row> {
     invariant every row in listed { is_within_margins(row) }
 
     if entry.placement is not :continued { continue }
-    if listed.is_empty() { listed.append(rows(certificate.measured_id, :label)) }
+    if listed.is_empty() {
+      listed.append(rows(certificate.measured_id, :label, :at_spaces))
+    }
+
     listed.push(Row { indent: :label, line: [] })
-    listed.append(rows(entry.box.label, :label))
-    listed.append(rows(entry.text, :text))
+    listed.append(rows(entry.box.label, :label, :at_spaces))
+    listed.append(rows(entry.text, :text, entry.box.kind.breaks))
   }
 
   listed

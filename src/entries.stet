@@ -31,9 +31,14 @@ fn try_box(
   abbreviations: Abbreviations,
   long_words: LongWords,
 ) -> Placement? {
-  if fit(text, box.area, box.lettering, long_words) is some(layout) { return :in_full(layout) }
+  if fit(text, box.area, box.lettering, box.kind.breaks, long_words) is some(layout) {
+    return :in_full(layout)
+  }
+
   if box.kind is not :address { return none }
-  :abbreviated(try fit(abbreviations.shorten(text), box.area, box.lettering, long_words))
+  :abbreviated(
+    try fit(abbreviations.shorten(text), box.area, box.lettering, box.kind.breaks, long_words)
+  )
 }
 
 pub fn Entry.place(
@@ -45,14 +50,17 @@ pub fn Entry.place(
 
   // An entry is abbreviated or continued only if it has to be.
   claim if result.placement is :abbreviated(layout) {
-    fit(old text, box.area, box.lettering, :refuse) is none
+    fit(old text, box.area, box.lettering, box.kind.breaks, :refuse) is none
       and holds(layout, abbreviations.shorten(old text))
       and abbreviations.allow(old text, (old text).size, layout.lines.flat_map(line => line))
   }
 
-  claim if result.placement is :continued { fit(old text, box.area, box.lettering, :split) is none }
+  claim if result.placement is :continued {
+    fit(old text, box.area, box.lettering, box.kind.breaks, :split) is none
+  }
+
   claim if result.placement is :continued and box.kind is :address {
-    fit(abbreviations.shorten(old text), box.area, box.lettering, :split) is none
+    fit(abbreviations.shorten(old text), box.area, box.lettering, box.kind.breaks, :split) is none
   }
 
   placement = try_box(text, box, abbreviations, :refuse)

@@ -42,7 +42,12 @@ pub spec fn holds(layout: Layout, text: [Cluster]) -> Bool {
 }
 
 // A word is never split if the area is wide enough for it at the minimum size and width.
-pub spec fn keeps_words_whole(layout: Layout, area: Area, lettering: Lettering, breaks: Breaks) -> Bool {
+pub spec fn keeps_words_whole(
+  layout: Layout,
+  area: Area,
+  lettering: Lettering,
+  breaks: Breaks,
+) -> Bool {
   widest = line_capacity(area.width, lettering.min_size_pt, lettering.min_width_percent)
   splits_only_words_over(widest, layout.lines.flat_map(line => line), layout.lines, breaks)
 }
@@ -62,6 +67,7 @@ fn lay_out(
   size: TypeSize,
   scale: Scale,
   spacing: Spacing,
+  breaks: Breaks,
   long_words: LongWords,
 ) -> Layout? {
   claim if result is some(layout) { holds(layout, text) and is_inside(layout, area) }
@@ -71,28 +77,34 @@ fn lay_out(
 
   // It refuses only text that can't be wrapped, or whose lines really wouldn't be inside the area.
   claim if result is none
-      and wrap(text, line_capacity(area.width, size, scale), long_words) is some(lines) {
+      and wrap(text, line_capacity(area.width, size, scale), breaks, long_words) is some(lines) {
     not is_inside(Layout { lines, size, scale, spacing }, area)
   }
 
-  lines = try wrap(text, line_capacity(area.width, size, scale), long_words)
+  lines = try wrap(text, line_capacity(area.width, size, scale), breaks, long_words)
   if lines.size > lines_that_fit(area.height, size, spacing) { return none }
   Layout { lines, size, scale, spacing }
 }
 
 // Returns the largest size that fits, condensed as little as that size needs.
-pub fn fit(text: [Cluster], area: Area, lettering: Lettering, long_words: LongWords) -> Layout? {
+pub fn fit(
+  text: [Cluster],
+  area: Area,
+  lettering: Lettering,
+  breaks: Breaks,
+  long_words: LongWords,
+) -> Layout? {
   claim if result is some(layout) {
     holds(layout, text) and is_inside(layout, area) and is_allowed(layout, lettering)
   }
 
-  claim if result is some(layout) { keeps_words_whole(layout, area, lettering, :at_spaces) }
+  claim if result is some(layout) { keeps_words_whole(layout, area, lettering, breaks) }
 
   // It gives up only if the text doesn't fit at the minimum size and width.
   claim if result is none {
     lay_out(
       text, area, lettering.min_size_pt, lettering.min_width_percent,
-      lettering.line_spacing_percent, long_words,
+      lettering.line_spacing_percent, breaks, long_words,
     ) is none
   }
 
@@ -112,14 +124,16 @@ pub fn fit(text: [Cluster], area: Area, lettering: Lettering, long_words: LongWo
   (narrowest, spacing) = (lettering.min_width_percent, lettering.line_spacing_percent)
 
   // Larger letters are no reason to split a word that smaller ones would keep whole.
-  needed = widest_word(text, line_capacity(area.width, lettering.min_size_pt, narrowest))
+  needed = widest_word(text, line_capacity(area.width, lettering.min_size_pt, narrowest), breaks)
   var size = lettering.size_pt
   loop {
     if line_capacity(area.width, size, narrowest) >= needed
-        and lay_out(text, area, size, narrowest, spacing, long_words) is some(tightest) {
+        and lay_out(text, area, size, narrowest, spacing, breaks, long_words) is some(tightest) {
       for scale in reverse narrowest + 1..=100 {
         if line_capacity(area.width, size, scale) < needed { continue }
-        if lay_out(text, area, size, scale, spacing, long_words) is some(layout) { return layout }
+        if lay_out(text, area, size, scale, spacing, breaks, long_words) is some(layout) {
+          return layout
+        }
       }
 
       return tightest

@@ -9,7 +9,7 @@ const usual = Lettering {
 
 // An inch takes twelve clusters at 12 pt, and a quarter of an inch takes one line.
 fn fitted(text: Str, height: Length = 6.35) -> Text? {
-  layout = try fit(monospaced(text), Area { width: 25.4, height }, usual, :refuse)
+  layout = try fit(monospaced(text), Area { width: 25.4, height }, usual, :at_spaces, :refuse)
   "{layout.size} pt {layout.scale}% {shown(layout.lines)}"
 }
 
@@ -67,7 +67,8 @@ test "chooses what a search of every size and scale would" (
 ) {
   long_words = each(LongWords.all)
   text = monospaced(lengths.map(length => "x".repeat(length)).join(" "))
-  layout = fit(text, Area { width: Length(width), height: Length(height) }, usual, long_words)
+  layout =
+    fit(text, Area { width: Length(width), height: Length(height) }, usual, :at_spaces, long_words)
   for size in [12.0, 11.5, 11.0, 10.5, 10.0, 9.5, 9.0, 8.8] {
     for percent in reverse 80..=100 {
       if model_fits(lengths, width, height, size, percent, long_words) {

@@ -5,8 +5,16 @@ import ./fitting { Area, Layout, Lettering, fit, is_allowed, is_inside }
 import ./problem { Problem }
 import ./units { Length, Mm }
 import ./widths { Cluster, Widths }
+import ./wrapping { Breaks }
 
-pub type Kind = name | address | date | text
+// Clerks often type no space after a comma in an address.
+pub table Kind | breaks: Breaks {
+  name         | :at_spaces
+  address      | :at_spaces_and_commas
+  date         | :at_spaces
+  text         | :at_spaces
+}
+
 pub Kind is Json
 
 // `default_note` is printed in a box whose entry has gone to a continuation sheet.
@@ -81,7 +89,7 @@ fn BoxInFile.resolve(self, usual: Lettering, widths: Widths) -> FormBox {
 
   area = Area { width: @width_mm, height: @height_mm }
   lettering = @lettering else usual
-  note = fit(note_text, area, lettering, :refuse)
+  note = fit(note_text, area, lettering, :at_spaces, :refuse)
     else fail @problem(`its continuation note doesn't fit. Give it a shorter "note", such as "*"`)
   FormBox {
     field: clusters.tidy(@field),  // As the names of the records' columns are.

@@ -6,9 +6,14 @@ import ./fitting { Layout }
 import ./form { Paper }
 import ./overlay
 import ./records { Certificate }
+import ./wrapping { Breaks }
 
-fn splits_a_word(layout: Layout) -> Bool {
-  any at in 1..layout.lines.size { layout.lines[at - 1].last()?.text != " " }
+fn splits_a_word(layout: Layout, breaks: Breaks) -> Bool {
+  any at in 1..layout.lines.size {
+    layout.lines[at - 1].last() is some(last)
+      and not last.is_space()
+      and not breaks.ends_word_with(last)
+  }
 }
 
 // Lists what was done to an entry, for the proofreader to look at.
@@ -23,7 +28,7 @@ fn changes(entry: Entry) -> List<Text> {
   layout = entry.layout()
   if layout.size < entry.box.lettering.size_pt { made.push("{layout.size} pt") }
   if layout.scale < 100 { made.push("{layout.scale}% wide") }
-  if splits_a_word(layout) { made.push("a word is split") }
+  if splits_a_word(layout, entry.box.kind.breaks) { made.push("a word is split") }
   made
 }
 

@@ -10,6 +10,10 @@ pub type LongWords = refuse | split
 // Where one word ends and the next begins. A comma stays with the word that it ends.
 pub type Breaks = at_spaces | at_spaces_and_commas
 
+pub fn Breaks.ends_word_with(self, cluster: Cluster) -> Bool {
+  self is :at_spaces_and_commas and cluster.text == ","
+}
+
 pub spec fn without_spaces(text: [Cluster]) -> [Cluster] {
   text.filter(cluster => cluster.text != " ")
 }
@@ -33,7 +37,12 @@ spec fn is_cut(lines: [Line], from: Int, to: Int) -> Bool {
   from < lines.flat_map(line => line).size < to or is_cut(lines[..lines.size - 1], from, to)
 }
 
-pub spec fn splits_only_words_over(width: Int, text: [Cluster], lines: [Line], breaks: Breaks) -> Bool {
+pub spec fn splits_only_words_over(
+  width: Int,
+  text: [Cluster],
+  lines: [Line],
+  breaks: Breaks,
+) -> Bool {
   every from: Int {
     every to: Int {
       if is_word(text, from, to, breaks) and is_cut(lines, from, to) {
@@ -58,11 +67,11 @@ pub proof fn only_spaces_are_left_out(lines: [Line]) {
 }
 
 // Returns the width of the widest word that's no wider than `limit`, or 0 if there's none.
-pub fn widest_word(text: [Cluster], limit: Size) -> Size {
+pub fn widest_word(text: [Cluster], limit: Size, breaks: Breaks) -> Size {
   claim result <= limit
   claim every from: Int {
     every to: Int {
-      if is_word(text, from, to, :at_spaces) and total_width(text[from..to]) <= limit {
+      if is_word(text, from, to, breaks) and total_width(text[from..to]) <= limit {
         total_width(text[from..to]) <= result
       }
     }
@@ -70,18 +79,28 @@ pub fn widest_word(text: [Cluster], limit: Size) -> Size {
 
   var widest: Size = 0, start = 0
   for end in 0..text.size + 1 {
-    invariant start <= end and (start == 0 or start > text.size or text[start - 1].text == " ")
-    invariant every at in start..end { text[at].text != " " }
+    invariant start <= end
+    invariant every at in start..end {
+      text[at].text != " " and not ends_its_word(text[at], breaks)
+    }
+
+    invariant start == 0
+      or start > text.size
+      or text[start - 1].text == " "
+      or ends_its_word(text[start - 1], breaks)
     invariant every from: Int {
       every to: Int {
-        if to < end and is_word(text, from, to, :at_spaces) and total_width(text[from..to]) <= limit {
+        if from < start
+            and is_word(text, from, to, breaks)
+            and total_width(text[from..to]) <= limit {
           total_width(text[from..to]) <= widest
         }
       }
     }
 
-    if end < text.size and not text[end].is_space() { continue }
-    width = total_width(text[start..end])
+    has_comma = end < text.size and breaks.ends_word_with(text[end])
+    if end < text.size and not text[end].is_space() and not has_comma { continue }
+    width = total_width(text[start..if has_comma { end + 1 } else { end }])
     if width <= limit { widest = max(widest, width) }
     start = end + 1
   }
@@ -90,37 +109,53 @@ pub fn widest_word(text: [Cluster], limit: Size) -> Size {
 }
 
 // Returns how many clusters go on the first line, or none if it can't be broken anywhere.
-fn first_break(text: [Cluster], capacity: Size, long_words: LongWords) -> Size? {
+fn first_break(text: [Cluster], capacity: Size, breaks: Breaks, long_words: LongWords) -> Size? {
   require not text.is_empty()
   claim if result is some(end) {
     1 <= end <= text.size and total_width(inked(text[..end])) <= capacity
   }
 
   claim if long_words is :refuse and result is some(end) {
-    end == text.size or text[end - 1].is_space()
+    end == text.size or text[end - 1].is_space() or ends_its_word(text[end - 1], breaks)
   }
 
   // A line ends inside a word only if the word began it, and has overflowed it.
-  claim if result is some(end) and end < text.size and not text[end - 1].is_space() {
-    total_width(text[..end + 1]) > capacity and every at in 0..=end { text[at].text != " " }
+  claim if result is some(end)
+      and end < text.size
+      and not text[end - 1].is_space()
+      and not ends_its_word(text[end - 1], breaks) {
+    total_width(text[..end + 1]) > capacity
+      and (every at in 0..=end { text[at].text != " " })
+      and every at in 0..end { not ends_its_word(text[at], breaks) }
   }
 
   claim if long_words is :split and text[0].width <= capacity { result is not none }
 
   claim if total_width(inked(text)) <= capacity { result == text.size }
 
-  var width = 0, after_space: Size? = none
+  var width = 0, last_break: Size? = none
   for at, cluster in text {
     invariant width == total_width(text[..at]) and width <= capacity
+    invariant if last_break is some(end) {
+      1 <= end <= at and (text[end - 1].is_space() or ends_its_word(text[end - 1], breaks))
+    } else {
+      (every i in 0..at { text[i].text != " " })
+        and every i in 0..at - 1 { not ends_its_word(text[i], breaks) }
+    }
 
-    if cluster.is_space() { after_space = at + 1 }
+    if cluster.is_space() {
+      last_break = at + 1
+    } else if at > 0 and breaks.ends_word_with(text[at - 1]) {
+      last_break = at
+    }
+
     width += cluster.width
     if width > capacity {
       // So the whole text is too wide, unless this is the space at its end.
       prove if at < inked(text).size { total_width(inked(text)) >= width }
 
-      if after_space is none and long_words is :split and at > 0 { return at }
-      return after_space
+      if last_break is none and long_words is :split and at > 0 { return at }
+      return last_break
     }
   }
 
@@ -128,7 +163,7 @@ fn first_break(text: [Cluster], capacity: Size, long_words: LongWords) -> Size? 
 }
 
 // Fills each line in turn, up to `capacity` in the units of the widths.
-pub fn wrap(text: [Cluster], capacity: Size, long_words: LongWords) -> List<Line>? {
+pub fn wrap(text: [Cluster], capacity: Size, breaks: Breaks, long_words: LongWords) -> List<Line>? {
   // Every cluster is on a line, whole and in order, and no line is too wide.
   claim if result is some(lines) { lines.flat_map(line => line) == text }
   claim if result is some(lines) {
@@ -136,7 +171,7 @@ pub fn wrap(text: [Cluster], capacity: Size, long_words: LongWords) -> List<Line
   }
 
   // Only a word that's wider than a line is split.
-  claim if result is some(lines) { splits_only_words_over(capacity, text, lines, :at_spaces) }
+  claim if result is some(lines) { splits_only_words_over(capacity, text, lines, breaks) }
 
   // Splitting words always works, unless a single cluster is too wide.
   claim if long_words is :split and text.all(cluster => cluster.width <= capacity) {
@@ -149,12 +184,14 @@ pub fn wrap(text: [Cluster], capacity: Size, long_words: LongWords) -> List<Line
   var wrapped = List<Line>(), start = 0
   while start < text.size {
     invariant wrapped.flat_map(line => line) == text[..start]
-    invariant splits_only_words_over(capacity, text, wrapped, :at_spaces)
+    invariant splits_only_words_over(capacity, text, wrapped, breaks)
 
-    end = start + try first_break(text[start..], capacity, long_words)
+    end = start + try first_break(text[start..], capacity, breaks, long_words)
     prove every from: Int {
       every to: Int {
-        if is_word(text, from, to, :at_spaces) and from < end < to { total_width(text[from..to]) > capacity }
+        if is_word(text, from, to, breaks) and from < end < to {
+          total_width(text[from..to]) > capacity
+        }
       }
     }
 
