@@ -422,6 +422,41 @@ test "only an address breaks after a comma, and at no other mark" with scenarios
   })
 }
 
+// As it was saved before there were withdrawals. 2000000 should have been 200.
+const mistyped_register = """
+  \{"events": [
+    \{"event": "received", "first": 101, "last": 2000000},
+    \{"event": "spoiled", "blank": 102, "reason": "torn", "at": "2020-12-01T04:00:00Z"},
+    \{"event": "issued", "blank": 101, "record": "7", "fingerprint": "{"0".repeat(64)}",
+     "batch": 1, "printer": "p", "at": "2020-12-01T05:00:00Z"},
+    \{"event": "issued", "blank": 103, "record": "8", "fingerprint": "{"0".repeat(64)}",
+     "batch": 1, "printer": "p", "at": "2020-12-01T05:00:00Z"}]}
+  """
+
+test "a mistyped receipt is put right, and the register shows it" with scenarios {
+  with_office(() => {
+    write_file("o/register.json", mistyped_register)
+    expect run_command("withdraw o 103 2000000 --reason mistyped")
+      == refusal("blank 103 has been used or spoiled")
+    expect written("o/register.json") == mistyped_register
+
+    expect run_command(`withdraw o 201 2000000 --reason "mistyped receipt"`)
+      == CommandResult { stdout: "100 received: 97 unused, 2 issued, 1 spoiled\n" }
+    expect run_command("receive o 301 400")
+      == CommandResult { stdout: "200 received: 197 unused, 2 issued, 1 spoiled\n" }
+    expect run_command("register o").stdout == """
+      \u{feff}first,last,status,record,batch,printer,issued,spoiled,reason
+      101,101,issued,7,1,p,2020-12-01T05:00:00.000Z,,
+      102,102,spoiled,,,,,2020-12-01T04:00:00.000Z,torn
+      103,103,issued,8,1,p,2020-12-01T05:00:00.000Z,,
+      104,200,unused,,,,,,
+      301,400,unused,,,,,,
+      201,2000000,withdrawn,,,,,,mistyped receipt
+
+      """
+  })
+}
+
 table Writer | arguments: Str {
   print_low  | "print o records.csv --printer desk --first-blank 101"
   print_high | "print o records.csv --printer desk --first-blank 103"
