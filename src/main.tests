@@ -462,6 +462,7 @@ table Writer | arguments: Str {
   print_high | "print o records.csv --printer desk --first-blank 103"
   spoil      | "spoil o 102 --reason jam"
   receive    | "receive o 106 110"
+  withdraw   | "withdraw o 102 104 --reason mistyped"
 }
 
 test "two commands at once act as if one ran after the other" (first: Writer, second: Writer)
@@ -474,7 +475,7 @@ test "two commands at once act as if one ran after the other" (first: Writer, se
 
 test "whatever fails, a command happens completely or not at all" with scenarios {
   set_time_limit(120s)
-  command = each(Writer.print_low, Writer.spoil, Writer.receive)
+  command = each(Writer.print_low, Writer.spoil, Writer.receive, Writer.withdraw)
   with_stock(() => {
     keep_good_records()
     check_all_or_nothing(command.arguments, reads: ["register o"])
@@ -500,7 +501,7 @@ fn Person.line(self) -> Text {
 const blank_count = 8
 type Few = u8 where it < blank_count
 type People = List<Person> where it.size <= 4
-type Action = receive(Few, Few) | spoil(Few) | print(Few, People)
+type Action = receive(Few, Few) | withdraw(Few, Few) | spoil(Few) | print(Few, People)
 type Actions = List<Action> where it.size <= 8
 
 data ModelBlank {
@@ -514,12 +515,23 @@ fn ModelBlank.status(self) -> Str {
   if @is_spoiled { "spoiled" } else if @holder is none { "unused" } else { "issued" }
 }
 
-data Model { blanks: List<ModelBlank>, batches: Int = 0 }
+data Model { blanks: List<ModelBlank>, batches: Int = 0, withdrawals: List<Text> = [] }
 
 // Each of these returns the exit code that the command should have.
 fn Model.receive(edit self, first: Few, last: Few) -> Int {
   if first > last or @blanks[first..last + 1].any(blank => blank.is_received) { return 2 }
   for number in first..=last { @blanks[number].is_received = true }
+  0
+}
+
+fn Model.withdraw(edit self, first: Few, last: Few) -> Int {
+  if first > last { return 2 }
+  if @blanks[first..last + 1].any(blank => not blank.is_received or blank.status() != "unused") {
+    return 2
+  }
+
+  for number in first..=last { @blanks[number].is_received = false }
+  @withdrawals.push("{first},{last},withdrawn,,,,,,mistyped")
   0
 }
 
@@ -566,7 +578,9 @@ fn Model.expect_register(self) {
   }
 
   run = run_command("register o")
-  for row in csv.rows(run.stdout, ',')[1..] {
+  rows = csv.rows(run.stdout, ',')[1..]
+  expect rows.last_items(@withdrawals.size).map(row => row.join(",")) == @withdrawals
+  for row in rows[..rows.size - @withdrawals.size] {
     for number in (row[0].to_int() else panic("not a number"))..=(row[1].to_int()
         else panic("not a number")) {
       listed.push("{number} {row[2..5].join(" ")}")
@@ -609,6 +623,8 @@ test "any day's work agrees with a plain list of blanks" (actions: Actions) with
     for action in [Action.receive(4, 6), :receive(0, 2)] + actions {
       (arguments, exit_code) = match action {
         :receive(first, last) => ("receive o {first} {last}", model.receive(first, last))
+        :withdraw(first, last) =>
+          ("withdraw o {first} {last} --reason mistyped", model.withdraw(first, last))
         :spoil(blank) => ("spoil o {blank} --reason jam", model.spoil(blank))
         :print(first, people) => {
           header = records_csv.utf8_lossy().cut('\n').0
