@@ -10,7 +10,6 @@ SPEC.md is a brief, so these were decided here. The owner may want another answe
    size. Abbreviations come after that.
 5. **Do blank numbers have a series, such as "KA 001234"?** They are taken to be plain numbers, of
    up to 15 digits, and leading zeros are dropped.
-6. **Should a mistyped `receive` or `spoil` be reversible?** Nothing in the register can be undone.
 7. **Is English enough for the heading and signature line of a continuation sheet?** They are fixed.
    The labels and entries on it come from the form and the record.
 11. **Should a printer's file say which paper it was measured on?** It doesn't. If the form's width
@@ -37,9 +36,11 @@ SPEC.md is a brief, so these were decided here. The owner may want another answe
    goes onto a continuation sheet.
 4. A record has exactly one good blank once it is printed, and no blank is ever given out twice.
 5. A record that fails its checks uses no blank.
-6. Every blank that was received is accounted for, as unused, issued or spoiled. There is never an
-   overlay that the register doesn't know of, even after a power cut.
+6. Every blank that was received is accounted for, as unused, issued, spoiled or withdrawn. There is
+   never an overlay that the register doesn't know of, even after a power cut.
 7. Text lands on its box, whatever shift and skew the printer's test page showed.
+8. An issued or spoiled blank is never withdrawn, and no number leaves the stock without a lasting
+   row in the register.
 
 ## Other rules
 - A record needs an id, every required entry, real dates and a width for every letter cluster. One
@@ -73,6 +74,8 @@ SPEC.md is a brief, so these were decided here. The owner may want another answe
 - Blanks are given out upward from `--first-blank`, which has to be unused. Used and spoiled ones
   are passed over. If there are too few for the batch, none is used.
 - A blank counts as issued as soon as its overlay is written. The register's times are in UTC.
+- A withdrawal is refused as a whole, at its lowest number that isn't in stock and unused. Withdrawn
+  numbers are in no total, and count as never received. A spoil can't be undone.
 - In the register's CSV, a `'` goes before a cell that a spreadsheet might change or run, such as a
   long id.
 - A register that lacks a batch in batches/ is refused, since it must be an old copy.

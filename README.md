@@ -11,6 +11,7 @@ Build it with `stet build`, which writes tmp/main. Then try it on a copy of the 
     cp -R example tmp/office
     $certs test-page tmp/office                  # print it, and measure the crosses
     $certs receive tmp/office 5001 5100          # blanks 5001 to 5100 have arrived
+    $certs withdraw tmp/office 5091 5100 --reason "only 90 came"
     $certs proof tmp/office example/records.csv  # uses no blanks
     $certs print tmp/office example/records.csv --printer front-desk --first-blank 5001
     $certs spoil tmp/office 5002 --reason "paper jam"
@@ -25,6 +26,9 @@ continuation.html for plain paper. Print them from a browser that has the form's
 100%, with no margins or headers. Stack the blanks in the order that `print` lists them, and check
 the printed pile against proof.html. If a blank is spoiled, don't print its page again: run `spoil`,
 and then `print`, which passes over the records that already have a blank.
+
+`withdraw` puts right a mistyped receipt, by taking unused numbers out of stock. They can be received
+again. `register` lists every withdrawal after the blanks, oldest first.
 
 ## The office's folder
 example/ has one of each file. Its widths are made up, and cover only its own records.
@@ -86,19 +90,22 @@ the widths and the abbreviations as the program has read them: reading those fil
   two unspoiled blanks.
 - A batch's blanks go upward from `--first-blank`, and no unused one is skipped. Giving them out is
   refused only if that blank isn't unused, or there are too few.
-- Only blanks that were received are used, no blank's issue is ever replaced, and no spoil is
-  forgotten.
+- Only blanks in stock are used, no blank's issue is ever replaced, and no spoil is forgotten.
+- The register takes a withdrawal just when all of its numbers are in stock and unused. Otherwise
+  it's unchanged, and the refusal has the lowest that isn't. No number leaves the stock in any other
+  way.
 - Only tested: refusing a record that has changed since it was printed, and what the commands report
   about each record.
 
 **The register**
-- The history that's saved has every receipt, issue and spoil, including those of the command that
-  saves it. Nothing that was read from register.json is dropped or altered, and what's saved always
-  keeps the rules that reading it checks.
+- The history that's saved has every receipt, withdrawal, issue and spoil, including those of the
+  command that saves it. Nothing that was read from register.json is dropped or altered, and what's
+  saved always keeps the rules that reading it checks.
 - A batch's folder gets its name only after the register has been saved, and `proof` never saves
   the register.
-- The CSV lists every received blank once, in order, with its true status, record and reason for
-  spoiling, and lists no other blank.
+- The CSV lists every blank that was received and not since withdrawn, once and in order, with its
+  true status, record and reason for spoiling. Then it lists every withdrawal, oldest first, with its
+  numbers and reason, and nothing else.
 - Only tested: the CSV's other columns, the totals, and the names of files and batch folders.
   Crashes, power cuts, failing disks and two commands at once are tested in simulation.
 

@@ -10,7 +10,7 @@ import ./office { Office }
 import ./problem { Problem }
 import ./proof_sheet
 import ./records { Certificate, Refused }
-import ./register { Blank, Range, Refusal, Register, Spoil }
+import ./register { Blank, Range, Refusal, Register, Spoil, Withdrawal }
 import ./statement
 import ./storage
 import ./test_page
@@ -37,6 +37,7 @@ type Command =
   | test_page(office: cli.File, TestPage)  // write test-page.html, for measuring a printer
   | proof(office: cli.File, records: cli.File)  // check records and write proofs, using no blanks
   | receive(office: cli.File, first: Blank, last: Blank)  // add new blanks to the register
+  | withdraw(office: cli.File, first: Blank, last: Blank, Withdrawing)  // take blanks out of stock
   | print(office: cli.File, records: cli.File, Printing)  // give out blanks, and write overlays
   | spoil(office: cli.File, blank: Blank, Spoiling)  // record that a blank is spoiled
   | register(office: cli.File)  // print what became of every blank, as CSV
@@ -54,6 +55,10 @@ data Spoiling {
   reason: Reason,  // what happened to it
 }
 
+data Withdrawing {
+  reason: Reason,  // why they shouldn't be in stock
+}
+
 type Reason = Text where not it.is_blank(), "can't be blank"
 
 Command is cli.Cli
@@ -63,6 +68,7 @@ Printing is cli.Cli {
 }
 
 Spoiling is cli.Cli { reason as "--reason TEXT" }
+Withdrawing is cli.Cli { reason as "--reason TEXT" }
 TestPage is cli.Cli { printer as "--printer NAME" }
 
 fn write_test_page(folder: cli.File, options: TestPage) -> u8 {
@@ -104,6 +110,14 @@ fn write_proofs(folder: cli.File, records_file: cli.File) -> u8 {
   report_refused(checked.refused)
 }
 
+fn range_of(first: Blank, last: Blank) -> Range {
+  if first > last {
+    fail Problem { message: "the first blank's number is above the last's" }
+  }
+
+  Range { first, last }
+}
+
 fn receive(folder: cli.File, first: Blank, last: Blank) -> u8 {
   claim if succeeds {
     last storage.save(_, saved) returned _
@@ -112,12 +126,28 @@ fn receive(folder: cli.File, first: Blank, last: Blank) -> u8 {
       and range.last == last
   }
 
-  if first > last {
-    fail Problem { message: "the first blank's number is above the last's" }
+  range = range_of(first, last)
+  register = storage.change_register(folder.path(), (edit register) => {
+    register.receive(range)
+    []
+  })
+
+  Console.print(statement.totals(register))
+  0
+}
+
+fn withdraw(folder: cli.File, first: Blank, last: Blank, reason: Reason) -> u8 {
+  claim if succeeds {
+    last storage.save(_, saved) returned _
+      and saved.history.last() is some(:withdrawn(withdrawal))
+      and withdrawal.range.first == first
+      and withdrawal.range.last == last
+      and withdrawal.reason == reason
   }
 
+  range = range_of(first, last)
   register = storage.change_register(folder.path(), (edit register) => {
-    register.receive(Range { first, last })
+    register.withdraw(Withdrawal { range, reason, at: Clock.now() })
     []
   })
 
@@ -245,6 +275,7 @@ fn run(command: Command) -> u8 {
     :test_page(folder, options) => write_test_page(folder, options)
     :proof(folder, records_file) => write_proofs(folder, records_file)
     :receive(folder, first, last) => receive(folder, first, last)
+    :withdraw(folder, first, last, options) => withdraw(folder, first, last, options.reason)
     :print(folder, records_file, options) => print_batch(folder, records_file, options)
     :spoil(folder, blank, options) => spoil(folder, blank, options.reason)
     :register(folder) => print_register(folder)

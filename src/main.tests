@@ -457,6 +457,39 @@ test "a mistyped receipt is put right, and the register shows it" with scenarios
   })
 }
 
+test "a withdrawal needs a range and a reason, and is saved with its time" with scenarios {
+  with_stock(() => {
+    before = written("o/register.json")
+    expect run_command("withdraw o 103 102 --reason x")
+      == refusal("the first blank's number is above the last's")
+    expect run_command("withdraw o 104 107 --reason x") == refusal("blank 106 was never received")
+    expect run_command(`withdraw o 102 103 --reason " "`).exit_code == 2
+    expect run_command("withdraw o 102 103").exit_code == 2
+    expect written("o/register.json") == before
+
+    expect run_command("withdraw o 102 103 --reason x").exit_code == 0
+    expect written("o/register.json").contains(`"at": "2027-03-01T09:00:`)
+  })
+}
+
+test "withdrawals stay listed, oldest first, once their numbers are back in use" with scenarios {
+  with_stock(() => {
+    for command in [
+      "withdraw o 104 105 --reason late",
+      "withdraw o 101 103 --reason early",
+      "receive o 101 101",
+      "spoil o 101 --reason jam",
+    ] {
+      expect run_command(command).exit_code == 0
+    }
+
+    run = run_command("register o")
+    expect run.stdout.lines()[2..]
+      == ["104,105,withdrawn,,,,,,late", "101,103,withdrawn,,,,,,early"]
+    expect run.stderr == "1 received: 0 unused, 0 issued, 1 spoiled\n"
+  })
+}
+
 table Writer | arguments: Str {
   print_low  | "print o records.csv --printer desk --first-blank 101"
   print_high | "print o records.csv --printer desk --first-blank 103"

@@ -19,7 +19,9 @@ pub data Issue {
 
 pub data Spoil { blank: Blank, reason: Text, at: Moment }
 
-pub type Event = received(Range) | issued(Issue) | spoiled(Spoil)
+pub data Withdrawal { range: Range, reason: Text, at: Moment }
+
+pub type Event = received(Range) | issued(Issue) | spoiled(Spoil) | withdrawn(Withdrawal)
 pub Event is Json { tag = :member("event") }
 
 pub type Refusal =
@@ -40,10 +42,8 @@ pub table Refusal.message(self) -> Text {
 // The register's rules in terms of the history alone, which is all that's saved.
 spec fn may_follow(earlier: [Event], event: Event) -> Bool {
   match event {
-    :received(range) => every had in earlier {
-      if had is :received(other) { other.last < range.first or range.last < other.first }
-    }
-    :issued(issue) => was_received(earlier, issue.blank)
+    :received(range) => every blank in range.first..=range.last { not is_in_stock(earlier, blank) }
+    :issued(issue) => is_in_stock(earlier, issue.blank)
       and not was_spoiled(earlier, issue.blank)
       and every had in earlier {
         if had is :issued(other) {
@@ -51,14 +51,34 @@ spec fn may_follow(earlier: [Event], event: Event) -> Bool {
             and (other.record != issue.record or was_spoiled(earlier, other.blank))
         }
       }
-    :spoiled(spoil) => was_received(earlier, spoil.blank) and not was_spoiled(earlier, spoil.blank)
+    :spoiled(spoil) => is_in_stock(earlier, spoil.blank) and not was_spoiled(earlier, spoil.blank)
+    :withdrawn(withdrawal) => every blank in withdrawal.range.first..=withdrawal.range.last {
+      is_in_stock(earlier, blank)
+        and not was_issued(earlier, blank)
+        and not was_spoiled(earlier, blank)
+    }
   }
 }
 
-spec fn was_received(history: [Event], blank: Int) -> Bool {
-  any event in history {
-    event is :received(range) and range.first <= blank <= range.last
+// Says that the blank was received, and hasn't been withdrawn since.
+spec fn is_in_stock(history: [Event], blank: Int) -> Bool {
+  last = history.last() else return false
+  if last is :received(range) and range.first <= blank <= range.last { return true }
+  if last is :withdrawn(withdrawal) and withdrawal.range.first <= blank <= withdrawal.range.last {
+    return false
   }
+
+  is_in_stock(history[..history.size - 1], blank)
+}
+
+spec fn was_withdrawn(history: [Event], blank: Int) -> Bool {
+  any event in history {
+    event is :withdrawn(withdrawal) and withdrawal.range.first <= blank <= withdrawal.range.last
+  }
+}
+
+spec fn was_issued(history: [Event], blank: Int) -> Bool {
+  any event in history { event is :issued(issue) and issue.blank == blank }
 }
 
 spec fn was_spoiled(history: [Event], blank: Int) -> Bool {
@@ -71,7 +91,14 @@ spec fn keeps_the_rules(history: [Event]) -> Bool {
   keeps_the_rules(earlier) and may_follow(earlier, last)
 }
 
-// A blank that was issued and then spoiled is in both `issues` and `spoils`.
+spec fn is_disjoint(ranges: [Range]) -> Bool {
+  every i, one in ranges {
+    every j, other in ranges { i == j or one.last < other.first or other.last < one.first }
+  }
+}
+
+// A blank that was issued and then spoiled is in both `issues` and `spoils`. One that was withdrawn
+// is only in `history`, and counts as never received.
 pub type Register {
   pub readonly history: List<Event> = [],
   pub readonly stock: List<Range> = [],
@@ -92,21 +119,25 @@ pub type Register {
   claim every record, blank in @good_blanks {
     @issues.get(blank) is some(issue) and issue.record == record and not @spoils.has(blank)
   }
-  // Only blanks that were received are used, and none was received twice.
+  // Only blanks in stock are used, none that was used ever leaves it, and none is in it twice.
   claim every blank, _ in @issues { @stock.any(range => range.has(blank)) }
   claim every blank, _ in @spoils { @stock.any(range => range.has(blank)) }
-  claim every i, one in @stock {
-    every j, other in @stock { i == j or one.last < other.first or other.last < one.first }
+  claim is_disjoint(@stock)
+  // The history has every receipt, withdrawal, issue and spoil, and nothing else.
+  claim every blank: Blank {
+    @stock.any(range => range.has(blank)) == is_in_stock(@history, blank)
   }
-  // The history has every receipt, issue and spoil, and nothing else.
-  claim every range in @stock { @history.has(:received(range)) }
   claim every blank, issue in @issues { issue.blank == blank and @history.has(:issued(issue)) }
   claim every blank, spoil in @spoils { spoil.blank == blank and @history.has(:spoiled(spoil)) }
   claim every event in @history {
     match event {
-      :received(range) => @stock.has(range)
+      // No number leaves the stock without a withdrawal to show for it.
+      :received(range) => every blank in range.first..=range.last {
+        is_in_stock(@history, blank) or was_withdrawn(@history, blank)
+      }
       :issued(issue) => @issues.get(issue.blank) == issue
       :spoiled(spoil) => @spoils.get(spoil.blank) == spoil
+      :withdrawn(_) => true
     }
   }
   // So that `replay` will accept it.
@@ -139,6 +170,104 @@ pub fn Register.receive(edit self, range: Range) {
 
   @stock.push(range)
   @history.push(:received(range))
+}
+
+// Returns what's left of `stock` once the numbers in `gone` are taken out.
+fn without(stock: [Range], gone: Range) -> List<Range> {
+  proved require is_disjoint(stock)
+  claim is_disjoint(result)
+  claim every blank: Blank {
+    result.any(range => range.has(blank))
+      == (stock.any(range => range.has(blank)) and not gone.has(blank))
+  }
+
+  var left = List<Range>()
+  for at, range in stock {
+    invariant is_disjoint(left)
+    invariant every part in left {
+      any done in stock[..at] { done.first <= part.first and part.last <= done.last }
+    }
+
+    invariant every blank: Blank {
+      left.any(part => part.has(blank))
+        == (stock[..at].any(done => done.has(blank)) and not gone.has(blank))
+    }
+
+    if range.first < gone.first {
+      left.push(Range { first: range.first, last: min(range.last, gone.first - 1) })
+    }
+
+    if gone.last < range.last {
+      left.push(Range { first: max(range.first, gone.last + 1), last: range.last })
+    }
+  }
+
+  left
+}
+
+spec fn Register.is_unused(self, blank: Blank) -> Bool {
+  @is_received(blank) and not @is_used(blank)
+}
+
+// Returns the first number that isn't in stock, counting up from `from`.
+fn Register.next_gap(self, from: Blank) -> Int {
+  claim from <= result and not @stock.any(range => range.has(result))
+  claim every blank: Blank {
+    if from <= blank < result { @is_received(blank) }
+  }
+
+  var next: Int = from
+  while @stock.first_where(range => range.has(next)) is some(range) {
+    invariant from <= next
+    invariant every blank: Blank {
+      if from <= blank < next { @is_received(blank) }
+    }
+
+    next = range.last + 1
+  }
+
+  next
+}
+
+// Returns the lowest number in the range that isn't in stock and unused. A mistyped range may have
+// 15 digits, so this doesn't try each number.
+fn Register.lowest_unavailable(self, range: Range) -> Blank? {
+  claim if result is some(lowest) { range.has(lowest) and not @is_unused(lowest) }
+  claim every blank: Blank {
+    if range.has(blank) and not @is_unused(blank) { result is some(lowest) and lowest <= blank }
+  }
+
+  gap = @next_gap(range.first)
+  used = (@issues.keys() + @spoils.keys()).filter(blank => range.first <= blank < gap)
+  prove every blank: Blank {
+    used.has(blank) == (range.first <= blank < gap and @is_used(blank))
+  }
+
+  lowest: Int = used.min() else gap
+  if lowest <= range.last { lowest } else { none }
+}
+
+pub fn Register.withdraw(edit self, withdrawal: Withdrawal) {
+  claim succeeds == may_follow(old @history, :withdrawn(withdrawal))
+  claim if succeeds { @history == old @history + [:withdrawn(withdrawal)] }
+  claim if fails { identical(self, old self) }
+
+  // A refusal names the lowest number that's in the way.
+  claim if fails refusal {
+    refusal is :not_received(named) | :already_used(named)
+      and withdrawal.range.has(named)
+      and not @is_unused(named)
+      and every blank: Blank {
+        if withdrawal.range.first <= blank < named { @is_unused(blank) }
+      }
+  }
+
+  if @lowest_unavailable(withdrawal.range) is some(blank) {
+    fail if @is_used(blank) { Refusal.already_used(blank) } else { Refusal.not_received(blank) }
+  }
+
+  @stock = without(@stock, withdrawal.range)
+  @history.push(:withdrawn(withdrawal))
 }
 
 pub fn Register.issue(edit self, issue: Issue) {
@@ -187,6 +316,7 @@ pub fn Register.replay(history: [Event]) -> Register {
       :received(range) => register.receive(range)
       :issued(issue) => register.issue(issue)
       :spoiled(spoil) => register.spoil(spoil)
+      :withdrawn(withdrawal) => register.withdraw(withdrawal)
     }
   }
 

@@ -27,8 +27,36 @@ test "blanks are received once, and before they're used" {
   register.issue(issue_of(13, "A"))
 }
 
+fn withdrawal_of(first: Blank, last: Blank) -> Withdrawal {
+  Withdrawal { range: Range { first, last }, reason: "mistyped", at: Moment.epoch() }
+}
+
+test "a withdrawal may span receipts, and is refused at the lowest number that's in the way" {
+  top = 999_999_999_999_999
+  var register = Register.replay([
+    :received(Range { first: 20, last: top }),
+    :received(Range { first: 10, last: 19 }),
+    :received(Range { first: 0, last: 8 }),
+    :issued(issue_of(40, "A")),
+    :issued(issue_of(5, "B")),
+    :spoiled(spoil_of(30)),
+  ])
+  expect register.withdraw(withdrawal_of(0, top)) fails :already_used(5)
+  expect register.withdraw(withdrawal_of(6, top)) fails :not_received(9)
+  expect register.withdraw(withdrawal_of(10, top)) fails :already_used(30)
+
+  register.withdraw(withdrawal_of(15, 25))
+  register.withdraw(withdrawal_of(41, top))
+  register.withdraw(withdrawal_of(0, 0))
+  expect register.stock.map(range => (range.first, range.last)).sorted()
+    == [(1, 8), (10, 14), (26, 40)]
+  expect register.withdraw(withdrawal_of(14, 15)) fails :not_received(15)
+  expect register.issue(issue_of(15, "C")) fails :not_received(15)
+  expect register.spoil(spoil_of(25)) fails :not_received(25)
+}
+
 type Few = u8 where it < 6
-type Step = receive(Few, Few) | issue(Few, Bool) | spoil(Few)
+type Step = receive(Few, Few) | issue(Few, Bool) | spoil(Few) | withdraw(Few, Few)
 
 test "a register's history rebuilds it" (steps: List<Step>) {
   var register = Register.new()
@@ -38,6 +66,7 @@ test "a register's history rebuilds it" (steps: List<Step>) {
         :receive(a, b) => register.receive(Range { first: min(a, b), last: max(a, b) })
         :issue(blank, record) => register.issue(issue_of(blank, "{record}"))
         :spoil(blank) => register.spoil(spoil_of(blank))
+        :withdraw(a, b) => register.withdraw(withdrawal_of(min(a, b), max(a, b)))
       }
     } catch _ {}  // A step that's refused has to leave no trace.
   }

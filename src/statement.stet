@@ -1,6 +1,7 @@
-// The register as an auditor reads it: every blank in order, and what became of it.
+// The register as an auditor reads it: every blank in order, and what became of it, and then
+// every withdrawal.
 import csv
-import ./register { Blank, Range, Register }
+import ./register { Blank, Event, Range, Register, Withdrawal }
 
 // `first` and `last` differ only for a run of unused blanks.
 data Row { first: Int, last: Int, status: Status }
@@ -134,6 +135,21 @@ fn cells(register: Register, row: Row) -> List<Text> {
   ["{row.first}", "{row.last}", "{row.status}"] + issue_cells + spoil_cells
 }
 
+// These numbers may have been received again, so the row takes nothing from the blanks.
+fn withdrawal_cells(event: Event) -> List<Text>? {
+  claim (result is not none) == (event is :withdrawn(_))
+  claim if event is :withdrawn(withdrawal) and result is some(row) {
+    row.size == 9
+      and row[0] == "{withdrawal.range.first}"
+      and row[1] == "{withdrawal.range.last}"
+      and row[2] == "withdrawn"
+      and row[8] == withdrawal.reason
+  }
+
+  :withdrawn(Withdrawal { range, reason, .. }) = event else return none
+  ["{range.first}", "{range.last}", "withdrawn", "", "", "", "", "", reason]
+}
+
 const header: List<Text> = [
   "first", "last", "status", "record", "batch", "printer", "issued", "spoiled", "reason",
 ]
@@ -142,18 +158,22 @@ const header: List<Text> = [
 const byte_order_mark = "\u{feff}"
 
 pub fn as_csv(register: Register) -> Text {
-  // The text reads back as the header, and then the cells of each row.
+  // The text reads back as the header, the cells of each row, and then each withdrawal.
   claim result.starts_with(byte_order_mark)
     and csv.is_written_table(
       result.bytes[byte_order_mark.size..],
-      [header] + rows(register).map(row => cells(register, row)),
+      [header]
+        + rows(register).map(row => cells(register, row))
+        + register.history.filter_map(withdrawal_cells),
       ',',
       true,
     )
 
   // A spreadsheet would round a 17-digit id, unless its column is marked as holding codes.
   var out = csv.Writer.for_people(',', [:codes, :codes, :general, :codes], line_ending: :lf)
-  lines = [header] + rows(register).map(row => cells(register, row))
+  lines = [header]
+    + rows(register).map(row => cells(register, row))
+    + register.history.filter_map(withdrawal_cells)
   for at, line in lines {
     invariant csv.is_written_table(out.pending_text(), lines[..at], ',', true)
 

@@ -29,5 +29,12 @@ expect_exit 0 register office
 expect_text out 'কাগজ আটকে গেছে'
 expect_text err '100 received: 96 unused, 3 issued, 1 spoiled'
 
+expect_exit 0 receive office 5101 999999999999999
+expect_exit 2 withdraw office 5000 999999999999999 --reason 'ভুল নম্বর'
+expect_exit 0 withdraw office 5091 999999999999999 --reason 'ভুল নম্বর'
+expect_text out '90 received: 86 unused, 3 issued, 1 spoiled'
+expect_exit 0 register office
+expect_text out 'ভুল নম্বর'
+
 # A printer's name can't lead out of the printers folder.
 expect_exit 2 test-page office --printer ../printers/front-desk
