@@ -201,6 +201,7 @@ test "running it again uses a blank only for the record whose blank was spoiled"
     expect run_command(print_from(104)).stdout.ends_with("from batch 1\nThere's nothing to print\n")
     expect run_command("spoil o 102 --reason jam").stdout
       == "Blank 102 is spoiled. Record 20262692501000102 needs to be printed again.\n"
+        + "If batch 1 hasn't been printed yet, leave out its page 2.\n"
     expect run_command(print_from(102)) == refusal("blank 102 has been used or spoiled")
     expect run_command(print_from(104)).stdout.ends_with("Wrote o/batches/2, for 1 blank\n")
     expect register_rows() == [
@@ -454,6 +455,15 @@ test "a mistyped receipt is put right, and the register shows it" with scenarios
       201,2000000,withdrawn,,,,,,mistyped receipt
 
       """
+
+    // Blank 102 was passed over, so it has no page.
+    expect run_command("spoil o 103 --reason torn") == CommandResult {
+      stdout: """
+        Blank 103 is spoiled. Record 8 needs to be printed again.
+        If batch 1 hasn't been printed yet, leave out its page 2.
+
+        """,
+    }
   })
 }
 
