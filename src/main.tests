@@ -659,6 +659,21 @@ fn Model.expect_pages(self) {
   expect read_file("o/batches/{@batches + 1}/overlays.html") is none
 }
 
+// The page that `spoil` names has to be the one that was drawn for that blank.
+fn Model.expect_advice(self, number: Few, stdout: Str) {
+  batch = @blanks[number].batch
+  if batch == 0 {
+    expect stdout.lines().size == 1
+    return
+  }
+
+  overlays = written("o/batches/{batch}/overlays.html").split_text("<section>").list()
+  page = overlays.find_where(overlay => overlay.contains(": blank {number},"))
+    else panic("an issued blank has an overlay")
+  expect stdout.lines()[1..]
+    == ["If batch {batch} hasn't been printed yet, leave out its page {page}."]
+}
+
 test "any day's work agrees with a plain list of blanks" (actions: Actions) with scenarios {
   set_time_limit(120s)
   with_office(() => {
@@ -676,8 +691,17 @@ test "any day's work agrees with a plain list of blanks" (actions: Actions) with
         }
       }
 
-      expect run_command(arguments).exit_code == exit_code
+      run = run_command(arguments)
+      expect run.exit_code == exit_code
+      if action is :spoil(blank) and exit_code == 0 { model.expect_advice(blank, run.stdout) }
       model.expect_register()
+    }
+
+    // Few days spoil an issued blank by chance, so spoil all that are left.
+    for number in 0..blank_count {
+      if model.spoil(u8(number)) == 0 {
+        model.expect_advice(u8(number), run_command("spoil o {number} --reason jam").stdout)
+      }
     }
 
     model.expect_pages()
