@@ -18,9 +18,6 @@ SPEC.md is a brief, so these were decided here. The owner may want another answe
     it saves the register, the next run says that those records already have blanks, and that
     there's nothing to print. Their pages are in batches/. It says the same if they've been deleted,
     and can't write them again.
-13. **Should spoiling a blank change its batch's pages?** They're left alone. If it's taken out of
-    the stack before the batch is printed, staff have to skip its page, or every later record lands
-    on the wrong blank.
 14. **Is it enough that an old copy of the register is noticed only by a missing batch?** One that
     lacks only spoils or receipts is accepted, and those spoiled blanks count as good again.
 15. **May a field be renamed once records are printed?** Each of them then counts as changed, and

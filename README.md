@@ -25,7 +25,8 @@ the rest were done, and 2 if the command couldn't be carried out.
 continuation.html for plain paper. Print them from a browser that has the form's font, one-sided, at
 100%, with no margins or headers. Stack the blanks in the order that `print` lists them, and check
 the printed pile against proof.html. If a blank is spoiled, don't print its page again: run `spoil`,
-and then `print`, which passes over the records that already have a blank.
+and then `print`, which passes over the records that already have a blank. Spoiling doesn't change a
+batch's pages, so `spoil` says which one to leave out if the batch hasn't been printed yet.
 
 `withdraw` puts right a mistyped receipt, by taking unused numbers out of stock. They can be received
 again. `register` lists every withdrawal after the blanks, oldest first.
@@ -94,8 +95,8 @@ the widths and the abbreviations as the program has read them: reading those fil
 - The register takes a withdrawal just when all of its numbers are in stock and unused. Otherwise
   it's unchanged, and the refusal has the lowest that isn't. No number leaves the stock in any other
   way.
-- Only tested: refusing a record that has changed since it was printed, and what the commands report
-  about each record.
+- Only tested: refusing a record that has changed since it was printed, what the commands report
+  about each record, and the page that `spoil` says to leave out.
 
 **The register**
 - The history that's saved has every receipt, withdrawal, issue and spoil, including those of the

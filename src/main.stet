@@ -252,6 +252,8 @@ fn spoil(folder: cli.File, blank: Blank, reason: Reason) -> u8 {
 
   if register.issues.get(blank) is some(issue) {
     Console.print("Blank {blank} is spoiled. Record {issue.record} needs to be printed again.")
+    page = batch.page_of(register, issue)
+    Console.print("If batch {issue.batch} hasn't been printed yet, leave out its page {page}.")
   } else {
     Console.print("Blank {blank} is spoiled. It hadn't been issued.")
   }
