@@ -1,43 +1,22 @@
 # Notes
 
 ## Open questions
-SPEC.md is a brief, so these were decided here. The owner may want another answer.
-
-1. **What happens to a record whose blank is spoiled?** "Exactly one numbered blank" is read as one
-   *good* blank. The spoiled one stays in the register with the record's id and the reason, and the
-   record may then be given another.
-3. **Shrink first, or abbreviate first?** An address is printed in full if it fits at any allowed
-   size. Abbreviations come after that.
-5. **Do blank numbers have a series, such as "KA 001234"?** They are taken to be plain numbers, of
-   up to 15 digits, and leading zeros are dropped.
-7. **Is English enough for the heading and signature line of a continuation sheet?** They are fixed.
-   The labels and entries on it come from the form and the record.
-11. **Should a printer's file say which paper it was measured on?** It doesn't. If the form's width
-    goes from 210 to 216 mm, the old measurements are accepted, and text lands up to 6 mm out.
-12. **Should `print` say more about batches that may never have been printed?** If it's cut off after
-    it saves the register, the next run says that those records already have blanks, and that
-    there's nothing to print. Their pages are in batches/. It says the same if they've been deleted,
-    and can't write them again.
-14. **Is it enough that an old copy of the register is noticed only by a missing batch?** One that
-    lacks only spoils or receipts is accepted, and those spoiled blanks count as good again.
-15. **May a field be renamed once records are printed?** Each of them then counts as changed, and
-    `print` advises spoiling its blank. The same goes for adding or removing a box that they fill.
-16. **Should abbreviations know more about Bengali?** A visarga that's typed for a colon is part of
-    the word, so উপজেলাঃ has to be listed apart from উপজেলা. And a listed short form is used even if
-    it puts English letters in a Bengali box.
+None.
 
 ## Rules that must always hold
 1. A name is never shortened: every letter of it is printed, in order.
 2. A line never breaks inside a joined letter cluster.
 3. Text stays inside its box, no smaller or narrower than the form allows. If it can't, all of it
    goes onto a continuation sheet.
-4. A record has exactly one good blank once it is printed, and no blank is ever given out twice.
+4. A record has exactly one good blank once it is printed, and no blank is ever given out twice. A
+   spoiled one stays in the register with the record's id, and the record may then have another.
 5. A record that fails its checks uses no blank.
 6. Every blank that was received is accounted for, as unused, issued, spoiled or withdrawn. There is
    never an overlay that the register doesn't know of, even after a power cut.
 7. Text lands on its box, whatever shift and skew the printer's test page showed.
 8. An issued or spoiled blank is never withdrawn, and no number leaves the stock without a lasting
    row in the register.
+9. A register that an earlier version wrote still opens, and its records don't count as changed.
 
 ## Other rules
 - A record needs an id, every required entry, real dates and a width for every letter cluster. One
@@ -51,10 +30,13 @@ SPEC.md is a brief, so these were decided here. The owner may want another answe
   names.
 - In an address, in its box or on a continuation sheet, a comma ends a word even if no space follows.
   A break there isn't reported as a split word.
-- If an address is abbreviated, every approved abbreviation that saves room is used. They match
-  whole words, with exact case, from left to right and longest first. A full stop isn't doubled after
+- An address is printed in full if it fits at any allowed size. If it's abbreviated, every approved
+  abbreviation that saves room is used, even one that puts English letters in a Bengali box.
+- Abbreviations match whole words, with exact case, from left to right and longest first. A visarga
+  is part of its word, so উপজেলাঃ has to be listed apart from উপজেলা. A full stop isn't doubled after
   one that ends with its own. A continuation sheet has the address in full.
-- Continuation sheets are A4 at 12 pt, and each has its blank's number.
+- Continuation sheets are A4 at 12 pt, and each has its blank's number. Their heading and signature
+  line are fixed, and in English.
 - Entries, and the names of fields and columns, are put in Unicode's composed form (NFC), and runs of
   whitespace become one space.
 - A row of empty cells below the header is passed over, in any CSV file.
@@ -67,10 +49,14 @@ SPEC.md is a brief, so these were decided here. The owner may want another answe
   `-`, which is printed. An optional date may be empty, but not `-`.
 - A date is day, month and year, or year, month and day, with four digits in the year. It's printed
   as it was typed. It has to be from 1900 to today in Bangladesh (UTC+6), by the computer's clock.
-- A record that has a good blank is passed over, or refused if its entries have changed since.
+- A record that has a good blank is passed over, or refused if its entries have changed since. Adding
+  or removing a box that it fills counts as a change.
+- A blank's number has up to 15 digits and no series, and leading zeros are dropped.
 - Blanks are given out upward from `--first-blank`, which has to be unused. Used and spoiled ones
   are passed over. If there are too few for the batch, none is used.
 - A blank counts as issued as soon as its overlay is written. The register's times are in UTC.
+- If `print` is cut off after it saves the register, the next run says that there's nothing to print,
+  and the pages are in batches/. Pages that have been deleted can't be written again.
 - A withdrawal is refused as a whole, at its lowest number that isn't in stock and unused. Withdrawn
   numbers are in no total, and count as never received. A spoil can't be undone.
 - In the register's CSV, a `'` goes before a cell that a spreadsheet might change or run, such as a
@@ -78,6 +64,6 @@ SPEC.md is a brief, so these were decided here. The owner may want another answe
 - A register that lacks a batch in batches/ is refused, since it must be an old copy.
 - A form is refused if boxes overlap, run off the paper, or have no room for their continuation note.
 - A printer is refused if a cross is over 10 mm out, the crosses disagree by over 2 mm, or it can't
-  reach all of a box.
+  reach all of a box. Its file doesn't say which paper it was measured on.
 - Paper is 100 to 2,000 mm a side, type 1 to 200 pt, line spacing 100 to 500%, and a cluster at most
   ten times the type size. Lengths have up to two decimal places, and sizes one.

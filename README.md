@@ -44,6 +44,14 @@ example/ has one of each file. Its widths are made up, and cover only its own re
 Records are a UTF-8 CSV file, with an `id` column and one for each box's `field`. The program keeps
 register.json and batches/. Back them up together, and don't edit them.
 
+## Limits
+- A records file that's cut off in its last cell isn't noticed, so "Dhaka" may be printed as "Dha".
+- An id that a spreadsheet has rounded isn't noticed if it still has the right length.
+- An old copy of register.json isn't noticed if it lacks no batch. Any receipts, withdrawals and
+  spoils since that copy are forgotten.
+- Renaming a field makes the records that have been printed count as changed, and `print` then
+  advises spoiling their blanks.
+
 ## What's proved
 Each part says where its proof stops. None of the proofs covers a crash. They also take the form,
 the widths and the abbreviations as the program has read them: reading those files is only tested.
