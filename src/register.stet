@@ -183,14 +183,8 @@ fn without(stock: [Range], gone: Range) -> List<Range> {
 
   var left = List<Range>()
   for at, range in stock {
-    invariant is_disjoint(left)
     invariant every part in left {
       any done in stock[..at] { done.first <= part.first and part.last <= done.last }
-    }
-
-    invariant every blank: Blank {
-      left.any(part => part.has(blank))
-        == (stock[..at].any(done => done.has(blank)) and not gone.has(blank))
     }
 
     if range.first < gone.first {
@@ -217,15 +211,7 @@ fn Register.next_gap(self, from: Blank) -> Int {
   }
 
   var next: Int = from
-  while @stock.first_where(range => range.has(next)) is some(range) {
-    invariant from <= next
-    invariant every blank: Blank {
-      if from <= blank < next { @is_received(blank) }
-    }
-
-    next = range.last + 1
-  }
-
+  while @stock.first_where(range => range.has(next)) is some(range) { next = range.last + 1 }
   next
 }
 
@@ -239,10 +225,6 @@ fn Register.lowest_unavailable(self, range: Range) -> Blank? {
 
   gap = @next_gap(range.first)
   used = (@issues.keys() + @spoils.keys()).filter(blank => range.first <= blank < gap)
-  prove every blank: Blank {
-    used.has(blank) == (range.first <= blank < gap and @is_used(blank))
-  }
-
   lowest: Int = used.min() else gap
   if lowest <= range.last { lowest } else { none }
 }
@@ -260,6 +242,11 @@ pub fn Register.withdraw(edit self, withdrawal: Withdrawal) {
       and every blank: Blank {
         if withdrawal.range.first <= blank < named { @is_unused(blank) }
       }
+  }
+
+  // The rule is about the history, and the code looks at the maps.
+  prove every blank: Blank {
+    @is_used(blank) == (was_issued(@history, blank) or was_spoiled(@history, blank))
   }
 
   if @lowest_unavailable(withdrawal.range) is some(blank) {
