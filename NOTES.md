@@ -8,15 +8,20 @@ None.
 2. A line never breaks inside a joined letter cluster.
 3. Text stays inside its box, no smaller or narrower than the form allows. If it can't, all of it
    goes onto a continuation sheet.
-4. A record has exactly one good blank once it is printed, and no blank is ever given out twice. A
-   spoiled one stays in the register with the record's id, and the record may then have another.
+4. Printing gives a record exactly one good blank, and it never has two, counting every batch. No
+   blank is given out twice, unless a confirmation has found it clean. A spoiled one never changes:
+   it stays in the register with the record's id, and the record may then have another.
 5. A record that fails its checks uses no blank.
 6. Every blank that was received is accounted for, as unused, issued, spoiled or withdrawn. There is
    never an overlay that the register doesn't know of, even after a power cut.
 7. Text lands on its box, whatever shift and skew the printer's test page showed.
 8. An issued or spoiled blank is never withdrawn, and no number leaves the stock without a lasting
    row in the register.
-9. A register that an earlier version wrote still opens, and its records don't count as changed.
+9. A register that an earlier version wrote still opens, and its records don't count as changed. Its
+   batches are not confirmed, if that version had no `confirm`.
+10. A confirmation is saved whole or not at all, even in a power cut, and no blank changes or loses
+    its record without a lasting row in the register.
+11. A batch's number is never used again, even if all of its blanks were found clean.
 
 ## Other rules
 - A record needs an id, every required entry, real dates and a width for every letter cluster. One
@@ -56,9 +61,17 @@ None.
   are passed over. If there are too few for the batch, none is used.
 - A blank counts as issued as soon as its overlay is written. The register's times are in UTC.
 - If `print` is cut off after it saves the register, the next run says that there's nothing to print,
-  and the pages are in batches/. Pages that have been deleted can't be written again.
+  and the pages are in batches/. Overlays and proofs that have been deleted can't be written again.
 - A withdrawal is refused as a whole, at its lowest number that isn't in stock and unused. Withdrawn
   numbers are in no total, and count as never received. A spoil can't be undone.
+- A pile's header is exactly `first,last,page`. Its numbers are plain English digits, `clean` is in
+  small letters, and spaces around a cell are ignored. With no rows, it changes no blank.
+- A pile is checked for faulty rows, then for blanks that can't be listed, and then for a record with
+  two good blanks. Listing a blank as it already is changes nothing, and adds no `corrected` row.
+- `confirm` also says that a record needs to be printed again if its blank was spoiled earlier,
+  unless it has had another since.
+- `sheets` names every record that's missing, faulty or changed. If no record needs a sheet, it writes
+  a continuation.html with no pages, which `confirm` doesn't count as continuation sheets.
 - In the register's CSV, a `'` goes before a cell that a spreadsheet might change or run, such as a
   long id.
 - A register that lacks a batch in batches/ is refused, since it must be an old copy.
