@@ -16,6 +16,8 @@ Build it with `stet build`, which writes tmp/main. Then try it on a copy of the 
     $certs print tmp/office example/records.csv --printer front-desk --first-blank 5001
     $certs spoil tmp/office 5002 --reason "paper jam"
     $certs print tmp/office example/records.csv --printer front-desk --first-blank 5004
+    $certs confirm tmp/office 1                  # batch 1's pile has been checked
+    $certs batches tmp/office                    # which batches are confirmed
     $certs register tmp/office > tmp/register.csv
 
 The example's last record is faulty on purpose. The exit code is 1 if some records were refused and
@@ -24,9 +26,10 @@ the rest were done, and 2 if the command couldn't be carried out.
 `print` makes a folder such as batches/1, with overlays.html for the blanks, and proof.html and any
 continuation.html for plain paper. Print them from a browser that has the form's font, one-sided, at
 100%, with no margins or headers. Stack the blanks in the order that `print` lists them, and check
-the printed pile against proof.html. If a blank is spoiled, don't print its page again: run `spoil`,
-and then `print`, which passes over the records that already have a blank. Spoiling doesn't change a
-batch's pages, so `spoil` says which one to leave out if the batch hasn't been printed yet.
+the printed pile against proof.html. Then run `confirm`. If a blank is spoiled, don't print its page
+again: run `spoil`, and then `print`, which passes over the records that already have a blank.
+Spoiling doesn't change a batch's pages, so until the batch is confirmed, `spoil` says which one to
+leave out if it hasn't been printed yet.
 
 `withdraw` puts right a mistyped receipt, by taking unused numbers out of stock. They can be received
 again. `register` lists every withdrawal after the blanks, oldest first.

@@ -10,7 +10,7 @@ import ./office { Office }
 import ./problem { Problem }
 import ./proof_sheet
 import ./records { Certificate, Refused }
-import ./register { Blank, Range, Refusal, Register, Spoil, Withdrawal }
+import ./register { Blank, Confirmation, Range, Refusal, Register, Spoil, Withdrawal }
 import ./statement
 import ./storage
 import ./test_page
@@ -39,7 +39,9 @@ type Command =
   | receive(office: cli.File, first: Blank, last: Blank)  // add new blanks to the register
   | withdraw(office: cli.File, first: Blank, last: Blank, Withdrawing)  // take blanks out of stock
   | print(office: cli.File, records: cli.File, Printing)  // give out blanks, and write overlays
+  | confirm(office: cli.File, batch: Size)  // record that a printed pile has been checked
   | spoil(office: cli.File, blank: Blank, Spoiling)  // record that a blank is spoiled
+  | batches(office: cli.File)  // list the batches, and say which are confirmed
   | register(office: cli.File)  // print what became of every blank, as CSV
 
 data TestPage {
@@ -237,6 +239,32 @@ fn print_batch(folder: cli.File, records_file: cli.File, options: Printing) -> u
   max(report_refused(checked.refused), if all_match { 0 } else { 1 })
 }
 
+// Says which of a confirmed batch's records have no good blank.
+fn report_pages(register: Register, batch_number: Size) {
+  for page in register.batches[batch_number] {
+    if not register.good_blanks.has(page.record) {
+      Console.print("{page.record}: needs to be printed again")
+    }
+  }
+}
+
+fn confirm(folder: cli.File, batch_number: Size) -> u8 {
+  claim if succeeds {
+    last storage.save(_, saved) returned _
+      and saved.history.last() is some(:confirmed(confirmation))
+      and confirmation.batch == batch_number
+  }
+
+  register = storage.change_register(folder.path(), (edit register) => {
+    register.confirm(Confirmation { batch: batch_number, at: Clock.now() })
+    []
+  })
+
+  report_pages(register, batch_number)
+  Console.print(statement.totals(register))
+  0
+}
+
 fn spoil(folder: cli.File, blank: Blank, reason: Reason) -> u8 {
   claim if succeeds {
     last storage.save(_, saved) returned _
@@ -252,12 +280,19 @@ fn spoil(folder: cli.File, blank: Blank, reason: Reason) -> u8 {
 
   if register.issues.get(blank) is some(issue) {
     Console.print("Blank {blank} is spoiled. Record {issue.record} needs to be printed again.")
-    page = batch.page_of(register, issue)
-    Console.print("If batch {issue.batch} hasn't been printed yet, leave out its page {page}.")
+    if not register.confirmed.has(issue.batch) {
+      page = batch.page_of(register, issue)
+      Console.print("If batch {issue.batch} hasn't been printed yet, leave out its page {page}.")
+    }
   } else {
     Console.print("Blank {blank} is spoiled. It hadn't been issued.")
   }
 
+  0
+}
+
+fn list_batches(folder: cli.File) -> u8 {
+  for line in statement.batch_lines(storage.read_register(folder.path())) { Console.print(line) }
   0
 }
 
@@ -279,7 +314,9 @@ fn run(command: Command) -> u8 {
     :receive(folder, first, last) => receive(folder, first, last)
     :withdraw(folder, first, last, options) => withdraw(folder, first, last, options.reason)
     :print(folder, records_file, options) => print_batch(folder, records_file, options)
+    :confirm(folder, batch_number) => confirm(folder, batch_number)
     :spoil(folder, blank, options) => spoil(folder, blank, options.reason)
+    :batches(folder) => list_batches(folder)
     :register(folder) => print_register(folder)
   }
 }

@@ -500,6 +500,75 @@ test "withdrawals stay listed, oldest first, once their numbers are back in use"
   })
 }
 
+// The name is too long for its box if the id is in `continued`.
+fn plain_rows(ids: [Int], continued: [Int] = []) -> Text {
+  rows = ids.map(id => {
+    name = if continued.has(id) { "Abdullah ".repeat(14) } else { "Ali" }
+    "{id},1/2/2020,{name.trim()},,Dhaka"
+  })
+
+  rows.join("\n")
+}
+
+// Batch 1 has records 1 to 5 on blanks 101 to 105, and continuation sheets for 3 and 5.
+fn with_printed_batch(scene: fn()) {
+  with_plain_office(plain_rows([1, 2, 3, 4, 5], continued: [3, 5]), () => {
+    expect run_command(print_from(101)) == CommandResult {
+      stdout: """
+        1: blank 101, fits as it is
+        2: blank 102, fits as it is
+        3: blank 103, name: on a continuation sheet
+        4: blank 104, fits as it is
+        5: blank 105, name: on a continuation sheet
+        Wrote o/batches/1, for 5 blanks
+
+        """,
+    }
+
+    scene()
+  })
+}
+
+test "a batch is confirmed once, and that's saved with its time" with scenarios {
+  with_printed_batch(() => {
+    before = register_rows()
+    expect run_command("confirm o 0") == refusal("there's no batch 0")
+    expect run_command("confirm o 2") == refusal("there's no batch 2")
+    expect run_command("batches o")
+      == CommandResult { stdout: "Batch 1, for desk: not confirmed\n" }
+
+    move_clock(48h)
+    expect run_command("confirm o 1")
+      == CommandResult { stdout: "100 received: 95 unused, 5 issued, 0 spoiled\n" }
+    expect written("o/register.json").contains(`"at": "2027-03-03T09:00:`)
+    expect run_command("confirm o 1") == refusal("batch 1 is already confirmed")
+    expect run_command("batches o") == CommandResult { stdout: "Batch 1, for desk: confirmed\n" }
+    expect register_rows() == before
+  })
+}
+
+test "confirm names the records with no blank, and spoil then names no page" with scenarios {
+  with_printed_batch(() => {
+    for command in ["spoil o 102 --reason jam", print_from(106), "spoil o 104 --reason jam"] {
+      expect run_command(command).exit_code == 0
+    }
+
+    expect run_command("confirm o 1").stdout
+      == "4: needs to be printed again\n100 received: 94 unused, 4 issued, 2 spoiled\n"
+    expect run_command("spoil o 101 --reason wet").stdout
+      == "Blank 101 is spoiled. Record 1 needs to be printed again.\n"
+    expect run_command("spoil o 106 --reason wet").stdout.ends_with("leave out its page 1.\n")
+  })
+}
+
+test "an older register's batches are not confirmed" with scenarios {
+  with_office(() => {
+    expect run_command("batches o") == CommandResult {}
+    write_file("o/register.json", mistyped_register)
+    expect run_command("batches o") == CommandResult { stdout: "Batch 1, for p: not confirmed\n" }
+  })
+}
+
 table Writer | arguments: Str {
   print_low  | "print o records.csv --printer desk --first-blank 101"
   print_high | "print o records.csv --printer desk --first-blank 103"

@@ -21,7 +21,16 @@ pub data Spoil { blank: Blank, reason: Text, at: Moment }
 
 pub data Withdrawal { range: Range, reason: Text, at: Moment }
 
-pub type Event = received(Range) | issued(Issue) | spoiled(Spoil) | withdrawn(Withdrawal)
+// Staff have checked a batch's printed pile.
+pub data Confirmation { batch: Size, at: Moment }
+
+pub type Event =
+  | received(Range)
+  | issued(Issue)
+  | spoiled(Spoil)
+  | withdrawn(Withdrawal)
+  | confirmed(Confirmation)
+
 pub Event is Json { tag = :member("event") }
 
 pub type Refusal =
@@ -30,13 +39,17 @@ pub type Refusal =
   | already_used(Blank)
   | already_spoiled(Blank)
   | has_a_blank(Text)
+  | no_such_batch(Size)
+  | already_confirmed(Size)
 
 pub table Refusal.message(self) -> Text {
-  :already_received(range) => "blanks {range.first} to {range.last} are already in the register"
-  :not_received(blank)     => "blank {blank} was never received"
-  :already_used(blank)     => "blank {blank} has been used or spoiled"
-  :already_spoiled(blank)  => "blank {blank} is already spoiled"
-  :has_a_blank(record)     => "record {record} already has a blank"
+  :already_received(range)  => "blanks {range.first} to {range.last} are already in the register"
+  :not_received(blank)      => "blank {blank} was never received"
+  :already_used(blank)      => "blank {blank} has been used or spoiled"
+  :already_spoiled(blank)   => "blank {blank} is already spoiled"
+  :has_a_blank(record)      => "record {record} already has a blank"
+  :no_such_batch(batch)     => "there's no batch {batch}"
+  :already_confirmed(batch) => "batch {batch} is already confirmed"
 }
 
 // The register's rules in terms of the history alone, which is all that's saved.
@@ -57,6 +70,8 @@ spec fn may_follow(earlier: [Event], event: Event) -> Bool {
         and not was_issued(earlier, blank)
         and not was_spoiled(earlier, blank)
     }
+    :confirmed(confirmation) => not printed_in(earlier, confirmation.batch).is_empty()
+      and not was_confirmed(earlier, confirmation.batch)
   }
 }
 
@@ -85,6 +100,19 @@ spec fn was_spoiled(history: [Event], blank: Int) -> Bool {
   any event in history { event is :spoiled(spoil) and spoil.blank == blank }
 }
 
+spec fn was_confirmed(history: [Event], batch: Int) -> Bool {
+  any event in history {
+    event is :confirmed(confirmation) and confirmation.batch == batch
+  }
+}
+
+// The issues that `print` made for a batch, which are its pages in order.
+spec fn printed_in(history: [Event], batch: Int) -> [Issue] {
+  last = history.last() else return []
+  earlier = printed_in(history[..history.size - 1], batch)
+  if last is :issued(issue) and issue.batch == batch { earlier + [issue] } else { earlier }
+}
+
 spec fn keeps_the_rules(history: [Event]) -> Bool {
   last = history.last() else return true
   earlier = history[..history.size - 1]
@@ -105,6 +133,8 @@ pub type Register {
   pub readonly issues: Map<Blank, Issue> = Map(),
   pub readonly spoils: Map<Blank, Spoil> = Map(),
   pub readonly good_blanks: Map<Text, Blank> = Map(),
+  pub readonly batches: Map<Size, List<Issue>> = Map(),  // Each one's pages, as they were printed.
+  pub readonly confirmed: Set<Size> = Set(),
 }
   // No record has two good blanks.
   claim every one, first in @issues {
@@ -137,9 +167,13 @@ pub type Register {
       }
       :issued(issue) => @issues.get(issue.blank) == issue
       :spoiled(spoil) => @spoils.get(spoil.blank) == spoil
-      :withdrawn(_) => true
+      :withdrawn(_) | :confirmed(_) => true
     }
   }
+  // `batches` has every batch that was ever printed, and `confirmed` those that were confirmed.
+  claim every batch: Size { (@batches.get(batch) else []) == printed_in(@history, batch) }
+  claim every _, pages in @batches { not pages.is_empty() }
+  claim every batch: Size { @confirmed.has(batch) == was_confirmed(@history, batch) }
   // So that `replay` will accept it.
   claim keeps_the_rules(@history)
   // The history is only ever added to.
@@ -157,7 +191,23 @@ pub fn Register.is_received(self, blank: Blank) -> Bool { @stock.any(range => ra
 pub fn Register.is_used(self, blank: Blank) -> Bool { @issues.has(blank) or @spoils.has(blank) }
 
 // Batches are numbered from 1, so this is 0 before the first.
-pub fn Register.last_batch(self) -> Size { @issues.map((_, issue) => issue.batch).max() else 0 }
+pub fn Register.last_batch(self) -> Size {
+  // So the next number is new, whatever has become of the earlier batches' blanks.
+  claim every event in @history {
+    if event is :issued(issue) { issue.batch <= result }
+  }
+
+  @batches.keys().max() else 0
+}
+
+pub fn Register.pages(self, batch: Size) -> [Issue] {
+  @batches.get(batch) else fail Refusal.no_such_batch(batch)
+}
+
+pub fn Register.unconfirmed_pages(self, batch: Size) -> [Issue] {
+  if @confirmed.has(batch) { fail Refusal.already_confirmed(batch) }
+  @pages(batch)
+}
 
 pub fn Register.receive(edit self, range: Range) {
   claim succeeds == may_follow(old @history, :received(range))
@@ -272,6 +322,7 @@ pub fn Register.issue(edit self, issue: Issue) {
   if @good_blanks.has(issue.record) { fail Refusal.has_a_blank(issue.record) }
   @issues[issue.blank] = issue
   @good_blanks[issue.record] = issue.blank
+  @batches.get_or_insert(issue.batch, []).push(issue)
   @history.push(:issued(issue))
 }
 
@@ -290,6 +341,16 @@ pub fn Register.spoil(edit self, spoil: Spoil) {
   @history.push(:spoiled(spoil))
 }
 
+pub fn Register.confirm(edit self, confirmation: Confirmation) {
+  claim succeeds == may_follow(old @history, :confirmed(confirmation))
+  claim if succeeds { @history == old @history + [:confirmed(confirmation)] }
+  claim if fails { identical(self, old self) }
+
+  _ = @unconfirmed_pages(confirmation.batch)
+  @confirmed.add(confirmation.batch)
+  @history.push(:confirmed(confirmation))
+}
+
 pub fn Register.replay(history: [Event]) -> Register {
   claim succeeds == keeps_the_rules(history)
   claim if succeeds { result.history == history }
@@ -304,6 +365,7 @@ pub fn Register.replay(history: [Event]) -> Register {
       :issued(issue) => register.issue(issue)
       :spoiled(spoil) => register.spoil(spoil)
       :withdrawn(withdrawal) => register.withdraw(withdrawal)
+      :confirmed(confirmation) => register.confirm(confirmation)
     }
   }
 

@@ -195,3 +195,11 @@ pub fn totals(register: Register) -> Text {
 
   "{received} received: {counts.join(", ")}"
 }
+
+// Returns a line for each batch, in order.
+pub fn batch_lines(register: Register) -> List<Text> {
+  register.batches.keys().sorted().map(batch => {
+    status = if register.confirmed.has(batch) { "confirmed" } else { "not confirmed" }
+    "Batch {batch}, for {register.batches[batch][0].printer}: {status}"
+  })
+}
