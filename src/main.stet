@@ -256,7 +256,7 @@ fn confirm(folder: cli.File, batch_number: Size) -> u8 {
   }
 
   register = storage.change_register(folder.path(), (edit register) => {
-    register.confirm(Confirmation { batch: batch_number, at: Clock.now() })
+    register.confirm(Confirmation { batch: batch_number, corrections: [], at: Clock.now() })
     []
   })
 

@@ -21,8 +21,21 @@ pub data Spoil { blank: Blank, reason: Text, at: Moment }
 
 pub data Withdrawal { range: Range, reason: Text, at: Moment }
 
-// Staff have checked a batch's printed pile.
-pub data Confirmation { batch: Size, at: Moment }
+// A blank that was found with another of its batch's pages on it, or with none. `was` is the record
+// that it was down for, if any. Pages count from 1.
+pub data Correction { blank: Blank, was: Text?, page: Size? }
+
+// Returns what the blank is down for afterwards, given its batch's pages.
+pub fn Correction.issue(self, pages: [Issue]) -> Issue? {
+  claim result == placed(self, pages)
+
+  number = try @page
+  page = try pages.get(number - 1)
+  Issue { ..page, blank: @blank }
+}
+
+// Staff have checked a batch's printed pile. The corrections go upward by blank.
+pub data Confirmation { batch: Size, corrections: List<Correction>, at: Moment }
 
 pub type Event =
   | received(Range)
@@ -41,15 +54,21 @@ pub type Refusal =
   | has_a_blank(Text)
   | no_such_batch(Size)
   | already_confirmed(Size)
+  | in_another_batch(Blank, Size)
+  | two_good_blanks(Text)
+  | bad_correction(Blank)
 
 pub table Refusal.message(self) -> Text {
-  :already_received(range)  => "blanks {range.first} to {range.last} are already in the register"
-  :not_received(blank)      => "blank {blank} was never received"
-  :already_used(blank)      => "blank {blank} has been used or spoiled"
-  :already_spoiled(blank)   => "blank {blank} is already spoiled"
-  :has_a_blank(record)      => "record {record} already has a blank"
-  :no_such_batch(batch)     => "there's no batch {batch}"
-  :already_confirmed(batch) => "batch {batch} is already confirmed"
+  :already_received(range)        => "blanks {range.first} to {range.last} are already in the register"
+  :not_received(blank)            => "blank {blank} was never received"
+  :already_used(blank)            => "blank {blank} has been used or spoiled"
+  :already_spoiled(blank)         => "blank {blank} is already spoiled"
+  :has_a_blank(record)            => "record {record} already has a blank"
+  :no_such_batch(batch)           => "there's no batch {batch}"
+  :already_confirmed(batch)       => "batch {batch} is already confirmed"
+  :in_another_batch(blank, batch) => "blank {blank} was issued in batch {batch}"
+  :two_good_blanks(record)        => "record {record} would have two good blanks"
+  :bad_correction(blank)          => "the correction to blank {blank} doesn't agree with the history"
 }
 
 // The register's rules in terms of the history alone, which is all that's saved.
@@ -58,21 +77,62 @@ spec fn may_follow(earlier: [Event], event: Event) -> Bool {
     :received(range) => every blank in range.first..=range.last { not is_in_stock(earlier, blank) }
     :issued(issue) => is_in_stock(earlier, issue.blank)
       and not was_spoiled(earlier, issue.blank)
-      and every had in earlier {
-        if had is :issued(other) {
-          other.blank != issue.blank
-            and (other.record != issue.record or was_spoiled(earlier, other.blank))
-        }
-      }
+      and issue_on(earlier, issue.blank) is none
+      and every blank: Blank { not is_good_for(earlier, blank, issue.record) }
     :spoiled(spoil) => is_in_stock(earlier, spoil.blank) and not was_spoiled(earlier, spoil.blank)
     :withdrawn(withdrawal) => every blank in withdrawal.range.first..=withdrawal.range.last {
       is_in_stock(earlier, blank)
-        and not was_issued(earlier, blank)
+        and issue_on(earlier, blank) is none
         and not was_spoiled(earlier, blank)
     }
     :confirmed(confirmation) => not printed_in(earlier, confirmation.batch).is_empty()
       and not was_confirmed(earlier, confirmation.batch)
+      and goes_upward(confirmation.corrections)
+      and (every correction in confirmation.corrections {
+        may_correct(earlier, confirmation.batch, correction)
+      })
+      and not gives_two_blanks(earlier, confirmation)
   }
+}
+
+pub spec fn goes_upward(corrections: [Correction]) -> Bool {
+  every i, one in corrections {
+    every j, other in corrections { i >= j or one.blank < other.blank }
+  }
+}
+
+spec fn may_correct(earlier: [Event], batch: Int, correction: Correction) -> Bool {
+  had = issue_on(earlier, correction.blank)
+  is_in_stock(earlier, correction.blank)
+    and not was_spoiled(earlier, correction.blank)
+    and (if had is some(issue) { issue.batch == batch })
+    and correction.was == had?.record
+    and if correction.page is some(page) { 1 <= page <= printed_in(earlier, batch).size }
+}
+
+// Says that a record is placed twice, or is placed while it keeps a good blank that it had.
+spec fn gives_two_blanks(earlier: [Event], confirmation: Confirmation) -> Bool {
+  pages = printed_in(earlier, confirmation.batch)
+  any i, one in confirmation.corrections {
+    placed(one, pages) is some(issue)
+      and ((any j, other in confirmation.corrections {
+        j < i and placed(other, pages)?.record == issue.record
+      })
+        or any blank: Blank {
+          is_good_for(earlier, blank, issue.record)
+            and not corrects(confirmation.corrections, blank)
+        })
+  }
+}
+
+pub spec fn corrects(corrections: [Correction], blank: Int) -> Bool {
+  any correction in corrections { correction.blank == blank }
+}
+
+// A corrected blank takes all but its number from its page.
+pub spec fn placed(correction: Correction, pages: [Issue]) -> Issue? {
+  page = correction.page else return none
+  if 1 <= page <= pages.size { Issue { ..pages[page - 1], blank: correction.blank } } else { none }
 }
 
 // Says that the blank was received, and hasn't been withdrawn since.
@@ -92,8 +152,32 @@ spec fn was_withdrawn(history: [Event], blank: Int) -> Bool {
   }
 }
 
-spec fn was_issued(history: [Event], blank: Int) -> Bool {
-  any event in history { event is :issued(issue) and issue.blank == blank }
+// What the blank is down for, by the latest issue or correction that names it.
+spec fn issue_on(history: [Event], blank: Int) -> Issue? {
+  last = history.last() else return none
+  earlier = history[..history.size - 1]
+  if last is :issued(issue) and issue.blank == blank { return issue }
+  if last is :confirmed(confirmation)
+      and confirmation.corrections.first_where(one => one.blank == blank) is some(correction) {
+    return placed(correction, printed_in(earlier, confirmation.batch))
+  }
+
+  issue_on(earlier, blank)
+}
+
+spec fn is_good_for(history: [Event], blank: Int, record: Str) -> Bool {
+  issue_on(history, blank) is some(issue)
+    and issue.record == record
+    and not was_spoiled(history, blank)
+}
+
+// Says that the event is a confirmation that corrects this issue's blank, and names its record.
+spec fn takes_away(event: Event, issue: Issue) -> Bool {
+  event is :confirmed(confirmation)
+    and confirmation.batch == issue.batch
+    and any correction in confirmation.corrections {
+      correction.blank == issue.blank and correction.was == issue.record
+    }
 }
 
 spec fn was_spoiled(history: [Event], blank: Int) -> Bool {
@@ -125,8 +209,9 @@ spec fn is_disjoint(ranges: [Range]) -> Bool {
   }
 }
 
-// A blank that was issued and then spoiled is in both `issues` and `spoils`. One that was withdrawn
-// is only in `history`, and counts as never received.
+// `issues` says what's on each blank now, after any corrections. A blank that was issued and then
+// spoiled is in both `issues` and `spoils`. One that was withdrawn is only in `history`, and counts
+// as never received.
 pub type Register {
   pub readonly history: List<Event> = [],
   pub readonly stock: List<Range> = [],
@@ -149,15 +234,20 @@ pub type Register {
   claim every record, blank in @good_blanks {
     @issues.get(blank) is some(issue) and issue.record == record and not @spoils.has(blank)
   }
-  // Only blanks in stock are used, none that was used ever leaves it, and none is in it twice.
+  // Only blanks in stock are used, none that's in use leaves it, and none is in it twice.
   claim every blank, _ in @issues { @stock.any(range => range.has(blank)) }
   claim every blank, _ in @spoils { @stock.any(range => range.has(blank)) }
   claim is_disjoint(@stock)
-  // The history has every receipt, withdrawal, issue and spoil, and nothing else.
+  // The history has every receipt, withdrawal, issue, spoil and correction, and nothing else.
   claim every blank: Blank {
     @stock.any(range => range.has(blank)) == is_in_stock(@history, blank)
   }
-  claim every blank, issue in @issues { issue.blank == blank and @history.has(:issued(issue)) }
+  claim every blank: Blank { @issues.get(blank) == issue_on(@history, blank) }
+  claim every blank, issue in @issues {
+    issue.blank == blank
+      and @batches.get(issue.batch) is some(pages)
+      and any page in pages { issue == Issue { ..page, blank } }
+  }
   claim every blank, spoil in @spoils { spoil.blank == blank and @history.has(:spoiled(spoil)) }
   claim every event in @history {
     match event {
@@ -165,23 +255,33 @@ pub type Register {
       :received(range) => every blank in range.first..=range.last {
         is_in_stock(@history, blank) or was_withdrawn(@history, blank)
       }
-      :issued(issue) => @issues.get(issue.blank) == issue
+      :issued(issue) => @issues.get(issue.blank) == issue or @confirmed.has(issue.batch)
       :spoiled(spoil) => @spoils.get(spoil.blank) == spoil
       :withdrawn(_) | :confirmed(_) => true
     }
   }
   // `batches` has every batch that was ever printed, and `confirmed` those that were confirmed.
   claim every batch: Size { (@batches.get(batch) else []) == printed_in(@history, batch) }
-  claim every _, pages in @batches { not pages.is_empty() }
+  claim every batch, pages in @batches {
+    not pages.is_empty() and every page in pages { page.batch == batch }
+  }
   claim every batch: Size { @confirmed.has(batch) == was_confirmed(@history, batch) }
   // So that `replay` will accept it.
   claim keeps_the_rules(@history)
   // The history is only ever added to.
   claim every method { (old @history).is_prefix_of(@history) }
-  // A blank is never given out again, and a spoiled one is never forgotten.
+  // No blank changes or loses its record unless a correction that says so is added to the history.
   claim every method {
-    (every blank, issue in old @issues { @issues.get(blank) == issue })
-      and (every blank, spoil in old @spoils { @spoils.get(blank) == spoil })
+    every blank, issue in old @issues {
+      @issues.get(blank) == issue
+        or (@history.size > (old @history).size and takes_away(@history[@history.size - 1], issue))
+    }
+  }
+  // A spoiled blank is never forgotten, and never changes.
+  claim every method {
+    every blank, spoil in old @spoils {
+      @spoils.get(blank) == spoil and @issues.get(blank) == (old @issues).get(blank)
+    }
   }
 
 pub fn Register.new() -> Register { Register {} }
@@ -296,7 +396,7 @@ pub fn Register.withdraw(edit self, withdrawal: Withdrawal) {
 
   // The rule is about the history, and the code looks at the maps.
   prove every blank: Blank {
-    @is_used(blank) == (was_issued(@history, blank) or was_spoiled(@history, blank))
+    @is_used(blank) == (issue_on(@history, blank) is not none or was_spoiled(@history, blank))
   }
 
   if @lowest_unavailable(withdrawal.range) is some(blank) {
@@ -341,12 +441,60 @@ pub fn Register.spoil(edit self, spoil: Spoil) {
   @history.push(:spoiled(spoil))
 }
 
+// Fails unless this blank could be in the batch's pile.
+pub fn Register.check_in_pile(self, blank: Blank, batch: Size) {
+  if not @is_received(blank) { fail Refusal.not_received(blank) }
+  if @spoils.has(blank) { fail Refusal.already_spoiled(blank) }
+  if @issues.get(blank) is some(issue) and issue.batch != batch {
+    fail Refusal.in_another_batch(blank, issue.batch)
+  }
+}
+
+fn Register.check_corrections(self, confirmation: Confirmation, pages: [Issue]) {
+  for at, correction in confirmation.corrections {
+    @check_in_pile(correction.blank, confirmation.batch)
+
+    // Only a register.json that has been edited fails these.
+    if (at > 0 and confirmation.corrections[at - 1].blank >= correction.blank)
+        or correction.was != @issues.get(correction.blank)?.record
+        or (correction.page is some(page) and not (1 <= page <= pages.size)) {
+      fail Refusal.bad_correction(correction.blank)
+    }
+  }
+}
+
+fn Register.check_one_blank_each(self, corrections: [Correction], pages: [Issue]) {
+  corrected = Set.of(corrections.map(correction => correction.blank))
+  var records = Set<Text>()
+  for correction in corrections {
+    issue = correction.issue(pages) else continue
+    keeps_another = @good_blanks.get(issue.record) is some(blank) and not corrected.has(blank)
+    if keeps_another or not records.add(issue.record) { fail Refusal.two_good_blanks(issue.record) }
+  }
+}
+
 pub fn Register.confirm(edit self, confirmation: Confirmation) {
   claim succeeds == may_follow(old @history, :confirmed(confirmation))
   claim if succeeds { @history == old @history + [:confirmed(confirmation)] }
   claim if fails { identical(self, old self) }
 
-  _ = @unconfirmed_pages(confirmation.batch)
+  pages = copy @unconfirmed_pages(confirmation.batch)
+  @check_corrections(confirmation, pages)
+  @check_one_blank_each(confirmation.corrections, pages)
+
+  // Every blank is cleared first, since a record may move onto one that another is leaving.
+  for correction in confirmation.corrections {
+    if @issues.swap_remove(correction.blank) is some(issue) {
+      _ = @good_blanks.swap_remove(issue.record)
+    }
+  }
+
+  for correction in confirmation.corrections {
+    issue = correction.issue(pages) else continue
+    @good_blanks[issue.record] = issue.blank
+    @issues[issue.blank] = issue
+  }
+
   @confirmed.add(confirmation.batch)
   @history.push(:confirmed(confirmation))
 }

@@ -55,8 +55,76 @@ test "a withdrawal may span receipts, and is refused at the lowest number that's
   expect register.spoil(spoil_of(25)) fails :not_received(25)
 }
 
+fn confirmation_of(corrections: [(Blank, Str?, Size?)]) -> Confirmation {
+  Confirmation {
+    batch: 1,
+    corrections: corrections.map(((blank, was, page)) => Correction { blank, was, page }),
+    at: Moment.epoch(),
+  }
+}
+
+// Batch 1 has A, B and C on blanks 10 to 12. C's was spoiled, and batch 2 has C on 13.
+fn reprinted() -> Register {
+  Register.replay([
+    :received(Range { first: 10, last: 19 }),
+    :issued(issue_of(10, "A")),
+    :issued(issue_of(11, "B")),
+    :issued(issue_of(12, "C")),
+    :spoiled(spoil_of(12)),
+    :issued(Issue { ..issue_of(13, "C"), batch: 2 }),
+  ])
+}
+
+test "a confirmation may swap two records" {
+  var register = reprinted()
+  register.confirm(confirmation_of([(10, "A", 2), (11, "B", 1)]))
+  expect register.good_blanks == Map.of_pairs([("A", 11), ("B", 10), ("C", 13)])
+  expect register.issues[10] == issue_of(10, "B")
+}
+
+test "a clean blank is unused again, though its batch's number isn't" {
+  var register = Register.replay([
+    :received(Range { first: 10, last: 11 }),
+    :issued(issue_of(10, "A")),
+    :issued(issue_of(11, "B")),
+    :confirmed(confirmation_of([(10, "A", none), (11, "B", none)])),
+  ])
+  expect register.last_batch() == 1
+  register.withdraw(withdrawal_of(11, 11))
+  register.issue(Issue { ..issue_of(10, "B"), batch: 2 })
+}
+
+test "a confirmation that breaks a rule is refused, and changes nothing" {
+  var register = reprinted()
+  expect register.confirm(confirmation_of([(12, "C", none)])) fails :already_spoiled(12)
+  expect register.confirm(confirmation_of([(13, "C", none)])) fails :in_another_batch(13, 2)
+  expect register.confirm(confirmation_of([(10, "A", none), (20, none, 1)])) fails :not_received(20)
+
+  expect register.confirm(confirmation_of([(14, none, 1)])) fails :two_good_blanks("A")
+  expect register.confirm(confirmation_of([(14, none, 3)])) fails :two_good_blanks("C")
+  expect register.confirm(confirmation_of([
+    (10, "A", none),
+    (14, none, 1),
+    (15, none, 1),
+  ])) fails :two_good_blanks("A")
+
+  expect register.confirm(confirmation_of([(10, "B", none)])) fails :bad_correction(10)
+  expect register.confirm(confirmation_of([(10, "A", each(0, 4))])) fails :bad_correction(10)
+  expect register.confirm(confirmation_of([
+    (11, "B", none),
+    (10, "A", none),
+  ])) fails :bad_correction(10)
+  expect register == reprinted()
+}
+
 type Few = u8 where it < 6
-type Step = receive(Few, Few) | issue(Few, Bool) | spoil(Few) | withdraw(Few, Few)
+
+type Step =
+  | receive(Few, Few)
+  | issue(Few, Bool)
+  | spoil(Few)
+  | withdraw(Few, Few)
+  | confirm(Few, Few?)
 
 test "a register's history rebuilds it" (steps: List<Step>) {
   var register = Register.new()
@@ -67,6 +135,10 @@ test "a register's history rebuilds it" (steps: List<Step>) {
         :issue(blank, record) => register.issue(issue_of(blank, "{record}"))
         :spoil(blank) => register.spoil(spoil_of(blank))
         :withdraw(a, b) => register.withdraw(withdrawal_of(min(a, b), max(a, b)))
+        :confirm(blank, page) => {
+          was = register.issues.get(blank)?.record
+          register.confirm(confirmation_of([(blank, was, page)]))
+        }
       }
     } catch _ {}  // A step that's refused has to leave no trace.
   }

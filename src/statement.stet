@@ -1,7 +1,7 @@
 // The register as an auditor reads it: every blank in order, and what became of it, and then
-// every withdrawal.
+// every withdrawal and every correction.
 import csv
-import ./register { Blank, Event, Range, Register, Withdrawal }
+import ./register { Blank, Correction, Event, Range, Register, Withdrawal }
 
 // `first` and `last` differ only for a run of unused blanks.
 data Row { first: Int, last: Int, status: Status }
@@ -150,6 +150,38 @@ fn withdrawal_cells(event: Event) -> List<Text>? {
   ["{range.first}", "{range.last}", "withdrawn", "", "", "", "", "", reason]
 }
 
+fn correction_cells(correction: Correction, batch: Size) -> List<Text> {
+  [
+    "{correction.blank}",
+    "{correction.blank}",
+    "corrected",
+    correction.was else "",
+    "{batch}",
+    "",
+    "",
+    "",
+    "",
+  ]
+}
+
+fn correction_rows(event: Event) -> List<List<Text>> {
+  claim event is :confirmed(_) or result.is_empty()
+  claim if event is :confirmed(confirmation) {
+    result.size == confirmation.corrections.size
+      and every at, correction in confirmation.corrections {
+        result[at].size == 9
+          and result[at][0] == "{correction.blank}"
+          and result[at][1] == "{correction.blank}"
+          and result[at][2] == "corrected"
+          and result[at][3] == (correction.was else "")
+          and result[at][4] == "{confirmation.batch}"
+      }
+  }
+
+  :confirmed(confirmation) = event else return []
+  confirmation.corrections.map(correction => correction_cells(correction, confirmation.batch))
+}
+
 const header: List<Text> = [
   "first", "last", "status", "record", "batch", "printer", "issued", "spoiled", "reason",
 ]
@@ -158,13 +190,14 @@ const header: List<Text> = [
 const byte_order_mark = "\u{feff}"
 
 pub fn as_csv(register: Register) -> Text {
-  // The text reads back as the header, the cells of each row, and then each withdrawal.
+  // The text reads back as the header, the cells of each row, each withdrawal and each correction.
   claim result.starts_with(byte_order_mark)
     and csv.is_written_table(
       result.bytes[byte_order_mark.size..],
       [header]
         + rows(register).map(row => cells(register, row))
-        + register.history.filter_map(withdrawal_cells),
+        + register.history.filter_map(withdrawal_cells)
+        + register.history.flat_map(correction_rows),
       ',',
       true,
     )
@@ -174,6 +207,7 @@ pub fn as_csv(register: Register) -> Text {
   lines = [header]
     + rows(register).map(row => cells(register, row))
     + register.history.filter_map(withdrawal_cells)
+    + register.history.flat_map(correction_rows)
   for at, line in lines {
     invariant csv.is_written_table(out.pending_text(), lines[..at], ',', true)
 

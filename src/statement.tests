@@ -1,4 +1,4 @@
-import ./register { Issue, Range, Spoil }
+import ./register { Confirmation, Issue, Range, Spoil }
 
 fn issue_of(blank: Blank, record: Str) -> Issue {
   Issue { blank, record, fingerprint: "", batch: 1, printer: "desk", at: Moment.epoch() }
@@ -22,6 +22,37 @@ test "the statement lists blanks in order, and keeps a spoiled blank's record" {
 
     """
   expect totals(register) == "13 received: 11 unused, 1 issued, 1 spoiled"
+}
+
+test "corrections come after the withdrawals, oldest confirmation first" {
+  at = Moment.epoch()
+  register = Register.replay([
+    :received(Range { first: 1, last: 4 }),
+    :issued(issue_of(1, "A")),
+    :issued(Issue { ..issue_of(3, "20262692501000101"), batch: 2 }),
+    :confirmed(Confirmation {
+      batch: 2,
+      corrections: [Correction { blank: 3, was: "20262692501000101", page: none }],
+      at,
+    }),
+    :confirmed(Confirmation {
+      batch: 1,
+      corrections: [
+        Correction { blank: 1, was: "A", page: none },
+        Correction { blank: 2, was: none, page: 1 },
+      ],
+      at,
+    }),
+    :withdrawn(Withdrawal { range: Range { first: 3, last: 4 }, reason: "sent back", at }),
+  ])
+  expect as_csv(register).lines()[1..] == [
+    "1,1,unused,,,,,,",
+    "2,2,issued,A,1,desk,1970-01-01T00:00:00.000Z,,",
+    "3,4,withdrawn,,,,,,sent back",
+    `"3","3","corrected","'20262692501000101","2","","","",""`,
+    "1,1,corrected,A,1,,,,",
+    "2,2,corrected,,1,,,,",
+  ]
 }
 
 data Fate { is_issued: Bool, is_spoiled: Bool }
