@@ -34,6 +34,28 @@ leave out if it hasn't been printed yet.
 `withdraw` puts right a mistyped receipt, by taking unused numbers out of stock. They can be received
 again. `register` lists every withdrawal after the blanks, oldest first.
 
+## After a misfeed
+Batch 7 has 50 pages, for blanks 101 to 150. The printer jams at page 10 and ruins blank 110. Then it
+repeats that page on 111, so every later page is one blank too high, and the last is on 151. Write
+what's really on the blanks in pile.csv:
+
+    first,last,page
+    111,151,10
+
+That says that blank 111 carries page 10, 112 page 11, and so on. Then run:
+
+    $certs spoil office 110 --reason "paper jam"
+    $certs confirm office 7 --pile pile.csv
+
+If the printer had pulled two sheets at once, and 110 had come out with nothing on it, you wouldn't
+spoil it. You'd add the row `110,110,clean`, which makes it unused again. Rows may be in any order,
+and blanks that aren't listed stay as they are. Confirm the batch before you print anything else,
+since a pile can't list a blank that another batch has.
+
+`confirm` says which records have moved, and which need to be printed again. `register` then shows
+each blank as it now is. After the withdrawals it has a `corrected` row for each blank that changed,
+with the record that it had before. The batch's overlays.html and proof.html keep the old numbers.
+
 ## The office's folder
 example/ has one of each file. Its widths are made up, and cover only its own records.
 

@@ -7,10 +7,11 @@ import ./batch_pages
 import ./continuation
 import ./drawing { document }
 import ./office { Office }
+import ./pile
 import ./problem { Problem }
 import ./proof_sheet
 import ./records { Certificate, Refused }
-import ./register { Blank, Confirmation, Range, Refusal, Register, Spoil, Withdrawal }
+import ./register { Blank, Range, Refusal, Register, Spoil, Withdrawal }
 import ./statement
 import ./storage
 import ./test_page
@@ -39,7 +40,7 @@ type Command =
   | receive(office: cli.File, first: Blank, last: Blank)  // add new blanks to the register
   | withdraw(office: cli.File, first: Blank, last: Blank, Withdrawing)  // take blanks out of stock
   | print(office: cli.File, records: cli.File, Printing)  // give out blanks, and write overlays
-  | confirm(office: cli.File, batch: Size)  // record that a printed pile has been checked
+  | confirm(office: cli.File, batch: Size, Confirming)  // record that a pile has been checked
   | spoil(office: cli.File, blank: Blank, Spoiling)  // record that a blank is spoiled
   | batches(office: cli.File)  // list the batches, and say which are confirmed
   | register(office: cli.File)  // print what became of every blank, as CSV
@@ -51,6 +52,10 @@ data TestPage {
 data Printing {
   printer: Text,       // the printer that the overlays are for
   first_blank: Blank,  // the number of the first blank in its tray
+}
+
+data Confirming {
+  pile: cli.File?,  // after a misfeed, a CSV of what's really on the blanks: first,last,page
 }
 
 data Spoiling {
@@ -69,6 +74,7 @@ Printing is cli.Cli {
   printer as "--printer NAME", first_blank as "--first-blank NUMBER"
 }
 
+Confirming is cli.Cli { pile as "--pile FILE" }
 Spoiling is cli.Cli { reason as "--reason TEXT" }
 Withdrawing is cli.Cli { reason as "--reason TEXT" }
 TestPage is cli.Cli { printer as "--printer NAME" }
@@ -239,29 +245,43 @@ fn print_batch(folder: cli.File, records_file: cli.File, options: Printing) -> u
   max(report_refused(checked.refused), if all_match { 0 } else { 1 })
 }
 
-// Says which of a confirmed batch's records have no good blank.
-fn report_pages(register: Register, batch_number: Size) {
+// Says which of a batch's pages have moved, and which records have no good blank. Returns true if a
+// page has moved.
+fn report_pages(register: Register, batch_number: Size) -> Bool {
+  var has_moved = false
   for page in register.batches[batch_number] {
     if not register.good_blanks.has(page.record) {
       Console.print("{page.record}: needs to be printed again")
+    } else if register.blank_with(page) is some(blank) and blank != page.blank {
+      Console.print("{page.record}: blank {blank}, not {page.blank}")
+      has_moved = true
     }
   }
+
+  has_moved
 }
 
-fn confirm(folder: cli.File, batch_number: Size) -> u8 {
+fn confirm(folder: cli.File, batch_number: Size, options: Confirming) -> u8 {
   claim if succeeds {
     last storage.save(_, saved) returned _
       and saved.history.last() is some(:confirmed(confirmation))
       and confirmation.batch == batch_number
   }
 
+  rows = if options.pile is some(file) { pile.parse(io.read_text(file.path())) } else { [] }
+  var has_sheets = false
   register = storage.change_register(folder.path(), (edit register) => {
-    register.confirm(Confirmation { batch: batch_number, corrections: [], at: Clock.now() })
+    pile.confirm(edit register, batch_number, rows, Clock.now())
+    has_sheets = storage.has_sheets(folder.path(), batch_number)
     []
   })
 
-  report_pages(register, batch_number)
+  has_moved = report_pages(register, batch_number)
   Console.print(statement.totals(register))
+  if has_moved and has_sheets {
+    Console.print("Its continuation sheets may name the wrong blanks: run sheets.")
+  }
+
   0
 }
 
@@ -314,7 +334,7 @@ fn run(command: Command) -> u8 {
     :receive(folder, first, last) => receive(folder, first, last)
     :withdraw(folder, first, last, options) => withdraw(folder, first, last, options.reason)
     :print(folder, records_file, options) => print_batch(folder, records_file, options)
-    :confirm(folder, batch_number) => confirm(folder, batch_number)
+    :confirm(folder, batch_number, options) => confirm(folder, batch_number, options)
     :spoil(folder, blank, options) => spoil(folder, blank, options.reason)
     :batches(folder) => list_batches(folder)
     :register(folder) => print_register(folder)

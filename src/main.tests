@@ -569,6 +569,129 @@ test "an older register's batches are not confirmed" with scenarios {
   })
 }
 
+fn confirm_pile(batch: Int, rows: Str) -> CommandResult {
+  write_file("pile.csv", "first,last,page\n{rows}\n")
+  run_command("confirm o {batch} --pile pile.csv")
+}
+
+test "after a misfeed, each record has the blank that its page landed on" with scenarios {
+  with_printed_batch(() => {
+    expect confirm_pile(1, "103,106,2") == refusal("record 2 would have two good blanks")
+    expect confirm_pile(1, "103,105,2\n102,102,clean") == CommandResult {
+      stdout: """
+        2: blank 103, not 102
+        3: blank 104, not 103
+        4: blank 105, not 104
+        5: needs to be printed again
+        100 received: 96 unused, 4 issued, 0 spoiled
+        Its continuation sheets may name the wrong blanks: run sheets.
+
+        """,
+    }
+
+    expect run_command(print_from(102)) == CommandResult {
+      stdout: """
+        1: already has blank 101, from batch 1
+        2: already has blank 103, from batch 1
+        3: already has blank 104, from batch 1
+        4: already has blank 105, from batch 1
+        5: blank 102, name: on a continuation sheet
+        Wrote o/batches/2, for 1 blank
+
+        """,
+    }
+
+    expect run_command("batches o") == CommandResult {
+      stdout: "Batch 1, for desk: confirmed\nBatch 2, for desk: not confirmed\n",
+    }
+  })
+}
+
+// As it was saved before there were confirmations.
+const jammed_register = """
+  \{"events": [
+    \{"event": "received", "first": 101, "last": 200},
+    \{"event": "issued", "blank": 101, "record": "11", "fingerprint": "{"0".repeat(64)}",
+     "batch": 1, "printer": "p", "at": "2020-12-01T05:00:00Z"},
+    \{"event": "issued", "blank": 102, "record": "12", "fingerprint": "{"0".repeat(64)}",
+     "batch": 1, "printer": "p", "at": "2020-12-01T05:00:00Z"},
+    \{"event": "issued", "blank": 103, "record": "13", "fingerprint": "{"0".repeat(64)}",
+     "batch": 1, "printer": "p", "at": "2020-12-01T05:00:00Z"},
+    \{"event": "issued", "blank": 104, "record": "14", "fingerprint": "{"0".repeat(64)}",
+     "batch": 1, "printer": "p", "at": "2020-12-01T05:00:00Z"},
+    \{"event": "spoiled", "blank": 102, "reason": "jam", "at": "2020-12-01T06:00:00Z"},
+    \{"event": "withdrawn", "range": \{"first": 191, "last": 200}, "reason": "short",
+     "at": "2020-12-01T07:00:00Z"}]}
+  """
+
+test "a jammed page that the printer repeated is placed on the next blank" with scenarios {
+  with_office(() => {
+    write_file("o/register.json", jammed_register)
+    expect confirm_pile(1, "103,105,2") == CommandResult {
+      stdout: """
+        12: blank 103, not 102
+        13: blank 104, not 103
+        14: blank 105, not 104
+        90 received: 85 unused, 4 issued, 1 spoiled
+
+        """,
+    }
+
+    expect run_command("register o").stdout == """
+      \u{feff}first,last,status,record,batch,printer,issued,spoiled,reason
+      101,101,issued,11,1,p,2020-12-01T05:00:00.000Z,,
+      102,102,spoiled,12,1,p,2020-12-01T05:00:00.000Z,2020-12-01T06:00:00.000Z,jam
+      103,103,issued,12,1,p,2020-12-01T05:00:00.000Z,,
+      104,104,issued,13,1,p,2020-12-01T05:00:00.000Z,,
+      105,105,issued,14,1,p,2020-12-01T05:00:00.000Z,,
+      106,190,unused,,,,,,
+      191,200,withdrawn,,,,,,short
+      103,103,corrected,13,1,,,,
+      104,104,corrected,14,1,,,,
+      105,105,corrected,,1,,,,
+
+      """
+  })
+}
+
+test "a pile that can't be true changes nothing" with scenarios {
+  with_printed_batch(() => {
+    for command in ["spoil o 102 --reason jam", print_from(108), "withdraw o 150 150 --reason x"] {
+      expect run_command(command).exit_code == 0
+    }
+
+    before = written("o/register.json")
+    for (rows, message) in [
+      ("103,104", "the pile: line 2: it has 2 cells, and there are 3 columns"),
+      ("103,1E+3,clean", `the pile: line 2: "1E+3" isn't a blank's number`),
+      ("103,103,", `the pile: line 2: "" isn't a page's number, or clean`),
+      ("104,103,clean", "the pile: line 2: the first blank's number is above the last's"),
+      ("105,105,clean\n103,105,3", "the pile: line 2: blank 105 is on line 3 too"),
+      ("103,103,0", "the pile: line 2: the batch has no page 0"),
+      ("103,106,3", "the pile: line 2: the batch has no page 6"),
+      ("108,108,1\n101,103,1", "blank 102 is already spoiled"),
+      ("103,999999999999999,clean", "blank 108 was issued in batch 2"),
+      ("109,999999999999999,clean", "blank 150 was never received"),
+      ("0,999999999999999,clean", "blank 0 was never received"),
+      ("106,106,2", "record 2 would have two good blanks"),
+      ("101,101,1\n106,106,1", "record 1 would have two good blanks"),
+    ] {
+      expect confirm_pile(1, rows) == refusal(message)
+    }
+
+    expect run_command("confirm o 1 --pile lost.csv").exit_code == 2
+    expect written("o/register.json") == before
+  })
+}
+
+test "a batch that was never printed gives its blanks back, but not its number" with scenarios {
+  with_printed_batch(() => {
+    expect confirm_pile(1, "101,200,clean").stdout
+      .ends_with("5: needs to be printed again\n100 received: 100 unused, 0 issued, 0 spoiled\n")
+    expect run_command(print_from(101)).stdout.ends_with("Wrote o/batches/2, for 5 blanks\n")
+  })
+}
+
 table Writer | arguments: Str {
   print_low  | "print o records.csv --printer desk --first-blank 101"
   print_high | "print o records.csv --printer desk --first-blank 103"

@@ -290,6 +290,22 @@ pub fn Register.is_received(self, blank: Blank) -> Bool { @stock.any(range => ra
 
 pub fn Register.is_used(self, blank: Blank) -> Bool { @issues.has(blank) or @spoils.has(blank) }
 
+pub spec fn is_ascending(blanks: [Blank]) -> Bool {
+  every i, one in blanks {
+    every j, other in blanks { i >= j or one < other }
+  }
+}
+
+// Returns the blanks that are issued or spoiled.
+pub fn Register.used_blanks(self) -> List<Blank> {
+  claim is_ascending(result)
+  claim every blank: Blank { result.has(blank) == @is_used(blank) }
+
+  var used = (@issues.keys() + @spoils.keys()).sorted()
+  used.dedup()
+  used
+}
+
 // Batches are numbered from 1, so this is 0 before the first.
 pub fn Register.last_batch(self) -> Size {
   // So the next number is new, whatever has become of the earlier batches' blanks.
@@ -302,6 +318,12 @@ pub fn Register.last_batch(self) -> Size {
 
 pub fn Register.pages(self, batch: Size) -> [Issue] {
   @batches.get(batch) else fail Refusal.no_such_batch(batch)
+}
+
+// Returns the good blank that carries this page now. The record's blank from another batch doesn't.
+pub fn Register.blank_with(self, page: Issue) -> Blank? {
+  blank = try @good_blanks.get(page.record)
+  if @issues[blank].batch == page.batch { blank } else { none }
 }
 
 pub fn Register.unconfirmed_pages(self, batch: Size) -> [Issue] {
@@ -354,7 +376,7 @@ spec fn Register.is_unused(self, blank: Blank) -> Bool {
 }
 
 // Returns the first number that isn't in stock, counting up from `from`.
-fn Register.next_gap(self, from: Blank) -> Int {
+pub fn Register.next_gap(self, from: Blank) -> Int {
   claim from <= result and not @stock.any(range => range.has(result))
   claim every blank: Blank {
     if from <= blank < result { @is_received(blank) }

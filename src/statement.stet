@@ -1,7 +1,7 @@
 // The register as an auditor reads it: every blank in order, and what became of it, and then
 // every withdrawal and every correction.
 import csv
-import ./register { Blank, Correction, Event, Range, Register, Withdrawal }
+import ./register { Blank, Correction, Event, Range, Register, Withdrawal, is_ascending }
 
 // `first` and `last` differ only for a run of unused blanks.
 data Row { first: Int, last: Int, status: Status }
@@ -27,12 +27,6 @@ spec fn is_true(row: Row, register: Register) -> Bool {
   row.first <= row.last
     and (row.status is :unused or row.first == row.last)
     and every blank in row.first..=row.last { true_status(register, blank) == row.status }
-}
-
-spec fn is_ascending(blanks: [Blank]) -> Bool {
-  every i, one in blanks {
-    every j, other in blanks { i >= j or one < other }
-  }
 }
 
 proof fn filter_keeps_order(blanks: [Blank], range: Range) {
@@ -86,9 +80,8 @@ fn rows(register: Register) -> List<Row> {
   claim every row in result { is_true(row, register) }
   claim every blank: Blank { is_listed(result, blank) == register.is_received(blank) }
 
-  var used = (register.issues.keys() + register.spoils.keys()).sorted(), listed = List<Row>()
-  used.dedup()
-  prove every blank: Blank { used.has(blank) == register.is_used(blank) }
+  used = register.used_blanks()
+  var listed = List<Row>()
   ranges = register.stock.sorted_by(range => range.first)
   prove every range in register.stock { ranges.has(range) }
   prove every range in ranges { register.stock.has(range) }

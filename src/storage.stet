@@ -107,3 +107,7 @@ pub fn change_register<E>(
   if not files.is_empty() { publish(folder, register) }
   register
 }
+
+pub fn has_sheets(folder: Path, batch: Size) -> Bool {
+  io.exists("{folder}/batches/{batch}/continuation.html")
+}
