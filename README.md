@@ -46,6 +46,7 @@ That says that blank 111 carries page 10, 112 page 11, and so on. Then run:
 
     $certs spoil office 110 --reason "paper jam"
     $certs confirm office 7 --pile pile.csv
+    $certs sheets office 7 records.csv
 
 If the printer had pulled two sheets at once, and 110 had come out with nothing on it, you wouldn't
 spoil it. You'd add the row `110,110,clean`, which makes it unused again. Rows may be in any order,
@@ -55,6 +56,10 @@ since a pile can't list a blank that another batch has.
 `confirm` says which records have moved, and which need to be printed again. `register` then shows
 each blank as it now is. After the withdrawals it has a `corrected` row for each blank that changed,
 with the record that it had before. The batch's overlays.html and proof.html keep the old numbers.
+
+Continuation sheets name their blanks, so `sheets` writes the batch's continuation.html again, to be
+printed in place of the old sheets. It needs the records of all the batch's good blanks, as they were
+printed. It uses no blank, and also brings back a continuation.html that was lost.
 
 ## The office's folder
 example/ has one of each file. Its widths are made up, and cover only its own records.
@@ -72,8 +77,11 @@ register.json and batches/. Back them up together, and don't edit them.
 ## Limits
 - A records file that's cut off in its last cell isn't noticed, so "Dhaka" may be printed as "Dha".
 - An id that a spreadsheet has rounded isn't noticed if it still has the right length.
-- An old copy of register.json isn't noticed if it lacks no batch. Any receipts, withdrawals and
-  spoils since that copy are forgotten.
+- An old copy of register.json isn't noticed if it lacks no batch. Any receipts, withdrawals, spoils
+  and confirmations since that copy are forgotten.
+- A confirmation can't be undone, so check pile.csv against the blanks before you run `confirm`.
+- `sheets` fits by today's form and widths. If they've changed since the batch was printed, it may
+  leave out an entry that a certificate says is continued, or add one that fitted its box.
 - Renaming a field makes the records that have been printed count as changed, and `print` then
   advises spoiling their blanks.
 

@@ -1,6 +1,6 @@
 // Matches records to blanks, in the order that the blanks lie in the printer's tray.
 import ./problem { Problem }
-import ./records { Certificate }
+import ./records { Certificate, Checked }
 import ./register { Blank, Issue, Register }
 
 // `certificate` is a position in the list that was assigned.
@@ -153,4 +153,31 @@ pub fn assign(edit register: Register, certificates: [Certificate], order: Order
 // its blanks go upward, and one that has been spoiled since still has its page.
 pub fn page_of(register: Register, issue: Issue) -> Int {
   register.issues.count((blank, other) => other.batch == issue.batch and blank <= issue.blank)
+}
+
+// Returns a job for each of the batch's good blanks, in page order, with its record among those
+// that passed. Fails unless each of those records is just as it was printed.
+pub fn recall(register: Register, batch: Size, checked: Checked) -> List<Job> {
+  var positions = Map<Text, Size>()
+  for at, certificate in checked.passed { positions[certificate.record] = at }
+
+  refusals = Map.of(checked.refused, refused => (refused.record, refused.faults))
+  var jobs = List<Job>(), faults = List<Text>()
+  for page in register.pages(batch) {
+    blank = register.blank_with(page) else continue
+    if positions.get(page.record) is some(at) {
+      if checked.passed[at].fingerprint() == register.issues[blank].fingerprint {
+        jobs.push(Job { certificate: at, blank })
+      } else {
+        faults.push("record {page.record} has changed since it was printed")
+      }
+    } else if refusals.get(page.record) is some(why) {
+      faults.push("record {page.record} is faulty ({why.join("; ")})")
+    } else {
+      faults.push("record {page.record} is missing")
+    }
+  }
+
+  if not faults.is_empty() { fail Problem { message: faults.join("; ") } }
+  jobs
 }

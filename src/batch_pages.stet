@@ -8,6 +8,7 @@ import ./overlay
 import ./printer { Transform }
 import ./proof_sheet
 import ./records { Certificate }
+import ./register { Blank }
 import ./storage { BatchFile }
 
 data Pages { overlays: List<Page> = [], proofs: List<Page> = [], sheets: List<Page> = [] }
@@ -45,13 +46,16 @@ fn Pages.of(
   pages
 }
 
-fn title(kind: Str, order: Order) -> Text { "Batch {order.batch} {kind}, for {order.printer}" }
+fn title(kind: Str, batch: Size, printer: Str) -> Text { "Batch {batch} {kind}, for {printer}" }
 
 fn file(kind: Str, order: Order, paper: Paper, font: Str, pages: [Page]) -> BatchFile {
   claim result.name == kind + ".html"
-  claim result.contents == document(title(kind, order), paper, font, pages)
+  claim result.contents == document(title(kind, order.batch, order.printer), paper, font, pages)
 
-  BatchFile { name: "{kind}.html", contents: document(title(kind, order), paper, font, pages) }
+  BatchFile {
+    name: "{kind}.html",
+    contents: document(title(kind, order.batch, order.printer), paper, font, pages),
+  }
 }
 
 // A file that would have no pages is left out.
@@ -81,4 +85,34 @@ pub fn draw(
   }
 
   files
+}
+
+// `blanks` are those whose records have sheets, in the order of the sheets.
+pub data Sheets { document: Text, blanks: List<Blank> }
+
+// Draws a batch's continuation sheets again. If it needs none, the document has no pages.
+pub fn redraw_sheets(
+  jobs: [Job],
+  certificates: [Certificate],
+  batch: Size,
+  printer: Str,
+  font: Str,
+) -> Sheets {
+  spec drawn = jobs.flat_map(
+    job => continuation.draw(certificates[job.certificate], "certificate no. {job.blank}")
+  )
+  claim result.document
+    == document(title("continuation", batch, printer), continuation.paper, font, drawn)
+
+  var pages = List<Page>(), blanks = List<Blank>()
+  for job in jobs {
+    sheets = continuation.draw(certificates[job.certificate], "certificate no. {job.blank}")
+    if not sheets.is_empty() { blanks.push(job.blank) }
+    pages.append(sheets)
+  }
+
+  Sheets {
+    document: document(title("continuation", batch, printer), continuation.paper, font, pages),
+    blanks,
+  }
 }

@@ -29,6 +29,7 @@ claim never uses files except [
   files.read,
   storage.read_register,
   storage.change_register,
+  storage.replace_sheets,
   write_test_page,
   write_proofs,
 ]
@@ -41,6 +42,7 @@ type Command =
   | withdraw(office: cli.File, first: Blank, last: Blank, Withdrawing)  // take blanks out of stock
   | print(office: cli.File, records: cli.File, Printing)  // give out blanks, and write overlays
   | confirm(office: cli.File, batch: Size, Confirming)  // record that a pile has been checked
+  | sheets(office: cli.File, batch: Size, records: cli.File)  // write continuation sheets again
   | spoil(office: cli.File, blank: Blank, Spoiling)  // record that a blank is spoiled
   | batches(office: cli.File)  // list the batches, and say which are confirmed
   | register(office: cli.File)  // print what became of every blank, as CSV
@@ -285,6 +287,39 @@ fn confirm(folder: cli.File, batch_number: Size, options: Confirming) -> u8 {
   0
 }
 
+fn write_sheets(folder: cli.File, batch_number: Size, records_file: cli.File) -> u8 {
+  claim batch.assign never called and storage.stage never called
+
+  // The sheets are for this batch's blanks, as the register has them, and the records that passed.
+  claim before batch_pages.redraw_sheets(jobs, certificates, _, _, _) {
+    last batch.recall(source, recalled, checked) returned found
+      and recalled == batch_number
+      and jobs == found
+      and certificates == checked.passed
+      and last storage.load returned loaded
+      and identical(source, loaded)
+  }
+
+  office = Office.load(folder.path())
+  checked = office.check_records(records_file.path())
+  var blanks = List<Blank>()
+  register = storage.replace_sheets(office.folder, batch_number, register => {
+    jobs = batch.recall(register, batch_number, checked)
+    printer = register.printer_of(batch_number)
+    sheets =
+      batch_pages.redraw_sheets(jobs, checked.passed, batch_number, printer, office.form.font)
+    blanks = sheets.blanks
+    sheets.document
+  })
+
+  for blank in blanks {
+    Console.print("{register.issues[blank].record}: blank {blank}")
+  }
+
+  Console.print("Wrote {folder.text()}/batches/{batch_number}/continuation.html")
+  0
+}
+
 fn spoil(folder: cli.File, blank: Blank, reason: Reason) -> u8 {
   claim if succeeds {
     last storage.save(_, saved) returned _
@@ -335,6 +370,7 @@ fn run(command: Command) -> u8 {
     :withdraw(folder, first, last, options) => withdraw(folder, first, last, options.reason)
     :print(folder, records_file, options) => print_batch(folder, records_file, options)
     :confirm(folder, batch_number, options) => confirm(folder, batch_number, options)
+    :sheets(folder, batch_number, records_file) => write_sheets(folder, batch_number, records_file)
     :spoil(folder, blank, options) => spoil(folder, blank, options.reason)
     :batches(folder) => list_batches(folder)
     :register(folder) => print_register(folder)

@@ -1,8 +1,8 @@
 // These tests run the real main on a simulated machine, with the example office in o/.
 import csv
 import server/scenarios {
-  CommandResult, check_all_or_nothing, check_concurrent, move_clock, read_file, run_command,
-  write_file,
+  CommandResult, check_all_or_nothing, check_concurrent, main_host, move_clock, read_file,
+  run_command, write_file,
 }
 import time
 import ./samples { monospaced_widths_csv, printed_lines }
@@ -574,6 +574,15 @@ fn confirm_pile(batch: Int, rows: Str) -> CommandResult {
   run_command("confirm o {batch} --pile pile.csv")
 }
 
+// Returns the id on each of a batch's continuation sheets, and the blank that the sheet names.
+fn sheet_owners(batch: Int) -> List<Text> {
+  sheets = written("o/batches/{batch}/continuation.html").split_text("<section>").list()
+  sheets[1..].map(sheet => {
+    blank = sheet.cut_text("for certificate no. ").1 else panic("a sheet names its blank")
+    "{printed_lines(sheet)[0]} on {blank.cut('<').0}"
+  })
+}
+
 test "after a misfeed, each record has the blank that its page landed on" with scenarios {
   with_printed_batch(() => {
     expect confirm_pile(1, "103,106,2") == refusal("record 2 would have two good blanks")
@@ -588,6 +597,13 @@ test "after a misfeed, each record has the blank that its page landed on" with s
 
         """,
     }
+
+    // Record 5 has no good blank, and 9 isn't in the batch.
+    rows = plain_rows([4, 3, 2, 1], continued: [3]) + "\n9,1/2/2020,,,Dhaka"
+    write_file("some.csv", "id,born,name,father,address\n{rows}\n")
+    expect run_command("sheets o 1 some.csv")
+      == CommandResult { stdout: "3: blank 104\nWrote o/batches/1/continuation.html\n" }
+    expect sheet_owners(1) == ["3 on 104"]
 
     expect run_command(print_from(102)) == CommandResult {
       stdout: """
@@ -689,6 +705,60 @@ test "a batch that was never printed gives its blanks back, but not its number" 
     expect confirm_pile(1, "101,200,clean").stdout
       .ends_with("5: needs to be printed again\n100 received: 100 unused, 0 issued, 0 spoiled\n")
     expect run_command(print_from(101)).stdout.ends_with("Wrote o/batches/2, for 5 blanks\n")
+  })
+}
+
+test "lost continuation sheets are written again, just as they were" with scenarios {
+  with_printed_batch(() => {
+    (sheets, register) = (written("o/batches/1/continuation.html"), written("o/register.json"))
+    main_host().edit_disk((edit disk) => {
+      disk.files.retain((path, _) => not path.starts_with("o/batches/"))
+    })
+
+    expect run_command("sheets o 1 records.csv") == CommandResult {
+      stdout: "3: blank 103\n5: blank 105\nWrote o/batches/1/continuation.html\n",
+    }
+
+    expect written("o/batches/1/continuation.html") == sheets
+    expect written("o/register.json") == register
+    expect read_file("o/batches/1/overlays.html") is none
+  })
+}
+
+test "continuation sheets go in page order, wherever the pages landed" with scenarios {
+  with_printed_batch(() => {
+    expect confirm_pile(1, "103,103,5\n105,105,3").exit_code == 0
+    expect run_command("sheets o 1 records.csv").stdout.starts_with("3: blank 105\n5: blank 103\n")
+    expect sheet_owners(1) == ["3 on 105", "5 on 103"]
+  })
+}
+
+test "sheets needs every record on the batch's good blanks, as it was printed" with scenarios {
+  with_printed_batch(() => {
+    sheets = written("o/batches/1/continuation.html")
+    expect run_command("sheets o 2 records.csv") == refusal("there's no batch 2")
+    expect read_file("o/batches/2/continuation.html") is none
+
+    rows = plain_rows([2, 3, 4, 4, 5], continued: [3])
+    write_file("records.csv", "id,born,name,father,address\n{rows}\n")
+    expect run_command("sheets o 1 records.csv") == refusal(
+      "record 1 is missing; record 4 is faulty (id: another row has it too); "
+        + "record 5 has changed since it was printed"
+    )
+    expect written("o/batches/1/continuation.html") == sheets
+  })
+}
+
+test "a batch that no longer needs continuation sheets is left with none" with scenarios {
+  with_printed_batch(() => {
+    for command in ["spoil o 103 --reason jam", "spoil o 105 --reason jam", print_from(110)] {
+      expect run_command(command).exit_code == 0
+    }
+
+    expect run_command("sheets o 1 records.csv")
+      == CommandResult { stdout: "Wrote o/batches/1/continuation.html\n" }
+    expect sheet_owners(1).is_empty()
+    expect confirm_pile(1, "101,101,2\n102,102,1").stdout.ends_with("5 issued, 2 spoiled\n")
   })
 }
 

@@ -320,6 +320,8 @@ pub fn Register.pages(self, batch: Size) -> [Issue] {
   @batches.get(batch) else fail Refusal.no_such_batch(batch)
 }
 
+pub fn Register.printer_of(self, batch: Size) -> Str { @batches[batch][0].printer }
+
 // Returns the good blank that carries this page now. The record's blank from another batch doesn't.
 pub fn Register.blank_with(self, page: Issue) -> Blank? {
   blank = try @good_blanks.get(page.record)

@@ -227,6 +227,6 @@ pub fn totals(register: Register) -> Text {
 pub fn batch_lines(register: Register) -> List<Text> {
   register.batches.keys().sorted().map(batch => {
     status = if register.confirmed.has(batch) { "confirmed" } else { "not confirmed" }
-    "Batch {batch}, for {register.batches[batch][0].printer}: {status}"
+    "Batch {batch}, for {register.printer_of(batch)}: {status}"
   })
 }

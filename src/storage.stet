@@ -5,6 +5,7 @@
 // that the register has, and removes one that it hasn't.
 import io
 import json { Json }
+import ./drawing
 import ./problem { Problem }
 import ./register { Event, Register }
 
@@ -108,6 +109,27 @@ pub fn change_register<E>(
   register
 }
 
+fn sheets_file(folder: Path, batch: Size) -> Path { "{folder}/batches/{batch}/continuation.html" }
+
 pub fn has_sheets(folder: Path, batch: Size) -> Bool {
-  io.exists("{folder}/batches/{batch}/continuation.html")
+  html = io.read(sheets_file(folder, batch)) catch io.Error { reason: :missing, .. } {
+    return false
+  }
+
+  not drawing.has_no_pages(html)
+}
+
+// `draw` returns the batch's new continuation.html. Other runs wait meanwhile, so that no
+// confirmation can come between drawing and saving it. Nothing is written if it fails.
+pub fn replace_sheets<E>(
+  folder: Path,
+  batch: Size,
+  draw: fn(Register) -> Text fails E,
+) -> Register {
+  _lock = io.lock("{folder}/")
+  register = load_and_recover(folder)
+  html = draw(register)
+  io.make_folders("{folder}/batches/{batch}")
+  io.save(sheets_file(folder, batch), html)
+  register
 }
