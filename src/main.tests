@@ -806,7 +806,21 @@ fn Person.line(self) -> Text {
 const blank_count = 8
 type Few = u8 where it < blank_count
 type People = List<Person> where it.size <= 4
-type Action = receive(Few, Few) | withdraw(Few, Few) | spoil(Few) | print(Few, People)
+type BatchNumber = u8 where 1 <= it <= 3
+type PageNumber = u8 where it <= 4
+data PileRow { first: Few, last: Few, page: PageNumber? }
+type Pile = List<PileRow> where it.size <= 3
+
+// Few piles are sound by chance, so `misfeed` draws the blank that each page landed on, if any.
+type Action =
+  | receive(Few, Few)
+  | withdraw(Few, Few)
+  | spoil(Few)
+  | print(Few, People)
+  | confirm(BatchNumber, Pile)
+  | misfeed(BatchNumber, [Few?; 3])
+  | sheets(BatchNumber, People)
+
 type Actions = List<Action> where it.size <= 8
 
 data ModelBlank {
@@ -820,7 +834,20 @@ fn ModelBlank.status(self) -> Str {
   if @is_spoiled { "spoiled" } else if @holder is none { "unused" } else { "issued" }
 }
 
-data Model { blanks: List<ModelBlank>, batches: Int = 0, withdrawals: List<Text> = [] }
+fn ModelBlank.is_good_for(self, person: Person) -> Bool {
+  not @is_spoiled and @holder?.row == person.row
+}
+
+// `blank` is the one that the page was meant for.
+data ModelPage { person: Person, blank: Int }
+data ModelBatch { pages: List<ModelPage>, has_sheets: Bool, is_confirmed: Bool = false }
+
+data Model {
+  blanks: List<ModelBlank>,
+  batches: List<ModelBatch> = [],
+  withdrawals: List<Text> = [],
+  corrections: List<Text> = [],
+}
 
 // Each of these returns the exit code that the command should have.
 fn Model.receive(edit self, first: Few, last: Few) -> Int {
@@ -849,7 +876,7 @@ fn Model.spoil(edit self, number: Few) -> Int {
 fn Model.print(edit self, first: Few, people: [Person]) -> Int {
   var waiting = List<Person>(), exit_code = 0
   for person in people {
-    good = @blanks.first_where(blank => not blank.is_spoiled and blank.holder?.row == person.row)
+    good = @blanks.first_where(blank => blank.is_good_for(person))
     if person is :faulty or people.count(other => other.row == person.row) > 1 {
       exit_code = 1
     } else if good is some(blank) {
@@ -866,13 +893,104 @@ fn Model.print(edit self, first: Few, people: [Person]) -> Int {
   }
 
   if stack.size < waiting.size or stack[0] != first { return 2 }
-  @batches += 1
+  @batches.push(ModelBatch {
+    pages: List.filled_by(waiting.size, at => ModelPage { person: waiting[at], blank: stack[at] }),
+    has_sheets: waiting.any(person => person.row == 3),
+  })
+
   for at, person in waiting {
     @blanks[stack[at]].holder = person
-    @blanks[stack[at]].batch = @batches
+    @blanks[stack[at]].batch = @batches.size
   }
 
   exit_code
+}
+
+// These two return what the command should print, or none if it should be refused.
+fn Model.confirm(edit self, batch: Int, pile: [PileRow]) -> List<Text>? {
+  if batch > @batches.size or @batches[batch - 1].is_confirmed { return none }
+  pages = copy @batches[batch - 1].pages
+  var after = copy @blanks, listed = Set<Int>()
+  for row in pile {
+    if row.first > row.last { return none }
+    for number in Int(row.first)..=Int(row.last) {
+      blank = @blanks[number]
+      if not listed.add(number) or not blank.is_received or blank.is_spoiled { return none }
+      if blank.holder is not none and blank.batch != batch { return none }
+      after[number] = ModelBlank { is_received: true }
+      if row.page is some(first_page) {
+        page = try pages.get(Int(first_page) - 1 + number - Int(row.first))
+        after[number] = ModelBlank { is_received: true, holder: page.person, batch }
+      }
+    }
+  }
+
+  if Person.all.any(person => after.count(blank => blank.is_good_for(person)) > 1) { return none }
+  for number, blank in @blanks {
+    if blank.holder == after[number].holder { continue }
+    was = if blank.holder is some(person) { "'{person.id()}" } else { "" }
+    @corrections.push("{number},{number},corrected,{was},{batch},,,,")
+  }
+
+  @blanks = after
+  @batches[batch - 1].is_confirmed = true
+  var lines = List<Text>(), has_moved = false
+  for page in pages {
+    if @blanks.find_where(blank => blank.is_good_for(page.person)) is some(number) {
+      if @blanks[number].batch != batch or number == page.blank { continue }
+      lines.push("{page.person.id()}: blank {number}, not {page.blank}")
+      has_moved = true
+    } else {
+      lines.push("{page.person.id()}: needs to be printed again")
+    }
+  }
+
+  lines.push(@totals())
+  if has_moved and @batches[batch - 1].has_sheets {
+    lines.push("Its continuation sheets may name the wrong blanks: run sheets.")
+  }
+
+  lines
+}
+
+fn Model.sheets(edit self, batch: Int, people: [Person]) -> List<Text>? {
+  if batch > @batches.size { return none }
+  var lines = List<Text>()
+  for page in @batches[batch - 1].pages {
+    number = @blanks.find_where(blank => blank.batch == batch and blank.is_good_for(page.person))
+      else continue
+    if people.filter(person => person.row == page.person.row) != [page.person] { return none }
+    if page.person.row == 3 { lines.push("{page.person.id()}: blank {number}") }
+  }
+
+  @batches[batch - 1].has_sheets = not lines.is_empty()
+  lines + ["Wrote o/batches/{batch}/continuation.html"]
+}
+
+// The batch's other blanks are clean, unless they're spoiled.
+fn Model.misfed_pile(self, batch: Int, landings: [Few?]) -> List<PileRow> {
+  var pile = List<PileRow>()
+  for at, page in (@batches.get(batch - 1)?.pages else []) {
+    if landings[at] is some(blank) {
+      pile.push(PileRow { first: blank, last: blank, page: u8(at + 1) })
+    }
+
+    meant = u8(page.blank)
+    if not landings.has(meant) and not @blanks[meant].is_spoiled {
+      pile.push(PileRow { first: meant, last: meant, page: none })
+    }
+  }
+
+  pile
+}
+
+fn Model.totals(self) -> Text {
+  received = @blanks.filter(blank => blank.is_received)
+  counts = ["unused", "issued", "spoiled"].map(status => {
+    "{received.count(blank => blank.status() == status)} {status}"
+  })
+
+  "{received.size} received: {counts.join(", ")}"
 }
 
 fn Model.expect_register(self) {
@@ -884,8 +1002,9 @@ fn Model.expect_register(self) {
 
   run = run_command("register o")
   rows = csv.rows(run.stdout, ',')[1..]
-  expect rows.last_items(@withdrawals.size).map(row => row.join(",")) == @withdrawals
-  for row in rows[..rows.size - @withdrawals.size] {
+  lasting = @withdrawals + @corrections
+  expect rows.last_items(lasting.size).map(row => row.join(",")) == lasting
+  for row in rows[..rows.size - lasting.size] {
     for number in (row[0].to_int() else panic("not a number"))..=(row[1].to_int()
         else panic("not a number")) {
       listed.push("{number} {row[2..5].join(" ")}")
@@ -893,38 +1012,40 @@ fn Model.expect_register(self) {
   }
 
   expect listed == expected
-  counts = ["unused", "issued", "spoiled"].map(status => {
-    "{@blanks.count(blank => blank.is_received and blank.status() == status)} {status}"
-  })
-
-  expect run.stderr == "{expected.size} received: {counts.join(", ")}\n"
+  expect run.stderr == "{@totals()}\n"
 }
 
 // Feeds each batch's blanks through a printer, lowest first, and reads what's on them.
 fn Model.expect_pages(self) {
-  for batch in 1..=@batches {
-    overlays = written("o/batches/{batch}/overlays.html").split_text("<section>").list()
-    sheets = read_file("o/batches/{batch}/continuation.html") else ""
-    var page = 0
-    for number, blank in @blanks {
-      if blank.batch != batch { continue }
-      person = blank.holder else panic("a blank in a batch has a record")
-      page += 1
-      lines = printed_lines(overlays[page])
-      expect lines[0] == person.id() and lines.has(person.name)
-      expect sheets.count("for certificate no. {number}</text>") == Int(person.row == 3)
+  var statuses = List<Text>()
+  for at, batch in @batches {
+    overlays = written("o/batches/{at + 1}/overlays.html").split_text("<section>").list()
+    expect overlays.size == batch.pages.size + 1
+    for place, page in batch.pages {
+      lines = printed_lines(overlays[place + 1])
+      expect lines[0] == page.person.id() and lines.has(page.person.name)
     }
 
-    expect overlays.size == page + 1
+    status = if batch.is_confirmed { "confirmed" } else { "not confirmed" }
+    statuses.push("Batch {at + 1}, for desk: {status}\n")
   }
 
-  expect read_file("o/batches/{@batches + 1}/overlays.html") is none
+  expect read_file("o/batches/{@batches.size + 1}/overlays.html") is none
+  expect run_command("batches o").stdout == statuses.join("")
+}
+
+// `sheets` may replace these later, so they're read as soon as the batch is printed.
+fn Model.expect_new_sheets(self) {
+  sheets = read_file("o/batches/{@batches.size}/continuation.html") else ""
+  for page in @batches[@batches.size - 1].pages {
+    expect sheets.count("for certificate no. {page.blank}</text>") == Int(page.person.row == 3)
+  }
 }
 
 // The page that `spoil` names has to be the one that was drawn for that blank.
 fn Model.expect_advice(self, number: Few, stdout: Str) {
   batch = @blanks[number].batch
-  if batch == 0 {
+  if batch == 0 or @batches[batch - 1].is_confirmed {
     expect stdout.lines().size == 1
     return
   }
@@ -936,26 +1057,61 @@ fn Model.expect_advice(self, number: Few, stdout: Str) {
     == ["If batch {batch} hasn't been printed yet, leave out its page {page}."]
 }
 
-test "any day's work agrees with a plain list of blanks" (actions: Actions) with scenarios {
-  set_time_limit(120s)
+fn write_records(people: [Person]) {
+  header = records_csv.utf8_lossy().cut('\n').0
+  write_file("records.csv", "{header}\n{people.map(person => person.line()).join("")}")
+}
+
+fn expect_outcome(run: CommandResult, lines: List<Text>?) {
+  expect run.exit_code == if lines is none { 2 } else { 0 }
+  expect run.stdout.lines().map(line => "{line}") == (lines else [])
+}
+
+fn Model.try_pile(edit self, batch: Int, pile: [PileRow]) {
+  rows = pile.map(row => "{row.first},{row.last},{row.page.map(page => "{page}") else "clean"}")
+  expect_outcome(confirm_pile(batch, rows.join("\n")), @confirm(batch, pile))
+}
+
+// Has the program and the model do the same thing, and compares what they say.
+fn Model.follow(edit self, action: Action) {
+  match action {
+    :receive(first, last) => {
+      expect run_command("receive o {first} {last}").exit_code == @receive(first, last)
+    }
+    :withdraw(first, last) => {
+      run = run_command("withdraw o {first} {last} --reason mistyped")
+      expect run.exit_code == @withdraw(first, last)
+    }
+    :spoil(blank) => {
+      run = run_command("spoil o {blank} --reason jam")
+      expect run.exit_code == @spoil(blank)
+      if run.exit_code == 0 { @expect_advice(blank, run.stdout) }
+    }
+    :print(first, people) => {
+      batch_count = @batches.size
+      write_records(people)
+      expect run_command(print_from(first)).exit_code == @print(first, people)
+      if @batches.size > batch_count { @expect_new_sheets() }
+    }
+    :confirm(batch, pile) => @try_pile(batch, pile)
+    :misfeed(batch, landings) => @try_pile(batch, @misfed_pile(batch, landings))
+    :sheets(batch, people) => {
+      write_records(people)
+      lines = @sheets(batch, people)
+      expect_outcome(run_command("sheets o {batch} records.csv"), lines)
+      if lines is some(said) {
+        expect sheet_owners(batch)
+          == said[..said.size - 1].map(line => line.replace(": blank", " on"))
+      }
+    }
+  }
+}
+
+fn expect_day_agrees(actions: [Action]) {
   with_office(() => {
     var model = Model { blanks: List.filled(blank_count, ModelBlank {}) }
-    for action in [Action.receive(4, 6), :receive(0, 2)] + actions {
-      (arguments, exit_code) = match action {
-        :receive(first, last) => ("receive o {first} {last}", model.receive(first, last))
-        :withdraw(first, last) =>
-          ("withdraw o {first} {last} --reason mistyped", model.withdraw(first, last))
-        :spoil(blank) => ("spoil o {blank} --reason jam", model.spoil(blank))
-        :print(first, people) => {
-          header = records_csv.utf8_lossy().cut('\n').0
-          write_file("records.csv", "{header}\n{people.map(person => person.line()).join("")}")
-          (print_from(first), model.print(first, people))
-        }
-      }
-
-      run = run_command(arguments)
-      expect run.exit_code == exit_code
-      if action is :spoil(blank) and exit_code == 0 { model.expect_advice(blank, run.stdout) }
+    for action in actions {
+      model.follow(action)
       model.expect_register()
     }
 
@@ -968,4 +1124,23 @@ test "any day's work agrees with a plain list of blanks" (actions: Actions) with
 
     model.expect_pages()
   })
+}
+
+test "any day's work agrees with a plain list of blanks" (actions: Actions) with scenarios {
+  set_time_limit(120s)
+  expect_day_agrees([Action.receive(4, 6), :receive(0, 2)] + actions)
+}
+
+test "so does a day with a misfeed" (before: Action, landings: [Few?; 3], after: Actions)
+    with scenarios {
+  set_time_limit(120s)
+  people: People = [:lakshmi, :annie, :mohammad]
+  morning: List<Action> = [
+    :receive(0, 7),
+    :print(1, people),
+    before,
+    :misfeed(1, landings),
+    :sheets(1, people),
+  ]
+  expect_day_agrees(morning + after)
 }
