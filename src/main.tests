@@ -787,6 +787,44 @@ test "whatever fails, a command happens completely or not at all" with scenarios
   })
 }
 
+// Batch 1's pages have slipped by one from the second, and record 6 is waiting to be printed.
+fn with_misfeed(scene: fn()) {
+  with_printed_batch(() => {
+    write_file("pile.csv", "first,last,page\n102,102,clean\n103,106,2\n")
+    write_file("records.csv", written("records.csv") + plain_rows([6]))
+    scene()
+  })
+}
+
+const confirm_misfeed = "confirm o 1 --pile pile.csv"
+const redo_sheets = "sheets o 1 records.csv"
+
+test "a confirmation and another command at once act as if one ran after the other" with scenarios {
+  other: Text = each(
+    "confirm o 1",
+    print_from(102),
+    print_from(106),
+    "spoil o 103 --reason jam",
+    "withdraw o 106 200 --reason mistyped",
+    redo_sheets,
+  )
+  (first, second) = each(("{confirm_misfeed}", other), (other, "{confirm_misfeed}"))
+  with_misfeed(() => check_concurrent(first, second, reads: ["register o", "batches o"]))
+}
+
+test "whatever fails, a confirmation is saved whole or not at all" with scenarios {
+  set_time_limit(120s)
+  with_misfeed(() => check_all_or_nothing(confirm_misfeed, reads: ["register o", "batches o"]))
+}
+
+test "whatever fails, a batch has its old continuation sheets or its new ones" with scenarios {
+  set_time_limit(120s)
+  with_misfeed(() => {
+    expect run_command(confirm_misfeed).exit_code == 0
+    check_all_or_nothing(redo_sheets)
+  })
+}
+
 // Rows of the example's records. `anny` is a respelling of `annie`, and `faulty` fails its checks.
 table Person | row: Int | name: Str {
   lakshmi    | 1        | "Lakshmi Rani Das"

@@ -1,5 +1,6 @@
 #!/bin/sh
-# Prints 5,000 records from two desks at once, and then an entry of 100,000 words.
+# Prints 5,000 records from two desks at once, then an entry of 100,000 words, and then
+# confirms a pile that came out backward.
 set -eu
 cp -R "$(dirname "$0")/../example" office
 
@@ -29,3 +30,17 @@ words=$(yes Karim | head -n 100000 | tr '\n' ' ')
 { head -n 1 early.csv; echo "20260000000009999,1/1/2026,আলী,Ali,$words,,ঢাকা,Dhaka"; } > long.csv
 "$PROGRAM" print office long.csv --printer front-desk --first-blank 20001 > out
 [ "$(grep -o Karim office/batches/3/continuation.html | wc -l)" -eq 100000 ]
+
+records 10001 15000 > backward.csv
+"$PROGRAM" print office backward.csv --printer front-desk --first-blank 30001 > out
+awk 'BEGIN {
+  print "first,last,page"
+  for (page = 1; page <= 5000; page++) print 35001 - page "," 35001 - page "," page
+  print "35001,999999999999999,clean"
+}' > pile.csv
+"$PROGRAM" confirm office 4 --pile pile.csv > out
+[ "$(grep -c ', not ' out)" -eq 5000 ]
+"$PROGRAM" sheets office 4 backward.csv > out
+grep -q '^20260000000010001: blank 35000$' out
+"$PROGRAM" register office > register.csv 2> totals
+[ "$(grep -c ',"corrected",' register.csv)" -eq 5000 ]

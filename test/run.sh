@@ -36,5 +36,16 @@ expect_text out '90 received: 86 unused, 3 issued, 1 spoiled'
 expect_exit 0 register office
 expect_text out 'ভুল নম্বর'
 
+# The third page of batch 1 came out on blank 5005, and 5003 has nothing on it.
+printf 'first,last,page\n5005,5005,3\n5003,5003,clean\n' > pile.csv
+cp office/records.csv records.csv
+expect_exit 0 confirm office 1 --pile pile.csv
+expect_text out '20262692501000103: blank 5005, not 5003'
+rm -r office/batches/1
+expect_exit 0 sheets office 1 records.csv
+expect_text office/batches/1/continuation.html 'for certificate no. 5005'
+expect_exit 0 batches office
+expect_text out 'Batch 1, for front-desk: confirmed'
+
 # A printer's name can't lead out of the printers folder.
 expect_exit 2 test-page office --printer ../printers/front-desk
