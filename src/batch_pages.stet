@@ -101,11 +101,16 @@ pub fn redraw_sheets(
   spec drawn = jobs.flat_map(
     job => continuation.draw(certificates[job.certificate], "certificate no. {job.blank}")
   )
-  claim result.document
-    == document(title("continuation", batch, printer), continuation.paper, font, drawn)
+  claim drawn.size <= Size.max_items()
+    and result.document
+      == document(title("continuation", batch, printer), continuation.paper, font, drawn)
 
   var pages = List<Page>(), blanks = List<Blank>()
-  for job in jobs {
+  for at, job in jobs {
+    invariant pages == jobs[..at].flat_map(
+      done => continuation.draw(certificates[done.certificate], "certificate no. {done.blank}")
+    )
+
     sheets = continuation.draw(certificates[job.certificate], "certificate no. {job.blank}")
     if not sheets.is_empty() { blanks.push(job.blank) }
     pages.append(sheets)

@@ -113,15 +113,21 @@ spec fn may_correct(earlier: [Event], batch: Int, correction: Correction) -> Boo
 // Says that a record is placed twice, or is placed while it keeps a good blank that it had.
 spec fn gives_two_blanks(earlier: [Event], confirmation: Confirmation) -> Bool {
   pages = printed_in(earlier, confirmation.batch)
-  any i, one in confirmation.corrections {
-    placed(one, pages) is some(issue)
-      and ((any j, other in confirmation.corrections {
-        j < i and placed(other, pages)?.record == issue.record
-      })
-        or any blank: Blank {
-          is_good_for(earlier, blank, issue.record)
-            and not corrects(confirmation.corrections, blank)
-        })
+  not places_each_once(confirmation.corrections, pages)
+    or any correction in confirmation.corrections {
+      placed(correction, pages) is some(issue) and any blank: Blank {
+        is_good_for(earlier, blank, issue.record) and not corrects(confirmation.corrections, blank)
+      }
+    }
+}
+
+spec fn places_each_once(corrections: [Correction], pages: [Issue]) -> Bool {
+  every i, one in corrections {
+    every j, other in corrections {
+      if i < j and placed(one, pages) is some(first) and placed(other, pages) is some(second) {
+        first.record != second.record
+      }
+    }
   }
 }
 
@@ -465,8 +471,16 @@ pub fn Register.spoil(edit self, spoil: Spoil) {
   @history.push(:spoiled(spoil))
 }
 
+pub spec fn Register.may_be_in_pile(self, blank: Blank, batch: Int) -> Bool {
+  @is_received(blank)
+    and not @spoils.has(blank)
+    and if @issues.get(blank) is some(issue) { issue.batch == batch }
+}
+
 // Fails unless this blank could be in the batch's pile.
 pub fn Register.check_in_pile(self, blank: Blank, batch: Size) {
+  claim succeeds == @may_be_in_pile(blank, batch)
+
   if not @is_received(blank) { fail Refusal.not_received(blank) }
   if @spoils.has(blank) { fail Refusal.already_spoiled(blank) }
   if @issues.get(blank) is some(issue) and issue.batch != batch {
@@ -475,7 +489,19 @@ pub fn Register.check_in_pile(self, blank: Blank, batch: Size) {
 }
 
 fn Register.check_corrections(self, confirmation: Confirmation, pages: [Issue]) {
+  proved require pages == printed_in(@history, confirmation.batch)
+  claim succeeds
+    == (goes_upward(confirmation.corrections) and every correction in confirmation.corrections {
+      may_correct(@history, confirmation.batch, correction)
+    })
+
   for at, correction in confirmation.corrections {
+    invariant goes_upward(confirmation.corrections[..at])
+    invariant every done in confirmation.corrections[..at] {
+      may_correct(@history, confirmation.batch, done)
+    }
+
+    prove @spoils.has(correction.blank) == was_spoiled(@history, correction.blank)
     @check_in_pile(correction.blank, confirmation.batch)
 
     // Only a register.json that has been edited fails these.
@@ -487,13 +513,165 @@ fn Register.check_corrections(self, confirmation: Confirmation, pages: [Issue]) 
   }
 }
 
+// Says that the correction's record has a good blank that none of the corrections takes from it.
+spec fn Register.keeps_another(
+  self,
+  correction: Correction,
+  corrections: [Correction],
+  pages: [Issue],
+) -> Bool {
+  placed(correction, pages) is some(issue)
+    and @good_blanks.get(issue.record) is some(blank)
+    and not corrects(corrections, blank)
+}
+
 fn Register.check_one_blank_each(self, corrections: [Correction], pages: [Issue]) {
+  claim succeeds
+    == (places_each_once(corrections, pages)
+      and every correction in corrections { not @keeps_another(correction, corrections, pages) })
+
   corrected = Set.of(corrections.map(correction => correction.blank))
+  prove every blank: Blank { corrected.has(blank) == corrects(corrections, blank) }
   var records = Set<Text>()
-  for correction in corrections {
+  for at, correction in corrections {
+    invariant places_each_once(corrections[..at], pages)
+    invariant every done in corrections[..at] { not @keeps_another(done, corrections, pages) }
+    invariant every record: Text {
+      records.has(record) == any done in corrections[..at] {
+        placed(done, pages) is some(had) and had.record == record
+      }
+    }
+
     issue = correction.issue(pages) else continue
     keeps_another = @good_blanks.get(issue.record) is some(blank) and not corrected.has(blank)
     if keeps_another or not records.add(issue.record) { fail Refusal.two_good_blanks(issue.record) }
+  }
+}
+
+fn Register.check_confirmation(self, confirmation: Confirmation) {
+  claim succeeds == may_follow(@history, :confirmed(confirmation))
+  claim if succeeds {
+    @batches.get(confirmation.batch) is some(pages)
+      and (every correction in confirmation.corrections {
+        @may_be_in_pile(correction.blank, confirmation.batch)
+          and not @keeps_another(correction, confirmation.corrections, pages)
+      })
+  }
+
+  prove every blank: Blank { @spoils.has(blank) == was_spoiled(@history, blank) }
+  prove every blank: Blank, record: Text {
+    is_good_for(@history, blank, record) == (@good_blanks.get(record) == blank)
+  }
+
+  pages = @unconfirmed_pages(confirmation.batch)
+  @check_corrections(confirmation, pages)
+  @check_one_blank_each(confirmation.corrections, pages)
+}
+
+// Leaves each corrected blank with no record.
+fn clear_blanks(
+  edit issues: Map<Blank, Issue>,
+  edit good_blanks: Map<Text, Blank>,
+  corrections: [Correction],
+) {
+  proved require every correction in corrections {
+    if issues.get(correction.blank) is some(issue) {
+      good_blanks.get(issue.record) == correction.blank
+    }
+  }
+
+  proved require every record, blank in good_blanks {
+    issues.get(blank) is some(issue) and issue.record == record
+  }
+
+  claim every blank: Blank {
+    issues.get(blank) == if corrects(corrections, blank) { none } else { (old issues).get(blank) }
+  }
+
+  claim every record: Text {
+    good_blanks.get(record)
+      == if (old good_blanks).get(record) is some(blank) and not corrects(corrections, blank) {
+        some(blank)
+      } else {
+        none
+      }
+  }
+
+  for at, correction in corrections {
+    invariant every blank: Blank {
+      issues.get(blank)
+        == if corrects(corrections[..at], blank) { none } else { (old issues).get(blank) }
+    }
+
+    invariant every record: Text {
+      good_blanks.get(record)
+        == if (old good_blanks).get(record) is some(blank)
+            and not corrects(corrections[..at], blank) {
+              some(blank)
+            } else {
+              none
+            }
+    }
+
+    if issues.swap_remove(correction.blank) is some(issue) {
+      _ = good_blanks.swap_remove(issue.record)
+    }
+  }
+}
+
+// Gives each corrected blank its page, if it has one.
+fn place_pages(
+  edit issues: Map<Blank, Issue>,
+  edit good_blanks: Map<Text, Blank>,
+  corrections: [Correction],
+  pages: [Issue],
+) {
+  proved require goes_upward(corrections) and places_each_once(corrections, pages)
+  proved require every correction in corrections {
+    not issues.has(correction.blank)
+      and if placed(correction, pages) is some(issue) { not good_blanks.has(issue.record) }
+  }
+
+  claim every correction in corrections {
+    issues.get(correction.blank) == placed(correction, pages)
+      and if placed(correction, pages) is some(issue) {
+        good_blanks.get(issue.record) == correction.blank
+      }
+  }
+
+  claim every blank: Blank {
+    corrects(corrections, blank) or issues.get(blank) == (old issues).get(blank)
+  }
+
+  claim every record, blank in old good_blanks { good_blanks.get(record) == blank }
+  claim every record, blank in good_blanks {
+    (old good_blanks).get(record) == blank
+      or (corrects(corrections, blank)
+        and issues.get(blank) is some(issue)
+        and issue.record == record)
+  }
+
+  for at, correction in corrections {
+    invariant every done in corrections[..at] {
+      issues.get(done.blank) == placed(done, pages)
+        and if placed(done, pages) is some(issue) { good_blanks.get(issue.record) == done.blank }
+    }
+
+    invariant every blank: Blank {
+      corrects(corrections[..at], blank) or issues.get(blank) == (old issues).get(blank)
+    }
+
+    invariant every record, blank in old good_blanks { good_blanks.get(record) == blank }
+    invariant every record, blank in good_blanks {
+      (old good_blanks).get(record) == blank
+        or (corrects(corrections[..at], blank)
+          and issues.get(blank) is some(issue)
+          and issue.record == record)
+    }
+
+    issue = correction.issue(pages) else continue
+    good_blanks[issue.record] = issue.blank
+    issues[issue.blank] = issue
   }
 }
 
@@ -502,23 +680,28 @@ pub fn Register.confirm(edit self, confirmation: Confirmation) {
   claim if succeeds { @history == old @history + [:confirmed(confirmation)] }
   claim if fails { identical(self, old self) }
 
-  pages = copy @unconfirmed_pages(confirmation.batch)
-  @check_corrections(confirmation, pages)
-  @check_one_blank_each(confirmation.corrections, pages)
+  // Each corrected blank has its page, or nothing, and every other is as it was.
+  claim if succeeds {
+    (old @batches).get(confirmation.batch) is some(pages)
+      and every correction in confirmation.corrections {
+        @issues.get(correction.blank) == placed(correction, pages)
+      }
+  }
+
+  claim every blank: Blank {
+    corrects(confirmation.corrections, blank) or @issues.get(blank) == (old @issues).get(blank)
+  }
+
+  @check_confirmation(confirmation)
 
   // Every blank is cleared first, since a record may move onto one that another is leaving.
-  for correction in confirmation.corrections {
-    if @issues.swap_remove(correction.blank) is some(issue) {
-      _ = @good_blanks.swap_remove(issue.record)
-    }
-  }
-
-  for correction in confirmation.corrections {
-    issue = correction.issue(pages) else continue
-    @good_blanks[issue.record] = issue.blank
-    @issues[issue.blank] = issue
-  }
-
+  clear_blanks(edit @issues, edit @good_blanks, confirmation.corrections)
+  place_pages(
+    edit @issues,
+    edit @good_blanks,
+    confirmation.corrections,
+    @batches[confirmation.batch],
+  )
   @confirmed.add(confirmation.batch)
   @history.push(:confirmed(confirmation))
 }
