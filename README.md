@@ -132,22 +132,37 @@ the widths and the abbreviations as the program has read them: reading those fil
   two unspoiled blanks.
 - A batch's blanks go upward from `--first-blank`, and no unused one is skipped. Giving them out is
   refused only if that blank isn't unused, or there are too few.
-- Only blanks in stock are used, no blank's issue is ever replaced, and no spoil is forgotten.
+- Only blanks in stock are used. No issued blank changes or loses its record, unless a correction
+  that names that record is added to the history. A spoiled blank never changes.
+- A new batch's number is above every earlier one's, even if all their blanks were found clean.
 - The register takes a withdrawal just when all of its numbers are in stock and unused. Otherwise
   it's unchanged, and the refusal has the lowest that isn't. No number leaves the stock in any other
   way.
 - Only tested: refusing a record that has changed since it was printed, what the commands report
   about each record, and the page that `spoil` says to leave out.
 
+**Confirming, and writing sheets again**
+- The register takes a pile just when its batch exists and isn't confirmed, its rows don't overlap or
+  need a page that the batch lacks, each listed blank is in stock, unspoiled and in no other batch,
+  and no record would have two good blanks. Otherwise it's unchanged.
+- Each listed blank then has its page's record, entries, batch, printer and time, or is unused if
+  it's clean, and every other blank is as it was. The confirmation has a correction for just the
+  blanks that changed, in order, with the record that each had.
+- `sheets` draws from all of the batch's good blanks and no others, each with a record that passed
+  and has the fingerprint that was printed. Each sheet names the blank that its record is on now.
+- Only tested: reading pile.csv, which blank or record a refusal names, what `confirm`, `sheets` and
+  `batches` print, that `sheets` refuses nothing else, the order of its sheets, and saving them.
+
 **The register**
-- The history that's saved has every receipt, withdrawal, issue and spoil, including those of the
-  command that saves it. Nothing that was read from register.json is dropped or altered, and what's
-  saved always keeps the rules that reading it checks.
+- The history that's saved has every receipt, withdrawal, issue, spoil and confirmation, including
+  those of the command that saves it. Nothing that was read from register.json is dropped or altered,
+  and what's saved always keeps the rules that reading it checks.
 - A batch's folder gets its name only after the register has been saved, and `proof` never saves
   the register.
 - The CSV lists every blank that was received and not since withdrawn, once and in order, with its
   true status, record and reason for spoiling. Then it lists every withdrawal, oldest first, with its
-  numbers and reason, and nothing else.
+  numbers and reason. Then it lists every correction, oldest confirmation first, with its blank,
+  earlier record and batch, and nothing else.
 - Only tested: the CSV's other columns, the totals, and the names of files and batch folders.
   Crashes, power cuts, failing disks and two commands at once are tested in simulation.
 

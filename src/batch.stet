@@ -155,15 +155,57 @@ pub fn page_of(register: Register, issue: Issue) -> Int {
   register.issues.count((blank, other) => other.batch == issue.batch and blank <= issue.blank)
 }
 
+spec fn jobs_have(jobs: [Job], blank: Int) -> Bool {
+  any job in jobs { job.blank == blank }
+}
+
+// Says that the job's blank is a good one of this batch, and carries these very entries.
+spec fn is_as_printed(
+  job: Job,
+  register: Register,
+  batch: Size,
+  certificates: [Certificate],
+) -> Bool {
+  certificates.get(job.certificate) is some(certificate)
+    and register.issues.get(job.blank) is some(issue)
+    and not register.spoils.has(job.blank)
+    and issue.batch == batch
+    and issue.record == certificate.record
+    and issue.fingerprint == certificate.fingerprint()
+}
+
 // Returns a job for each of the batch's good blanks, in page order, with its record among those
 // that passed. Fails unless each of those records is just as it was printed.
 pub fn recall(register: Register, batch: Size, checked: Checked) -> List<Job> {
+  // Every good blank of the batch has a job, and no other blank has.
+  claim if succeeds {
+    every blank, issue in register.issues {
+      if issue.batch == batch and not register.spoils.has(blank) { jobs_have(result, blank) }
+    }
+  }
+
+  claim if succeeds {
+    every job in result { is_as_printed(job, register, batch, checked.passed) }
+  }
+
   var positions = Map<Text, Size>()
   for at, certificate in checked.passed { positions[certificate.record] = at }
 
   refusals = Map.of(checked.refused, refused => (refused.record, refused.faults))
   var jobs = List<Job>(), faults = List<Text>()
-  for page in register.pages(batch) {
+  prove every record, at in positions {
+    at < checked.passed.size and checked.passed[at].record == record
+  }
+
+  pages = register.pages(batch)
+  for place, page in pages {
+    invariant every job in jobs { is_as_printed(job, register, batch, checked.passed) }
+    invariant if faults.is_empty() {
+      every done in pages[..place] {
+        if register.blank_with(done) is some(blank) { jobs_have(jobs, blank) }
+      }
+    }
+
     blank = register.blank_with(page) else continue
     if positions.get(page.record) is some(at) {
       if checked.passed[at].fingerprint() == register.issues[blank].fingerprint {

@@ -195,6 +195,13 @@ fn print_batch(folder: cli.File, records_file: cli.File, options: Printing) -> u
       and order.first_blank == options.first_blank
   }
 
+  // A batch's number is never used again.
+  claim before batch.assign(_, _, order) {
+    last storage.load returned loaded and every event in loaded.history {
+      if event is :issued(issue) { issue.batch < order.batch }
+    }
+  }
+
   // The pages are drawn for those same jobs, and are corrected for the printer that was named.
   claim before batch_pages.draw(jobs, certificates, _, _, correction) {
     last batch.assign(_, assigned, _) returned given
@@ -268,6 +275,12 @@ fn confirm(folder: cli.File, batch_number: Size, options: Confirming) -> u8 {
     last storage.save(_, saved) returned _
       and saved.history.last() is some(:confirmed(confirmation))
       and confirmation.batch == batch_number
+  }
+
+  // The rows are the ones that were read from the pile's file.
+  claim before pile.confirm(_, _, listed, _) {
+    (options.pile is none and listed.is_empty())
+      or (last pile.parse returned parsed and listed == parsed)
   }
 
   rows = if options.pile is some(file) { pile.parse(io.read_text(file.path())) } else { [] }
