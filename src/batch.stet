@@ -123,6 +123,10 @@ pub fn assign(edit register: Register, certificates: [Certificate], order: Order
         and register.good_blanks.get(certificates[job.certificate].record) == job.blank
     }
 
+    // The jobs so far are for earlier certificates, so the next one keeps them in order.
+    invariant every job in jobs { job.certificate < at }
+    invariant every place in 1..jobs.size { jobs[place - 1].certificate < jobs[place].certificate }
+
     if register.good_blanks.has(certificate.record) { continue }
 
     // The first is never passed over: if it can't be used, the clerk has misread the stack.

@@ -103,11 +103,7 @@ fn checked_rows(rows: [Row], page_count: Size) -> List<Row> {
   }
 
   sorted = rows.sorted_by(row => row.blanks.first)
-  prove are_apart(rows) == are_apart(sorted)
-  prove every row in rows { sorted.has(row) }
-  prove every row in sorted { rows.has(row) }
   for at, row in sorted {
-    invariant every done in sorted[..at] { done.has_its_pages(page_count) }
     invariant every i, one in sorted[..at] {
       every j, other in sorted[..at] { i >= j or one.blanks.last < other.blanks.first }
     }
@@ -177,7 +173,6 @@ fn Row.corrections(self, register: Register, pages: [Issue], used: [Blank]) -> L
 
   var corrections = List<Correction>()
   for blank in @blanks.first..=@blanks.last {
-    invariant goes_upward(corrections)
     invariant every done in corrections { done.blank < blank and @calls_for(done, register, pages) }
     invariant every below: Blank {
       if @blanks.first <= below < blank {

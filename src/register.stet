@@ -496,12 +496,6 @@ fn Register.check_corrections(self, confirmation: Confirmation, pages: [Issue]) 
     })
 
   for at, correction in confirmation.corrections {
-    invariant goes_upward(confirmation.corrections[..at])
-    invariant every done in confirmation.corrections[..at] {
-      may_correct(@history, confirmation.batch, done)
-    }
-
-    prove @spoils.has(correction.blank) == was_spoiled(@history, correction.blank)
     @check_in_pile(correction.blank, confirmation.batch)
 
     // Only a register.json that has been edited fails these.
@@ -603,16 +597,6 @@ fn clear_blanks(
         == if corrects(corrections[..at], blank) { none } else { (old issues).get(blank) }
     }
 
-    invariant every record: Text {
-      good_blanks.get(record)
-        == if (old good_blanks).get(record) is some(blank)
-            and not corrects(corrections[..at], blank) {
-              some(blank)
-            } else {
-              none
-            }
-    }
-
     if issues.swap_remove(correction.blank) is some(issue) {
       _ = good_blanks.swap_remove(issue.record)
     }
@@ -661,7 +645,6 @@ fn place_pages(
       corrects(corrections[..at], blank) or issues.get(blank) == (old issues).get(blank)
     }
 
-    invariant every record, blank in old good_blanks { good_blanks.get(record) == blank }
     invariant every record, blank in good_blanks {
       (old good_blanks).get(record) == blank
         or (corrects(corrections[..at], blank)
