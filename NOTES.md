@@ -66,12 +66,13 @@ None.
   numbers are in no total, and count as never received. A spoil can't be undone.
 - A pile's header is exactly `first,last,page`. Its numbers are plain English digits, `clean` is in
   small letters, and spaces around a cell are ignored. With no rows, it changes no blank.
-- A pile is checked for faulty rows, then for blanks that can't be listed, and then for a record with
-  two good blanks. Listing a blank as it already is changes nothing, and adds no `corrected` row.
+- A pile is checked for faulty rows, then for blanks that can't be listed, and then for a record
+  with two good blanks. Listing a blank as it already is changes nothing, and adds no `corrected`
+  row.
 - `confirm` also says that a record needs to be printed again if its blank was spoiled earlier,
   unless it has had another since.
-- `sheets` names every record that's missing, faulty or changed. If no record needs a sheet, it writes
-  a continuation.html with no pages, which `confirm` doesn't count as continuation sheets.
+- `sheets` names every record that's missing, faulty or changed. If no record needs a sheet, it
+  writes a continuation.html with no pages, which `confirm` doesn't count as continuation sheets.
 - In the register's CSV, a `'` goes before a cell that a spreadsheet might change or run, such as a
   long id.
 - A register that lacks a batch in batches/ is refused, since it must be an old copy.

@@ -35,9 +35,9 @@ leave out if it hasn't been printed yet.
 again. `register` lists every withdrawal after the blanks, oldest first.
 
 ## After a misfeed
-Batch 7 has 50 pages, for blanks 101 to 150. The printer jams at page 10 and ruins blank 110. Then it
-repeats that page on 111, so every later page is one blank too high, and the last is on 151. Write
-what's really on the blanks in pile.csv:
+Batch 7 has 50 pages, for blanks 101 to 150. The printer jams at page 10 and ruins blank 110. Then
+it repeats that page on 111, so every later page is one blank too high, and the last is on 151.
+Write what's really on the blanks in pile.csv:
 
     first,last,page
     111,151,10
@@ -58,8 +58,8 @@ each blank as it now is. After the withdrawals it has a `corrected` row for each
 with the record that it had before. The batch's overlays.html and proof.html keep the old numbers.
 
 Continuation sheets name their blanks, so `sheets` writes the batch's continuation.html again, to be
-printed in place of the old sheets. It needs the records of all the batch's good blanks, as they were
-printed. It uses no blank, and also brings back a continuation.html that was lost.
+printed in place of the old sheets. It needs the records of all the batch's good blanks, as they
+were printed. It uses no blank, and also brings back a continuation.html that was lost.
 
 ## The office's folder
 example/ has one of each file. Its widths are made up, and cover only its own records.
@@ -121,7 +121,8 @@ the widths and the abbreviations as the program has read them: reading those fil
   continued. So a name loses nothing there but the space at the end of a line.
 - A record's continuation sheets have its id, and then the label and full text of every continued
   entry. No line is lost between sheets, and in a batch each sheet names its blank.
-- A batch has one overlay for each of its blanks, in the same order, drawn from that blank's record.
+- A new batch has one overlay for each of its blanks, in the same order, drawn from that blank's
+  record.
 - Only tested: that each line is drawn in its own box, at the size and width that were chosen, and
   corrected for shift and skew. So it's not proved that the ink is inside the box. Also only tested:
   the font, the markup that gives each page a sheet of its own, what proof sheets show, and the
@@ -142,9 +143,9 @@ the widths and the abbreviations as the program has read them: reading those fil
   about each record, and the page that `spoil` says to leave out.
 
 **Confirming, and writing sheets again**
-- The register takes a pile just when its batch exists and isn't confirmed, its rows don't overlap or
-  need a page that the batch lacks, each listed blank is in stock, unspoiled and in no other batch,
-  and no record would have two good blanks. Otherwise it's unchanged.
+- The register takes a pile just when its batch exists and isn't confirmed, its rows don't overlap
+  or need a page that the batch lacks, each listed blank is in stock, unspoiled and in no other
+  batch, and no record would have two good blanks. Otherwise it's unchanged.
 - Each listed blank then has its page's record, entries, batch, printer and time, or is unused if
   it's clean, and every other blank is as it was. The confirmation has a correction for just the
   blanks that changed, in order, with the record that each had.
@@ -155,8 +156,8 @@ the widths and the abbreviations as the program has read them: reading those fil
 
 **The register**
 - The history that's saved has every receipt, withdrawal, issue, spoil and confirmation, including
-  those of the command that saves it. Nothing that was read from register.json is dropped or altered,
-  and what's saved always keeps the rules that reading it checks.
+  those of the command that saves it. Nothing that was read from register.json is dropped or
+  altered, and what's saved always keeps the rules that reading it checks.
 - A batch's folder gets its name only after the register has been saved, and `proof` never saves
   the register.
 - The CSV lists every blank that was received and not since withdrawn, once and in order, with its
