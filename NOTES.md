@@ -1,10 +1,13 @@
 # Notes
 
 ## Open questions
-None.
+- Should `"abbreviate": true` on a name's box make the form faulty? The setting is for any box, but
+  SPEC.md says that names are never shortened. For now the form is accepted, and the name is fitted
+  in full or continued, as if the setting weren't there.
 
 ## Rules that must always hold
-1. A name is never shortened: every letter of it is printed, in order.
+1. A name is never shortened: every letter of it is printed, in order, whatever its box's
+   `abbreviate` says.
 2. A line never breaks inside a joined letter cluster.
 3. Text stays inside its box, no smaller or narrower than the form allows. If it can't, all of it
    goes onto a continuation sheet.
@@ -22,6 +25,9 @@ None.
 10. A confirmation is saved whole or not at all, even in a power cut, and no blank changes or loses
     its record without a lasting row in the register.
 11. A batch's number is never used again, even if all of its blanks were found clean.
+12. An entry that fits its box in full, with no word split, is never abbreviated.
+13. A continuation sheet has its entries in full, whatever `abbreviate` says.
+14. Changing `abbreviate` never makes a record that was printed count as changed.
 
 ## Other rules
 - A record needs an id, every required entry, real dates and a width for every letter cluster. One
@@ -35,11 +41,12 @@ None.
   names.
 - In an address, in its box or on a continuation sheet, a comma ends a word even if no space follows.
   A break there isn't reported as a split word.
-- An address is printed in full if it fits at any allowed size. If it's abbreviated, every approved
+- `"abbreviate": null` makes the form faulty, like any other value but `true` or `false`.
+- An entry is printed in full if it fits at any allowed size. If it's abbreviated, every approved
   abbreviation that saves room is used, even one that puts English letters in a Bengali box.
 - Abbreviations match whole words, with exact case, from left to right and longest first. A visarga
   is part of its word, so উপজেলাঃ has to be listed apart from উপজেলা. A full stop isn't doubled after
-  one that ends with its own. A continuation sheet has the address in full.
+  one that ends with its own.
 - Continuation sheets are A4 at 12 pt, and each has its blank's number. Their heading and signature
   line are fixed, and in English.
 - Entries, and the names of fields and columns, are put in Unicode's composed form (NFC), and runs of
@@ -53,7 +60,8 @@ None.
 - A name or an address needs a letter, and a vowel sign alone isn't one. An optional one may be just
   `-`, which is printed. An optional date may be empty, but not `-`.
 - A date is day, month and year, or year, month and day, with four digits in the year. It's printed
-  as it was typed. It has to be from 1900 to today in Bangladesh (UTC+6), by the computer's clock.
+  as it was typed, unless its box has it abbreviated. It has to be from 1900 to today in Bangladesh
+  (UTC+6), by the computer's clock.
 - A record that has a good blank is passed over, or refused if its entries have changed since. Adding
   or removing a box that it fills counts as a change.
 - A blank's number has up to 15 digits and no series, and leading zeros are dropped.
