@@ -1,4 +1,4 @@
-// The office's approved abbreviations for addresses.
+// The office's approved abbreviations.
 import csv
 import unicode
 import ./clusters

@@ -12,9 +12,9 @@ pub type Entry {
   pub readonly text: List<Cluster>,
   pub readonly placement: Placement,
 }
-  // Only an address is ever shortened.
+  // An entry is shortened only if its box allows that, and a name never is.
   claim if @placement is :in_full(layout) { holds(layout, @text) }
-  claim if @placement is :abbreviated(_) { @box.kind is :address }
+  claim if @placement is :abbreviated(_) { @box.may_abbreviate and @box.kind is not :name }
   // What's in a box stays inside it, and within the form's limits.
   claim if @placement is :in_full(layout) | :abbreviated(layout) {
     is_inside(layout, @box.area) and is_allowed(layout, @box.lettering)
@@ -35,7 +35,7 @@ fn try_box(
     return :in_full(layout)
   }
 
-  if box.kind is not :address { return none }
+  if not box.may_abbreviate { return none }
   :abbreviated(
     try fit(abbreviations.shorten(text), box.area, box.lettering, box.kind.breaks, long_words)
   )
@@ -59,7 +59,7 @@ pub fn Entry.place(
     fit(old text, box.area, box.lettering, box.kind.breaks, :split) is none
   }
 
-  claim if result.placement is :continued and box.kind is :address {
+  claim if result.placement is :continued and box.may_abbreviate {
     fit(abbreviations.shorten(old text), box.area, box.lettering, box.kind.breaks, :split) is none
   }
 

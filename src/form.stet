@@ -38,6 +38,7 @@ pub type FormBox {
   pub readonly kind: Kind,
   pub readonly script: Script,
   pub readonly is_optional: Bool,
+  pub readonly may_abbreviate: Bool,
   pub readonly x: Length,
   pub readonly y: Length,
   pub readonly area: Area,
@@ -46,6 +47,7 @@ pub type FormBox {
 }
   // The note that stands in for a continued entry obeys the same limits as an entry.
   claim is_inside(@note, @area) and is_allowed(@note, @lettering)
+  claim if @kind is :name { not @may_abbreviate }
 
 pub type IdDigits = Int where 1 <= it <= 30
 
@@ -69,6 +71,7 @@ data BoxInFile {
   kind: Kind,
   script: Script,
   optional: Bool = false,
+  abbreviate: Bool??,  // A null is some(none), so that it isn't taken for an omission.
   x_mm: Length,
   y_mm: Length,
   width_mm: Length,
@@ -79,6 +82,14 @@ data BoxInFile {
 
 fn BoxInFile.problem(self, message: Str) -> Problem {
   Problem { message: "box {@field}: {message}" }
+}
+
+fn BoxInFile.may_abbreviate(self) -> Bool {
+  setting = @abbreviate else return @kind is :address
+  is_wanted = setting else fail @problem(`"abbreviate" has to be true or false`)
+
+  // A name is never shortened, whatever its box says.
+  is_wanted and @kind is not :name
 }
 
 // The note is fitted here, so that there's always somewhere for a long entry to go.
@@ -97,6 +108,7 @@ fn BoxInFile.resolve(self, usual: Lettering, widths: Widths) -> FormBox {
     kind: @kind,
     script: @script,
     is_optional: @optional,
+    may_abbreviate: @may_abbreviate(),
     x: @x_mm,
     y: @y_mm,
     area,

@@ -1,4 +1,4 @@
-import ./samples { sample_form, sample_form_json, sample_widths, shown }
+import ./samples { sample_form, sample_form_json, sample_widths, shown, with_abbreviate }
 
 fn problem_with(before: Str, after: Str) -> Text {
   _ = Form.parse(sample_form_json.replace(before, after), sample_widths()) catch e {
@@ -32,6 +32,27 @@ test "a faulty form is refused" {
   expect problem_with(`"field": "address"`, `"field": "name "`).contains("a different kind")
   expect problem_with(`"min_size_pt": 10`, `"min_size_pt": 13`).contains("above size_pt")
   expect problem_with("optional", "optinal").contains("optinal")
+}
+
+fn abbreviated_labels(form_json: Str) -> List<Text> {
+  boxes = Form.parse(form_json, sample_widths()).boxes
+  boxes.filter(box => box.may_abbreviate).map(box => widths.spelling(box.label))
+}
+
+test "just an address may be abbreviated, unless a box says otherwise, and a name never may" {
+  expect abbreviated_labels(sample_form_json) == ["Address"]
+  expect abbreviated_labels(with_abbreviate(sample_form_json, "Address", "true")) == ["Address"]
+  expect abbreviated_labels(with_abbreviate(sample_form_json, "Address", "false")).is_empty()
+  expect abbreviated_labels(with_abbreviate(sample_form_json, "Born", "true"))
+    == ["Born", "Address"]
+  expect abbreviated_labels(with_abbreviate(sample_form_json, "Born", "false")) == ["Address"]
+  expect abbreviated_labels(with_abbreviate(sample_form_json, "Name", "true")) == ["Address"]
+}
+
+test "abbreviate has to be true or false, in any kind of box" {
+  value = each(`"yes"`, `"true"`, `""`, "1", "0", "null", "[]", "[true]", `{}`)
+  label = each(`"Name"`, `"Born"`, `"Address"`)
+  expect problem_with(label, "{label}, \"abbreviate\": {value}").contains("abbreviate")
 }
 
 test "an id may be given 1 to 30 digits" {

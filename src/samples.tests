@@ -54,6 +54,13 @@ pub const sample_form_json = """
 
 pub fn sample_form() -> Form { Form.parse(sample_form_json, sample_widths()) }
 
+// Returns the form with this JSON as `abbreviate`, in the box that has this label.
+pub fn with_abbreviate(form_json: Str, label: Str, value: Str) -> Text {
+  labeled = "\"label\": \"{label}\","
+  if form_json.count(labeled) != 1 { panic("just one box should have the label {label}") }
+  form_json.replace(labeled, "{labeled} \"abbreviate\": {value},")
+}
+
 pub const sample_header = "id,name,name_bn,born,address\n"
 
 pub fn check_sample(text: Str, form_json: Str = sample_form_json) -> Checked {
