@@ -5,7 +5,7 @@ import server/scenarios {
   run_command, write_file,
 }
 import time
-import ./samples { monospaced_widths_csv, printed_lines }
+import ./samples { monospaced_widths_csv, printed_lines, with_abbreviate }
 
 const form_json: [u8] = embed "../example/form.json"
 const widths_csv: [u8] = embed "../example/widths.csv"
@@ -433,6 +433,177 @@ const mistyped_register = """
     \{"event": "issued", "blank": 103, "record": "8", "fingerprint": "{"0".repeat(64)}",
      "batch": 1, "printer": "p", "at": "2020-12-01T05:00:00Z"}]}
   """
+
+// Each box takes one line, of 23 clusters as they are.
+const place_form_json = """
+  \{"width_mm": 210, "height_mm": 297, "font": "Nikosh",
+   "lettering": \{"size_pt": 12, "min_size_pt": 9, "min_width_percent": 80,
+                 "line_spacing_percent": 120},
+   "boxes": [
+    \{"field": "place", "label": "place", "kind": "text", "script": "any", "note": "*",
+     "x_mm": 30, "y_mm": 40, "width_mm": 50, "height_mm": 6},
+    \{"field": "address", "label": "address", "kind": "address", "script": "any", "note": "*",
+     "x_mm": 30, "y_mm": 60, "width_mm": 50, "height_mm": 6}]}
+  """
+
+// Returns that form with `abbreviate` in each box, or left out where it's none.
+fn place_form(place: Bool?, address: Bool?) -> Text {
+  var form: Text = place_form_json
+  if place is some(value) { form = with_abbreviate(form, "place", "{value}") }
+  if address is some(value) { form = with_abbreviate(form, "address", "{value}") }
+  form
+}
+
+const hospital = "Sir Salimullah Medical College Hospital, Dhaka"
+const village = "Village Char, Upazila Savar, District Dhaka"
+
+fn long_place_rows() -> Text {
+  "1,\"{hospital}\",Dhaka\n2,Savar,\"{village}\"\n3,\"{hospital}\",\"{village}\""
+}
+
+fn with_place_office(form: Str, rows: Str, scene: fn()) {
+  with_plain_office("", () => {
+    write_file("o/form.json", form)
+    write_file(
+      "o/abbreviations.csv",
+      """
+        full,short
+        Medical College Hospital,MCH
+        Health Complex,H.C.
+        Village,Vill.
+        Upazila,Upz.
+        District,Dist.
+        """,
+    )
+    write_file("records.csv", "id,place,address\n{rows}\n")
+    scene()
+  })
+}
+
+fn expect_proof_report(report: Str) {
+  expect run_command("proof o records.csv")
+    == CommandResult { stdout: "{report}\nWrote proof.html and proof-continuation.html in o\n" }
+}
+
+test "a box that says true is abbreviated as a last resort before a sheet" with scenarios {
+  rows = """
+    1,Savar Health Complex,Dhaka
+    2,Dhaka Medical College Hospital,Dhaka
+    3,"{hospital}",Dhaka
+    4,"Shaheed Ziaur Rahman Medical College Hospital, Silimpur, Bogura",Dhaka
+    5,"sir salimullah medical college hospital, dhaka",Dhaka
+    """
+  with_place_office(place_form(true, none), rows, () => {
+    expect_proof_report("""
+      1: fits as it is
+      2: place: 11.5 pt, 82% wide
+      3: place: abbreviated, 94% wide
+      4: place: on a continuation sheet
+      5: place: on a continuation sheet
+      """)
+    proofs = written("o/proof.html")
+    expect proofs.contains(">place: abbreviated, 94% wide</text>")
+    expect printed_lines(proofs)[4] == "Sir Salimullah MCH, Dhaka"
+    expect printed_lines(written("o/proof-continuation.html"))[2]
+      == "Shaheed Ziaur Rahman Medical College Hospital, Silimpur, Bogura"
+  })
+}
+
+test "with no setting, just an address is abbreviated" with scenarios {
+  with_place_office(place_form(none, none), "3,\"{hospital}\",\"{village}\"", () => {
+    expect_proof_report(
+      "3: place: on a continuation sheet; address: abbreviated, 10.0 pt, 80% wide"
+    )
+  })
+}
+
+test "two boxes that show the same field may differ" with scenarios {
+  form = place_form(false, true).replace(`"place"`, `"address"`).replace(`"text"`, `"address"`)
+  with_place_office(form, "1,\"{hospital}\",Dhaka\n2,Savar,\"{village}\"", () => {
+    expect_proof_report("""
+      1: fits as it is
+      2: address: on a continuation sheet; address: abbreviated, 10.0 pt, 80% wide
+      """)
+  })
+}
+
+test "the setting doesn't change where a line may break" with scenarios {
+  form = place_form(true, false).replace(`"height_mm": 6`, `"height_mm": 11`)
+  cell = `"Charpara,Ashuganj,Brahmanbaria,Chattogram"`
+  with_place_office(form, "1,{cell},{cell}", () => expect_proof_report("1: place: a word is split"))
+}
+
+test "a setting that isn't true or false stops every command that reads the form" with scenarios {
+  command = each("test-page o", "proof o records.csv", print_from(101), "sheets o 1 records.csv")
+  with_place_office(with_abbreviate(place_form_json, "place", `"yes"`), long_place_rows(), () => {
+    before = written("o/register.json")
+    run = run_command(command)
+    expect run.exit_code == 2 and run.stdout == "" and run.stderr.contains("abbreviate")
+    expect written("o/register.json") == before
+    for name in ["test-page", "proof", "proof-continuation", "batches/1/overlays"] {
+      expect read_file("o/{name}.html") is none
+    }
+  })
+}
+
+test "print and sheets follow the setting, with a register from before it" with scenarios {
+  with_place_office(place_form(true, false), long_place_rows(), () => {
+    write_file(
+      "o/register.json",
+      """
+        \{"events": [
+          \{"event": "received", "first": 101, "last": 200},
+          \{"event": "issued", "blank": 101, "record": "3", "batch": 1, "printer": "desk",
+           "fingerprint": "2cda831b8f58cd9e794e48ac3a6cae9ba1c83ce9f6cd1b356a9768f82216f26f",
+           "at": "2026-12-01T05:00:00Z"}]}
+        """,
+    )
+    expect run_command(print_from(102)) == CommandResult {
+      stdout: """
+        1: blank 102, place: abbreviated, 94% wide
+        2: blank 103, address: on a continuation sheet
+        3: already has blank 101, from batch 1
+        Wrote o/batches/2, for 2 blanks
+
+        """,
+    }
+
+    expect printed_lines(written("o/batches/2/overlays.html"))
+      == ["Sir Salimullah MCH, Dhaka", "Dhaka", "Savar", "*"]
+    sheets = written("o/batches/2/continuation.html")
+    expect printed_lines(sheets) == ["2", "address", village]
+    expect run_command("sheets o 2 records.csv")
+      == CommandResult { stdout: "2: blank 103\nWrote o/batches/2/continuation.html\n" }
+    expect written("o/batches/2/continuation.html") == sheets
+  })
+}
+
+test "changing the setting changes neither who passes nor what counts as printed" with scenarios {
+  settings: List<Bool?> = [none, true, false]
+  (before, after) = (settings[each(0..3)], settings[each(0..3)])
+  with_place_office(place_form(before, before), long_place_rows() + "\n4,1207,1207", () => {
+    refused = "certs: refused line 5, record 4: address: it has no letters\n"
+    expect run_command(print_from(101)).stderr == refused
+    write_file("o/form.json", place_form(after, after))
+    expect run_command(print_from(104)) == CommandResult {
+      exit_code: 1,
+      stdout: """
+        1: already has blank 101, from batch 1
+        2: already has blank 102, from batch 1
+        3: already has blank 103, from batch 1
+        There's nothing to print
+
+        """,
+      stderr: refused,
+    }
+
+    // The sheets follow today's setting, and have their entries in full.
+    expect run_command("sheets o 1 records.csv").exit_code == 0
+    sheets = written("o/batches/1/continuation.html")
+    expect sheets.count(hospital) == if after == true { 0 } else { 2 }
+    expect sheets.count(village) == if after == false { 2 } else { 0 }
+  })
+}
 
 test "a mistyped receipt is put right, and the register shows it" with scenarios {
   with_office(() => {
