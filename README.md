@@ -66,13 +66,30 @@ example/ has one of each file. Its widths are made up, and cover only its own re
 
 | File | What staff put in it |
 |-|-|
-| form.json | The paper, the font, the limits on `lettering`, and each box's usable area in mm from the top left. A box has a `kind` (name, address, date or text) and a `script` (bengali, english or any). It may be `optional`, and have its own `lettering`, and its own `note` for an entry that's continued. If the form gives `id_digits`, from 1 to 30, each id has to be exactly that many English or Bengali digits. |
+| form.json | The paper, the font, the limits on `lettering`, and each box's usable area in mm from the top left. A box has a `kind` (name, address, date or text) and a `script` (bengali, english or any). It may be `optional`, set `abbreviate` (see below), and have its own `lettering`, and its own `note` for an entry that's continued. If the form gives `id_digits`, from 1 to 30, each id has to be exactly that many English or Bengali digits. |
 | widths.csv | Each letter cluster's width, in thousandths of the type size. `space` stands for a space. `proof` names any that are missing. |
-| abbreviations.csv | The approved abbreviations for addresses. It may have just its header. |
+| abbreviations.csv | The approved abbreviations. It may have just its header. |
 | printers/NAME.json | Where the test page's four crosses landed, in mm from the left and top edges, and optionally `unprintable_mm`. `test-page --printer NAME` shows whether the correction works. Measure again if the paper's size changes. |
 
 Records are a UTF-8 CSV file, with an `id` column and one for each box's `field`. The program keeps
 register.json and batches/. Back them up together, and don't edit them.
+
+## Which boxes are abbreviated
+A box in form.json may have `"abbreviate": true` or `"abbreviate": false`.
+
+| `abbreviate` | What happens to an entry that doesn't fit in full |
+|-|-|
+| `true` | It gets the approved abbreviations, before a word is split or it's continued. Reports and proof sheets say `abbreviated`. So "Sir Salimullah Medical College Hospital, Dhaka" may become "Sir Salimullah MCH, Dhaka". |
+| `false` | It's never abbreviated. A word is split, or it goes onto a continuation sheet. |
+| left out | As `true` for an address, and as `false` for any other kind. |
+
+**A name is never abbreviated, even if its box says `true`.** Any other value, such as `"yes"`, makes
+the form faulty.
+
+An entry that fits in full, even if it has to be condensed or shrunk, isn't abbreviated unless a word
+would be split. A continuation sheet always has its entries in full. Two boxes that show the same
+field may differ. The setting doesn't change which records pass, which count as changed, or where a
+line may break: only an address breaks after a comma with no space.
 
 ## Limits
 - A records file that's cut off in its last cell isn't noticed, so "Dhaka" may be printed as "Dha".
@@ -81,7 +98,8 @@ register.json and batches/. Back them up together, and don't edit them.
   and confirmations since that copy are forgotten.
 - A confirmation can't be undone, so check pile.csv against the blanks before you run `confirm`.
 - `sheets` fits by today's form and widths. If they've changed since the batch was printed, it may
-  leave out an entry that a certificate says is continued, or add one that fitted its box.
+  leave out an entry that a certificate says is continued, or add one that fitted its box. That
+  includes a change to `abbreviate`, so put the old setting back before you run it on an older batch.
 - Renaming a field makes the records that have been printed count as changed, and `print` then
   advises spoiling their blanks.
 
@@ -103,18 +121,21 @@ the widths and the abbreviations as the program has read them: reading those fil
 
 **Fitting**
 - A box's lines have all of its entry's clusters, whole and in order, unless the entry is continued
-  or abbreviated. Nothing but an address is abbreviated.
-- An abbreviated address differs from the full one only by abbreviations that staff listed, which
+  or abbreviated. An entry is abbreviated only if its box allows that, and wrapping it in full with
+  no word split didn't fit. A name never is.
+- An abbreviated entry differs from the full one only by abbreviations that staff listed, which
   may take in a full stop that follows them.
 - By the supplied widths, an entry or its continuation note fits its box, at a size and width that
   the form allows. Boxes are on the paper, and don't overlap.
 - A word is split only if it's wider than its box even at the minimum size and width. In an
   address, a comma ends a word.
-- An entry is continued only if wrapping it at the minimum size and width didn't fit, and an address
-  only if its abbreviated form didn't either. One that fits on a single line is never continued.
-- Only tested: that wrapping fills its lines, that the largest size is chosen, that other kinds of
-  entry don't break at commas, where lines break on a continuation sheet, what an abbreviation
-  counts as a whole word, and that every one that helps is used.
+- An entry is continued only if wrapping it at the minimum size and width didn't fit, and in a box
+  that allows abbreviations, only if its abbreviated form didn't either. One that fits on a single
+  line is never continued.
+- Only tested: that a box's `abbreviate` decides whether it allows abbreviations, that wrapping fills
+  its lines, that the largest size is chosen, that other kinds of entry don't break at commas, where
+  lines break on a continuation sheet, what an abbreviation counts as a whole word, and that every
+  one that helps is used.
 
 **Pages**
 - The text that's drawn for an overlay is exactly its entries' lines, with the note for any that's
@@ -139,8 +160,9 @@ the widths and the abbreviations as the program has read them: reading those fil
 - The register takes a withdrawal just when all of its numbers are in stock and unused. Otherwise
   it's unchanged, and the refusal has the lowest that isn't. No number leaves the stock in any other
   way.
-- Only tested: refusing a record that has changed since it was printed, what the commands report
-  about each record, and the page that `spoil` says to leave out.
+- Only tested: refusing a record that has changed since it was printed, that changing `abbreviate`
+  doesn't count as such a change, what the commands report about each record, and the page that
+  `spoil` says to leave out.
 
 **Confirming, and writing sheets again**
 - The register takes a pile just when its batch exists and isn't confirmed, its rows don't overlap
