@@ -123,6 +123,8 @@ the widths and the abbreviations as the program has read them: reading those fil
 - A box's lines have all of its entry's clusters, whole and in order, unless the entry is continued
   or abbreviated. An entry is abbreviated only if its box allows that, and wrapping it in full with
   no word split didn't fit. A name never is.
+- Apart from names, a box allows abbreviations just if its `abbreviate` is `true`, or it's an address
+  with no setting.
 - An abbreviated entry differs from the full one only by abbreviations that staff listed, which
   may take in a full stop that follows them.
 - By the supplied widths, an entry or its continuation note fits its box, at a size and width that
@@ -132,10 +134,9 @@ the widths and the abbreviations as the program has read them: reading those fil
 - An entry is continued only if wrapping it at the minimum size and width didn't fit, and in a box
   that allows abbreviations, only if its abbreviated form didn't either. One that fits on a single
   line is never continued.
-- Only tested: that a box's `abbreviate` decides whether it allows abbreviations, that wrapping fills
-  its lines, that the largest size is chosen, that other kinds of entry don't break at commas, where
-  lines break on a continuation sheet, what an abbreviation counts as a whole word, and that every
-  one that helps is used.
+- Only tested: that wrapping fills its lines, that the largest size is chosen, that other kinds of
+  entry don't break at commas, where lines break on a continuation sheet, what an abbreviation
+  counts as a whole word, and that every one that helps is used.
 
 **Pages**
 - The text that's drawn for an overlay is exactly its entries' lines, with the note for any that's

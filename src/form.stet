@@ -94,6 +94,16 @@ fn BoxInFile.may_abbreviate(self) -> Bool {
 
 // The note is fitted here, so that there's always somewhere for a long entry to go.
 fn BoxInFile.resolve(self, usual: Lettering, widths: Widths) -> FormBox {
+  // A box allows abbreviations if it says true and isn't a name's, or says nothing and is an
+  // address's.
+  claim if succeeds {
+    result.kind == @kind
+      and result.may_abbreviate == match @abbreviate {
+        some(setting) => setting == true and @kind is not :name
+        none => @kind is :address
+      }
+  }
+
   label = widths.measure(@label) catch e { fail @problem("{e}") }
   note_text = widths.measure(@note else @script.default_note) catch e { fail @problem("{e}") }
   if label.is_empty() or note_text.is_empty() { fail @problem("its label or note is blank") }
