@@ -106,37 +106,42 @@ line may break: only an address breaks after a comma with no space.
 ## What's proved
 Each part says where its proof stops. None of the proofs covers a crash. They also take the form,
 the widths and the abbreviations as the program has read them: reading those files is only tested.
+So is telling whether a record has changed since it was printed, which `print` and `sheets` both
+rely on. A name here means an entry in a box whose `kind` is name.
 
 **Records**
-- Every row of a records file that can be read, unless it's blank, is either passed or refused,
-  once. It's passed just when it has the right number of cells, none with both a line break and a
-  row's worth of commas, an id that no other row has, no faulty id or cell, and a width for every
-  cluster.
+- If a records file can be read, each row that isn't blank is either passed or refused, once.
+- A row is passed just when it has the right number of cells, an id that no other row has, no faulty
+  id or entry, and a width for every cluster, and doesn't look like two rows merged by stray quotes.
 - A record that passed has an id and no empty required box, and each box has all of that row's own
   cell, in whole clusters with the widths from the table. Each name and address has a letter,
-  unless it's optional and is empty or `-`.
+  unless it's optional and is empty or `-`. A column that no box uses is ignored, even if it has
+  text and no name.
 - Only tested: tidying a cell's spaces and Unicode, where clusters begin and end, which ids count
   as the same, the checks on ids, scripts and dates, which day it is in Bangladesh, and which files
   are refused as a whole.
 
 **Fitting**
 - A box's lines have all of its entry's clusters, whole and in order, unless the entry is continued
-  or abbreviated. An entry is abbreviated only if its box allows that, and wrapping it in full with
-  no word split didn't fit. A name never is.
-- Apart from names, a box allows abbreviations just if its `abbreviate` is `true`, or it's an address
-  with no setting.
-- An abbreviated entry differs from the full one only by abbreviations that staff listed, which
-  may take in a full stop that follows them.
+  or abbreviated.
+- A name is never abbreviated. Any other entry may be only if its box's `abbreviate` is `true`, or
+  it's an address with no setting.
+- An abbreviated entry differs from the full one only by abbreviations that staff listed, and by not
+  doubling a full stop, as in "Rd.".
 - By the supplied widths, an entry or its continuation note fits its box, at a size and width that
   the form allows. Boxes are on the paper, and don't overlap.
 - A word is split only if it's wider than its box even at the minimum size and width. In an
   address, a comma ends a word.
-- An entry is continued only if wrapping it at the minimum size and width didn't fit, and in a box
-  that allows abbreviations, only if its abbreviated form didn't either. One that fits on a single
-  line is never continued.
-- Only tested: that wrapping fills its lines, that the largest size is chosen, that other kinds of
-  entry don't break at commas, where lines break on a continuation sheet, what an abbreviation
-  counts as a whole word, and that every one that helps is used.
+- An entry that fits in full on one line is never abbreviated or continued.
+- A longer entry is abbreviated only after it's been tried in full, at the minimum size and width
+  and with no word split. It's continued only after it's also been tried with long words split, and
+  with abbreviations if its box allows them.
+- Only tested: how well those tries use a box of several lines. So it's not proved that a longer
+  entry is never abbreviated or continued needlessly. A word that has to be split starts a new line,
+  which can send an entry to a sheet although its box had room.
+- Also only tested: that the largest size is chosen, that only addresses break at commas, where
+  lines break on a continuation sheet, what an abbreviation counts as a whole word, and that every
+  one that helps is used.
 
 **Pages**
 - The text that's drawn for an overlay is exactly its entries' lines, with the note for any that's
@@ -151,8 +156,8 @@ the widths and the abbreviations as the program has read them: reading those fil
   files that `proof` writes.
 
 **Blanks**
-- `print` gives blanks only to records that passed, and each of those ends up with one. No id has
-  two unspoiled blanks.
+- `print` gives blanks only to records that passed, and if it goes ahead, each of those ends up with
+  one. No id has two good blanks, which are those that are issued and not spoiled.
 - A batch's blanks go upward from `--first-blank`, and no unused one is skipped. Giving them out is
   refused only if that blank isn't unused, or there are too few.
 - Only blanks in stock are used. No issued blank changes or loses its record, unless a correction
@@ -161,9 +166,8 @@ the widths and the abbreviations as the program has read them: reading those fil
 - The register takes a withdrawal just when all of its numbers are in stock and unused. Otherwise
   it's unchanged, and the refusal has the lowest that isn't. No number leaves the stock in any other
   way.
-- Only tested: refusing a record that has changed since it was printed, that changing `abbreviate`
-  doesn't count as such a change, what the commands report about each record, and the page that
-  `spoil` says to leave out.
+- Only tested: that changing `abbreviate` doesn't make a printed record count as changed, what the
+  commands report about each record, and the page that `spoil` says to leave out.
 
 **Confirming, and writing sheets again**
 - The register takes a pile just when its batch exists and isn't confirmed, its rows don't overlap
@@ -172,8 +176,9 @@ the widths and the abbreviations as the program has read them: reading those fil
 - Each listed blank then has its page's record, entries, batch, printer and time, or is unused if
   it's clean, and every other blank is as it was. The confirmation has a correction for just the
   blanks that changed, in order, with the record that each had.
-- `sheets` draws from all of the batch's good blanks and no others, each with a record that passed
-  and has the fingerprint that was printed. Each sheet names the blank that its record is on now.
+- `sheets` covers all of the batch's good blanks and no others, and goes ahead only if each one's
+  record passed and doesn't count as changed. Each sheet names the blank that its record is on now.
+  The sheets follow today's form, so they may not match the printed certificates (see Limits).
 - Only tested: reading pile.csv, which blank or record a refusal names, what `confirm`, `sheets` and
   `batches` print, that `sheets` refuses nothing else, the order of its sheets, and saving them.
 
@@ -183,10 +188,10 @@ the widths and the abbreviations as the program has read them: reading those fil
   altered, and what's saved always keeps the rules that reading it checks.
 - A batch's folder gets its name only after the register has been saved, and `proof` never saves
   the register.
-- The CSV lists every blank that was received and not since withdrawn, once and in order, with its
-  true status, record and reason for spoiling. Then it lists every withdrawal, oldest first, with its
-  numbers and reason. Then it lists every correction, oldest confirmation first, with its blank,
-  earlier record and batch, and nothing else.
+- The CSV lists every blank that was received and not since withdrawn, once and in order, with the
+  status, record and reason for spoiling that the register has for it. Then it lists every
+  withdrawal, oldest first, with its numbers and reason. Then it lists every correction, oldest
+  confirmation first, with its blank, earlier record and batch, and nothing else.
 - Only tested: the CSV's other columns, the totals, and the names of files and batch folders.
   Crashes, power cuts, failing disks and two commands at once are tested in simulation.
 
