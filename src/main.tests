@@ -933,6 +933,70 @@ test "a batch that no longer needs continuation sheets is left with none" with s
   })
 }
 
+// That form with a name's box, and then a place's that's an address.
+fn birth_form(abbreviate: Bool) -> Text {
+  place_form(none, abbreviate)
+    .replace(`"place", "label": "place", "kind": "text"`, `"name", "label": "name", "kind": "name"`)
+    .replace(`"address", "label": "address"`, `"place", "label": "place"`)
+}
+
+// Record 7002's place fits only if it's abbreviated, and record 3's never does.
+const births = """
+  id,name,place
+  1,Ali,Savar
+  7002,Rina,"{hospital}"
+  3,Annie,"Shaheed Ziaur Rahman Medical College Hospital, Silimpur, Bogura"
+
+  """
+
+fn with_births(records: Str, scene: fn()) {
+  with_place_office(birth_form(abbreviate: false), "", () => {
+    write_file("records.csv", records)
+    scene()
+  })
+}
+
+fn expect_nothing_printed(message: Str) {
+  before = written("o/register.json")
+  expect run_command(print_from(101)) == refusal(message)
+  expect written("o/register.json") == before
+  expect read_file("o/batches/1/overlays.html") is none
+}
+
+test "a record that spills past the last named column gets no blank" with scenarios {
+  records = """
+    ,id,name,place,"clerk
+    remark",
+    1,1,Ali,"Charpara, Savar",late,
+    2,7002,Rina,Charpara,Savar,late
+    3,3,Annie,Dhaka,,{" "}
+
+    """
+  with_births(records, () => {
+    expect run_command(print_from(101)) == CommandResult {
+      exit_code: 1,
+      stdout: """
+        1: blank 101, fits as it is
+        3: blank 102, fits as it is
+        Wrote o/batches/1, for 2 blanks
+
+        """,
+      stderr: "certs: refused line 4, record 7002: it has text after the last named column\n",
+    }
+  })
+}
+
+test "an abbreviation or a width that spills past it stops a batch" with scenarios {
+  (name, contents) = each(
+    ("abbreviations.csv", "full,short,\nVillage,Vill.,\nUttar Charpara,Ashuganj,U.C.\n"),
+    ("widths.csv", "cluster,width,\na,500,\nW,1,050\n"),
+  )
+  with_births(births, () => {
+    write_file("o/{name}", contents)
+    expect_nothing_printed("{name}: a row has text after the last named column, on line 3")
+  })
+}
+
 table Writer | arguments: Str {
   print_low  | "print o records.csv --printer desk --first-blank 101"
   print_high | "print o records.csv --printer desk --first-blank 103"
