@@ -997,6 +997,55 @@ test "an abbreviation or a width that spills past it stops a batch" with scenari
   })
 }
 
+table Filling | text: Str | is_text: Bool {
+  empty       | ""        | false
+  spaces      | "  "      | false
+  no_break    | "\u{a0}"  | false
+  word        | "Savar"   | true
+  mark        | " - "     | true
+}
+
+// A column that the program doesn't use, and what one row has in it.
+data Spare { name: Filling, cell: Filling }
+type Spares = List<Spare> where it.size <= 4
+
+// Adds these columns to the file. Only this line, which counts from 1, has anything in them.
+fn add_columns(path: Str, spares: [Spare], line: Int) {
+  var lines = written(path).lines().map(row => "{row}")
+  for column, spare in spares {
+    // Names differ, even if they're only spaces.
+    lines[0].add(",{spare.name.text.repeat(column + 1)}")
+    for at in 1..lines.size {
+      lines[at].add(if at + 1 == line { ",{spare.cell.text}" } else { "," })
+    }
+  }
+
+  write_file(path, lines.join("\n"))
+}
+
+test "in any file, a row is faulty just if it has text after the last named column" (spares: Spares)
+    with scenarios {
+  (path, line) = (each("o/widths.csv", "o/abbreviations.csv", "records.csv"), each(2, 4))
+  var is_faulty = false
+  for spare in spares {
+    is_faulty = not spare.name.is_text and (is_faulty or spare.cell.is_text)
+  }
+
+  with_births(births, () => {
+    sound = run_command("proof o records.csv")
+    add_columns(path, spares, line)
+    run = run_command("proof o records.csv")
+    if not is_faulty {
+      expect run == sound
+    } else if path.strip_prefix("o/") is some(name) {
+      expect run == refusal("{name}: a row has text after the last named column, on line {line}")
+    } else {
+      expect run.exit_code == 1 and run.stderr.starts_with("certs: refused line {line},")
+      expect run.stdout == sound.stdout.replace("{sound.stdout.lines()[line - 2]}\n", "")
+    }
+  })
+}
+
 table Writer | arguments: Str {
   print_low  | "print o records.csv --printer desk --first-blank 101"
   print_high | "print o records.csv --printer desk --first-blank 103"

@@ -136,6 +136,9 @@ spec fn can_fill(cell: Str, box: FormBox, widths: Widths, today: time.Date) -> B
 
 spec fn Sheet.is_sound(self, row: Row, form: Form, widths: Widths, today: time.Date) -> Bool {
   row.cells.size == @header.size
+    and (every at, cell in row.cells {
+      cell.is_blank() or any column, name in @header { at <= column and not name.is_blank() }
+    })
     and (every cell in row.cells {
       not (cell.has('\n') or cell.has('\r')) or cell.count(",") < @header.size - 1
     })
