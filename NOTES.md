@@ -28,10 +28,14 @@
 12. An entry that fits its box in full, with no word split, is never abbreviated.
 13. A continuation sheet has its entries in full, whatever `abbreviate` says.
 14. Changing `abbreviate` never makes a record that was printed count as changed.
+15. A row with text after the last named column never reaches a certificate.
 
 ## Other rules
 - A record needs an id, every required entry, real dates and a width for every letter cluster. One
   that's refused doesn't hold up the others.
+- Text after the last named column refuses that row of the records, or all of abbreviations.csv or
+  widths.csv. Spaces alone, even no-break or zero-width ones, are neither text nor a column's name.
+  Other columns that aren't used are ignored.
 - A row is refused if any cell has both a line break and as many commas as separate the header's
   columns, or more, since two stray quotes have probably merged rows. One stray quote refuses the
   whole file.

@@ -93,6 +93,9 @@ line may break: only an address breaks after a comma with no space.
 
 ## Limits
 - A records file that's cut off in its last cell isn't noticed, so "Dhaka" may be printed as "Dha".
+- Forgotten quotes aren't noticed if the text spills no further than a named column, and the row
+  still has the right number of cells. With `address,remark` in the header, a row that ends
+  `,Charpara,Savar` has the address "Charpara". That goes for abbreviations.csv and widths.csv too.
 - An id that a spreadsheet has rounded isn't noticed if it still has the right length.
 - An old copy of register.json isn't noticed if it lacks no batch. Any receipts, withdrawals, spoils
   and confirmations since that copy are forgotten.
@@ -111,12 +114,13 @@ rely on. A name here means an entry in a box whose `kind` is name.
 
 **Records**
 - If a records file can be read, each row that isn't blank is either passed or refused, once.
-- A row is passed just when it has the right number of cells, an id that no other row has, no faulty
-  id or entry, and a width for every cluster, and doesn't look like two rows merged by stray quotes.
+- A row is passed just when it has the right number of cells, no text after the last named column,
+  an id that no other row has, no faulty id or entry, and a width for every cluster, and doesn't
+  look like two rows merged by stray quotes.
 - A record that passed has an id and no empty required box, and each box has all of that row's own
   cell, in whole clusters with the widths from the table. Each name and address has a letter,
-  unless it's optional and is empty or `-`. A column that no box uses is ignored, even if it has
-  text and no name.
+  unless it's optional and is empty or `-`. Up to the last named column, one that no box uses is
+  ignored, even if it has text and no name.
 - Only tested: tidying a cell's spaces and Unicode, where clusters begin and end, which ids count
   as the same, the checks on ids, scripts and dates, which day it is in Bangladesh, and which files
   are refused as a whole.

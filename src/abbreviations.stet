@@ -2,6 +2,7 @@
 import csv
 import unicode
 import ./clusters
+import ./csv_files
 import ./problem { Problem }
 import ./widths { Cluster, Widths, letters, total_width }
 
@@ -15,7 +16,7 @@ data Row { full: Text, short: Text }
 Row is csv.Csv
 
 pub fn Abbreviations.parse(text: Str, widths: Widths) -> Abbreviations {
-  rows = csv.decode<Row>(text, ',') catch e { fail Problem { message: "{e}" } }
+  rows = csv_files.decode<Row>(text)
   Abbreviations.of(rows.filter(row => not (row.full.is_blank() and row.short.is_blank())), widths)
 }
 

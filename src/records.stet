@@ -7,6 +7,7 @@ import time
 import ./abbreviations { Abbreviations }
 import ./checks
 import ./clusters
+import ./csv_files
 import ./entries { Entry }
 import ./form { Form, FormBox }
 import ./problem { Problem }
@@ -187,6 +188,11 @@ fn Sheet.certificate(
   var faults = List<Text>(), entries = List<Entry>()
   if row.cells.size != @header.size {
     faults.push("it has {row.cells.size} cells, and there are {@header.size} columns")
+    fail Refused { line: row.line, record: row.id, faults }
+  }
+
+  if csv_files.is_spilled(row.cells, @header) {
+    faults.push("it has text after the last named column")
     fail Refused { line: row.line, record: row.id, faults }
   }
 

@@ -1,6 +1,7 @@
 // The table of letter cluster widths that staff supply, and text that has been measured by it.
 import csv
 import ./clusters
+import ./csv_files
 import ./problem { Problem }
 
 // In thousandths of the type size, as font files give it.
@@ -43,7 +44,7 @@ Row is csv.Csv
 
 // Reads widths.csv. The word "space" stands for a space, which a spreadsheet would hide.
 pub fn Widths.parse(text: Str) -> Widths {
-  rows = csv.decode<Row>(text, ',') catch e { fail Problem { message: "{e}" } }
+  rows = csv_files.decode<Row>(text)
   var by_cluster = Map<Text, Width>()
   for row in rows {
     cluster = if row.cluster == "space" { " " } else { clusters.tidy(row.cluster) }
