@@ -1046,6 +1046,45 @@ test "in any file, a row is faulty just if it has text after the last named colu
   })
 }
 
+fn write_crosses(left: Str, right: Str, top: Str, bottom: Str) {
+  write_file(
+    "o/printers/desk.json",
+    """
+      \{"top_left": \{"x_mm": {left}, "y_mm": {top}}, "top_right": \{"x_mm": {right}, "y_mm": {top}},
+       "bottom_left": \{"x_mm": {left}, "y_mm": {bottom}},
+       "bottom_right": \{"x_mm": {right}, "y_mm": {bottom}}}
+      """,
+  )
+}
+
+test "a test page that was printed with fit to page is refused" with scenarios {
+  message = "printers/desk.json: top_left and top_right are 159.80 mm apart, which is over 2% from "
+    + "the 170.00 mm that was drawn. Print the test page at 100%, and measure it again"
+  with_births(births, () => {
+    write_crosses("25.1", "184.9", "27.7", "269.3")
+    expect_nothing_printed(message)
+    expect run_command("test-page o --printer desk") == refusal(message)
+    expect read_file("o/test-page.html") is none
+  })
+}
+
+test "a test page that's exactly 2% out is corrected" with scenarios {
+  with_births(births, () => {
+    write_crosses("21.7", "188.3", "17.43", "279.57")
+    expect run_command(print_from(101)) == CommandResult {
+      stdout: """
+        1: blank 101, fits as it is
+        7002: blank 102, place: on a continuation sheet
+        3: blank 103, place: on a continuation sheet
+        Wrote o/batches/1, for 3 blanks
+
+        """,
+    }
+
+    expect written("o/batches/1/overlays.html").contains("matrix(1.020408 ")
+  })
+}
+
 table Writer | arguments: Str {
   print_low  | "print o records.csv --printer desk --first-blank 101"
   print_high | "print o records.csv --printer desk --first-blank 103"
