@@ -78,6 +78,20 @@ table Measurements.at(self, corner: Corner) -> Reading {
   _ | :bottom_right => @bottom_right
 }
 
+spec fn is_within_2_percent(found: Int, drawn: Int) -> Bool {
+  98 * drawn <= 100 * found <= 102 * drawn
+}
+
+// Says that each side of the crosses' rectangle is about as long as the test page drew it.
+spec fn Measurements.is_full_size(self, paper: Paper) -> Bool {
+  (first, last) = (Corner.top_left.cross(paper), Corner.bottom_right.cross(paper))
+  (across, down) = (last.x_mm.units - first.x_mm.units, last.y_mm.units - first.y_mm.units)
+  is_within_2_percent(@top_right.x_mm.units - @top_left.x_mm.units, across)
+    and is_within_2_percent(@bottom_right.x_mm.units - @bottom_left.x_mm.units, across)
+    and is_within_2_percent(@bottom_left.y_mm.units - @top_left.y_mm.units, down)
+    and is_within_2_percent(@bottom_right.y_mm.units - @top_right.y_mm.units, down)
+}
+
 fn Measurements.check(self, paper: Paper) {
   for corner in Corner.all {
     (drawn, found) = (corner.cross(paper), @at(corner))
@@ -117,6 +131,11 @@ fn Measurements.distortion(self, paper: Paper) -> Transform {
 // Reads a printer's measurements, and returns the transform that undoes its shift and skew. Fails
 // if the printer would then cut off part of a box, which would spoil every blank.
 pub fn correction(text: Str, form: Form) -> Transform {
+  // No overlay is scaled to make up for a test page that was shrunk or enlarged.
+  claim if succeeds {
+    json.decode_strict<Measurements>(text) returns readings and readings.is_full_size(form.paper)
+  }
+
   measured = json.decode_strict<Measurements>(text) catch e { fail Problem { message: "{e}" } }
   measured.check(form.paper)
   undo = measured.distortion(form.paper).inverse()

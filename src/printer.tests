@@ -57,3 +57,40 @@ test "a printer that would cut off a box is refused" {
   expect problem_with(shifted.replace("}}", `}, "unprintable_mm": 45.1}`))
     == "this printer can't reach all of box name"
 }
+
+// How much longer a side comes out than it was drawn.
+table Stretch | percent: Int | hundredths: Int | is_allowed: Bool {
+  too_short   | -2           | -1              | false
+  shortest    | -2           | 0               | true
+  exact       | 0            | 0               | true
+  longest     | 2            | 0               | true
+  too_long    | 2            | 1               | false
+}
+
+fn Stretch.of_side(self, drawn_mm: Int) -> Mm {
+  Mm.units(drawn_mm * (100 + @percent) + @hundredths)
+}
+
+type Side = Int where 100 <= it <= 500
+
+test "a printer is told to print at 100% just if a side is over 2% out" (
+  width: Side,
+  height: Side,
+) {
+  (top, bottom) = (each(Stretch.all), each(Stretch.all))
+  (left, right) = (each(Stretch.all), each(Stretch.all))
+  measured = Measurements {
+    top_left: Reading { x_mm: 20, y_mm: 20 },
+    top_right: Reading { x_mm: top.of_side(width - 40) + 20, y_mm: 20 },
+    bottom_left: Reading { x_mm: 20, y_mm: left.of_side(height - 40) + 20 },
+    bottom_right: Reading {
+      x_mm: bottom.of_side(width - 40) + 20,
+      y_mm: right.of_side(height - 40) + 20,
+    },
+  }
+
+  var problem = ""
+  measured.check(Paper { width: Mm(width), height: Mm(height) }) catch e { problem = e.message }
+  expect problem.contains("at 100%") == [top, bottom, left, right].any(side => not side.is_allowed)
+  if top == bottom and left == right and top.is_allowed and left.is_allowed { expect problem == "" }
+}
