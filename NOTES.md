@@ -91,5 +91,7 @@
 - A form is refused if boxes overlap, run off the paper, or have no room for their continuation note.
 - A printer is refused if a cross is over 10 mm out, the crosses disagree by over 2 mm, or it can't
   reach all of a box. Its file doesn't say which paper it was measured on.
+- It's also refused if the top or bottom pair of crosses differ in `x_mm`, or the left or right pair
+  in `y_mm`, by over 2% more or less than was drawn. Exactly 2% passes, and is corrected.
 - Paper is 100 to 2,000 mm a side, type 1 to 200 pt, line spacing 100 to 500%, and a cluster at most
   ten times the type size. Lengths have up to two decimal places, and sizes one.

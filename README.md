@@ -69,7 +69,7 @@ example/ has one of each file. Its widths are made up, and cover only its own re
 | form.json | The paper, the font, the limits on `lettering`, and each box's usable area in mm from the top left. A box has a `kind` (name, address, date or text) and a `script` (bengali, english or any). It may be `optional`, set `abbreviate` (see below), and have its own `lettering`, and its own `note` for an entry that's continued. If the form gives `id_digits`, from 1 to 30, each id has to be exactly that many English or Bengali digits. |
 | widths.csv | Each letter cluster's width, in thousandths of the type size. `space` stands for a space. `proof` names any that are missing. |
 | abbreviations.csv | The approved abbreviations. It may have just its header. |
-| printers/NAME.json | Where the test page's four crosses landed, in mm from the left and top edges, and optionally `unprintable_mm`. `test-page --printer NAME` shows whether the correction works. Measure again if the paper's size changes. |
+| printers/NAME.json | Where the test page's four crosses landed, in mm from the left and top edges, and optionally `unprintable_mm`. Print that page at 100%: the printer is refused if it comes out over 2% larger or smaller. `test-page --printer NAME` shows whether the correction works. Measure again if the paper's size changes. |
 
 Records are a UTF-8 CSV file, with an `id` column and one for each box's `field`. The program keeps
 register.json and batches/. Back them up together, and don't edit them.
@@ -96,6 +96,8 @@ line may break: only an address breaks after a comma with no space.
 - Forgotten quotes aren't noticed if the text spills no further than a named column, and the row
   still has the right number of cells. With `address,remark` in the header, a row that ends
   `,Charpara,Savar` has the address "Charpara". That goes for abbreviations.csv and widths.csv too.
+- A test page that was scaled by 2% or less is taken for the printer's own stretch, and overlays are
+  corrected for it. Printed at 100%, they can then be 3 mm out at the top and bottom of A4.
 - An id that a spreadsheet has rounded isn't noticed if it still has the right length.
 - An old copy of register.json isn't noticed if it lacks no batch. Any receipts, withdrawals, spoils
   and confirmations since that copy are forgotten.
@@ -154,6 +156,8 @@ rely on. A name here means an entry in a box whose `kind` is name.
   entry. No line is lost between sheets, and in a batch each sheet names its blank.
 - A new batch has one overlay for each of its blanks, in the same order, drawn from that blank's
   record.
+- No correction is made from a test page whose crosses are over 2% nearer together or further apart
+  than they were drawn, along any of the four sides. That exactly 2% passes is only tested.
 - Only tested: that each line is drawn in its own box, at the size and width that were chosen, and
   corrected for shift and skew. So it's not proved that the ink is inside the box. Also only tested:
   the font, the markup that gives each page a sheet of its own, what proof sheets show, and the

@@ -44,9 +44,12 @@ pub data Position { x_mm: Mm, y_mm: Mm }
 
 const cross_inset: Mm = 20
 
-// A cross that's further out than this was measured from the wrong edge, or printed with "fit to
-// page". The limit also keeps the printer's transform invertible on the smallest paper.
+// A cross that's further out than this was measured from the wrong edge, or printed at another
+// size. The limit also keeps the printer's transform invertible on the smallest paper.
 const max_offset: Mm = 10
+
+// More than this comes from "fit to page". To correct for it would spoil overlays printed at 100%.
+const max_stretch_percent = 2
 
 // Shift, skew and stretch all keep the crosses in a parallelogram. This allows for a ruler's error.
 const max_disagreement: Mm = 2
@@ -92,6 +95,15 @@ spec fn Measurements.is_full_size(self, paper: Paper) -> Bool {
     and is_within_2_percent(@bottom_right.y_mm.units - @top_right.y_mm.units, down)
 }
 
+fn check_side(ends: Str, found: Mm, drawn: Mm) {
+  if (found - drawn).abs() * 100 > drawn * max_stretch_percent {
+    fail Problem {
+      message: "{ends} are {found} mm apart, which is over {max_stretch_percent}% from the {drawn} mm "
+        + "that was drawn. Print the test page at 100%, and measure it again",
+    }
+  }
+}
+
 fn Measurements.check(self, paper: Paper) {
   for corner in Corner.all {
     (drawn, found) = (corner.cross(paper), @at(corner))
@@ -102,6 +114,12 @@ fn Measurements.check(self, paper: Paper) {
       }
     }
   }
+
+  (wide, tall) = (paper.width - cross_inset * 2, paper.height - cross_inset * 2)
+  check_side("top_left and top_right", @top_right.x_mm - @top_left.x_mm, wide)
+  check_side("bottom_left and bottom_right", @bottom_right.x_mm - @bottom_left.x_mm, wide)
+  check_side("top_left and bottom_left", @bottom_left.y_mm - @top_left.y_mm, tall)
+  check_side("top_right and bottom_right", @bottom_right.y_mm - @top_right.y_mm, tall)
 
   across = @top_left.x_mm + @bottom_right.x_mm - @top_right.x_mm - @bottom_left.x_mm
   down = @top_left.y_mm + @bottom_right.y_mm - @top_right.y_mm - @bottom_left.y_mm
