@@ -1085,6 +1085,31 @@ test "a test page that's exactly 2% out is corrected" with scenarios {
   })
 }
 
+const sheets_advice = "Its continuation sheets may name the wrong blanks: run sheets.\n"
+
+test "confirm says to run sheets when a sheet's blank is found clean" with scenarios {
+  with_plain_office(plain_rows([1, 2], continued: [2]), () => {
+    expect run_command(print_from(101)).exit_code == 0
+    expect confirm_pile(1, "102,102,clean") == CommandResult {
+      stdout: "2: needs to be printed again\n100 received: 99 unused, 1 issued, 0 spoiled\n"
+        + sheets_advice,
+    }
+  })
+}
+
+test "confirm says to run sheets when a page comes back whose sheet was dropped" with scenarios {
+  with_plain_office(plain_rows([2, 1], continued: [2]), () => {
+    for command in [print_from(101), "spoil o 101 --reason jam", "sheets o 1 records.csv"] {
+      expect run_command(command).exit_code == 0
+    }
+
+    expect sheet_owners(1).is_empty()
+    expect confirm_pile(1, "102,103,1").stdout.ends_with(sheets_advice)
+    expect run_command("sheets o 1 records.csv").exit_code == 0
+    expect sheet_owners(1) == ["2 on 102"]
+  })
+}
+
 table Writer | arguments: Str {
   print_low  | "print o records.csv --printer desk --first-blank 101"
   print_high | "print o records.csv --printer desk --first-blank 103"
