@@ -1,5 +1,6 @@
 // These tests run the real main on a simulated machine, with the example office in o/.
 import csv
+import json
 import server/scenarios {
   CommandResult, check_all_or_nothing, check_concurrent, main_host, move_clock, read_file,
   run_command, write_file,
@@ -1110,6 +1111,57 @@ test "confirm says to run sheets when a page comes back whose sheet was dropped"
   })
 }
 
+// As an earlier version would have saved it, with only the members that its issues had.
+fn make_register_older() {
+  saved = json.decode<OlderRegister>(written("o/register.json"))
+  write_file("o/register.json", json.encode(saved))
+}
+
+data OlderEvent {
+  event: Text,
+  first: Int?,
+  last: Int?,
+  blank: Int?,
+  record: Text?,
+  fingerprint: Text?,
+  batch: Int?,
+  printer: Text?,
+  at: Text?,
+}
+
+data OlderRegister { events: List<OlderEvent> }
+OlderRegister is json.Json
+
+type SheetsFile = as_printed | lost | emptied
+
+test "that advice goes by what was printed, or for an older batch by its file" with scenarios {
+  (is_older, has_sheet, file) = (each(false, true), each(false, true), each(SheetsFile.all))
+  (rows, is_change) = each(
+    ("", false),
+    ("101,101,1\n103,200,clean", false),
+    ("101,101,clean", true),
+    ("101,101,clean\n103,103,1", true),
+  )
+  with_plain_office(plain_rows([1, 2], continued: if has_sheet { [2] } else { [] }), () => {
+    expect run_command(print_from(101)).exit_code == 0
+    if is_older { make_register_older() }
+    if file is :emptied {
+      for command in ["spoil o 102 --reason jam", "sheets o 1 records.csv"] {
+        expect run_command(command).exit_code == 0
+      }
+    } else if file is :lost {
+      main_host().edit_disk((edit disk) => {
+        disk.files.retain((path, _) => not path.ends_with("continuation.html"))
+      })
+    }
+
+    run = confirm_pile(1, rows)
+    expect run.exit_code == 0
+    expect run.stdout.ends_with(sheets_advice)
+      == (is_change and has_sheet and (not is_older or file is :as_printed))
+  })
+}
+
 table Writer | arguments: Str {
   print_low  | "print o records.csv --printer desk --first-blank 101"
   print_high | "print o records.csv --printer desk --first-blank 103"
@@ -1226,7 +1278,7 @@ fn ModelBlank.is_good_for(self, person: Person) -> Bool {
 
 // `blank` is the one that the page was meant for.
 data ModelPage { person: Person, blank: Int }
-data ModelBatch { pages: List<ModelPage>, has_sheets: Bool, is_confirmed: Bool = false }
+data ModelBatch { pages: List<ModelPage>, is_confirmed: Bool = false }
 
 data Model {
   blanks: List<ModelBlank>,
@@ -1281,7 +1333,6 @@ fn Model.print(edit self, first: Few, people: [Person]) -> Int {
   if stack.size < waiting.size or stack[0] != first { return 2 }
   @batches.push(ModelBatch {
     pages: List.filled_by(waiting.size, at => ModelPage { person: waiting[at], blank: stack[at] }),
-    has_sheets: waiting.any(person => person.row == 3),
   })
 
   for at, person in waiting {
@@ -1318,28 +1369,28 @@ fn Model.confirm(edit self, batch: Int, pile: [PileRow]) -> List<Text>? {
     @corrections.push("{number},{number},corrected,{was},{batch},,,,")
   }
 
+  has_changed = after != @blanks
   @blanks = after
   @batches[batch - 1].is_confirmed = true
-  var lines = List<Text>(), has_moved = false
+  var lines = List<Text>()
   for page in pages {
     if @blanks.find_where(blank => blank.is_good_for(page.person)) is some(number) {
       if @blanks[number].batch != batch or number == page.blank { continue }
       lines.push("{page.person.id()}: blank {number}, not {page.blank}")
-      has_moved = true
     } else {
       lines.push("{page.person.id()}: needs to be printed again")
     }
   }
 
   lines.push(@totals())
-  if has_moved and @batches[batch - 1].has_sheets {
+  if has_changed and pages.any(page => page.person.row == 3) {
     lines.push("Its continuation sheets may name the wrong blanks: run sheets.")
   }
 
   lines
 }
 
-fn Model.sheets(edit self, batch: Int, people: [Person]) -> List<Text>? {
+fn Model.sheets(self, batch: Int, people: [Person]) -> List<Text>? {
   if batch > @batches.size { return none }
   var lines = List<Text>()
   for page in @batches[batch - 1].pages {
@@ -1349,7 +1400,6 @@ fn Model.sheets(edit self, batch: Int, people: [Person]) -> List<Text>? {
     if page.person.row == 3 { lines.push("{page.person.id()}: blank {number}") }
   }
 
-  @batches[batch - 1].has_sheets = not lines.is_empty()
   lines + ["Wrote o/batches/{batch}/continuation.html"]
 }
 
