@@ -84,7 +84,10 @@
 - `confirm` also says that a record needs to be printed again if its blank was spoiled earlier,
   unless it has had another since.
 - `sheets` names every record that's missing, faulty or changed. If no record needs a sheet, it
-  writes a continuation.html with no pages, which `confirm` doesn't count as continuation sheets.
+  writes a continuation.html with no pages.
+- `confirm` says to run `sheets` just when the pile changed a blank, even only to clean, and the
+  batch was printed with a continuation sheet. For an earlier version's batch, it goes by whether
+  continuation.html has pages now.
 - In the register's CSV, a `'` goes before a cell that a spreadsheet might change or run, such as a
   long id.
 - A register that lacks a batch in batches/ is refused, since it must be an old copy.

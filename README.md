@@ -58,7 +58,8 @@ each blank as it now is. After the withdrawals it has a `corrected` row for each
 with the record that it had before. The batch's overlays.html and proof.html keep the old numbers.
 
 Continuation sheets name their blanks, so `sheets` writes the batch's continuation.html again, to be
-printed in place of the old sheets. It needs the records of all the batch's good blanks, as they
+printed in place of the old sheets. `confirm` says to run it if the pile changed any blank of a
+batch that was printed with a sheet. It needs the records of all the batch's good blanks, as they
 were printed. It uses no blank, and also brings back a continuation.html that was lost.
 
 ## The office's folder

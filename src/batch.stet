@@ -142,6 +142,7 @@ pub fn assign(edit register: Register, certificates: [Certificate], order: Order
       blank,
       record: certificate.record,
       fingerprint: certificate.fingerprint(),
+      continued: certificate.continued_fields(),
       batch: order.batch,
       printer: order.printer,
       at: order.at,

@@ -254,20 +254,15 @@ fn print_batch(folder: cli.File, records_file: cli.File, options: Printing) -> u
   max(report_refused(checked.refused), if all_match { 0 } else { 1 })
 }
 
-// Says which of a batch's pages have moved, and which records have no good blank. Returns true if a
-// page has moved.
-fn report_pages(register: Register, batch_number: Size) -> Bool {
-  var has_moved = false
+// Says which of a batch's pages have moved, and which records have no good blank.
+fn report_pages(register: Register, batch_number: Size) {
   for page in register.batches[batch_number] {
     if not register.good_blanks.has(page.record) {
       Console.print("{page.record}: needs to be printed again")
     } else if register.blank_with(page) is some(blank) and blank != page.blank {
       Console.print("{page.record}: blank {blank}, not {page.blank}")
-      has_moved = true
     }
   }
-
-  has_moved
 }
 
 fn confirm(folder: cli.File, batch_number: Size, options: Confirming) -> u8 {
@@ -284,16 +279,17 @@ fn confirm(folder: cli.File, batch_number: Size, options: Confirming) -> u8 {
   }
 
   rows = if options.pile is some(file) { pile.parse(io.read_text(file.path())) } else { [] }
-  var has_sheets = false
+  var has_stale_sheets = false
   register = storage.change_register(folder.path(), (edit register) => {
-    pile.confirm(edit register, batch_number, rows, Clock.now())
-    has_sheets = storage.has_sheets(folder.path(), batch_number)
+    has_changed = pile.confirm(edit register, batch_number, rows, Clock.now())
+    has_stale_sheets = has_changed
+      and (register.had_sheets(batch_number) else storage.has_sheets(folder.path(), batch_number))
     []
   })
 
-  has_moved = report_pages(register, batch_number)
+  report_pages(register, batch_number)
   Console.print(statement.totals(register))
-  if has_moved and has_sheets {
+  if has_stale_sheets {
     Console.print("Its continuation sheets may name the wrong blanks: run sheets.")
   }
 

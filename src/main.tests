@@ -874,8 +874,9 @@ test "a pile that can't be true changes nothing" with scenarios {
 
 test "a batch that was never printed gives its blanks back, but not its number" with scenarios {
   with_printed_batch(() => {
-    expect confirm_pile(1, "101,200,clean").stdout
-      .ends_with("5: needs to be printed again\n100 received: 100 unused, 0 issued, 0 spoiled\n")
+    expect confirm_pile(1, "101,200,clean").stdout.ends_with(
+      "5: needs to be printed again\n100 received: 100 unused, 0 issued, 0 spoiled\n{sheets_advice}"
+    )
     expect run_command(print_from(101)).stdout.ends_with("Wrote o/batches/2, for 5 blanks\n")
   })
 }
@@ -930,7 +931,8 @@ test "a batch that no longer needs continuation sheets is left with none" with s
     expect run_command("sheets o 1 records.csv")
       == CommandResult { stdout: "Wrote o/batches/1/continuation.html\n" }
     expect sheet_owners(1).is_empty()
-    expect confirm_pile(1, "101,101,2\n102,102,1").stdout.ends_with("5 issued, 2 spoiled\n")
+    expect confirm_pile(1, "101,101,2\n102,102,1").stdout
+      .ends_with("5 issued, 2 spoiled\n{sheets_advice}")
   })
 }
 

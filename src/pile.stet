@@ -263,7 +263,8 @@ spec fn shows_a_record_twice(rows: [Row], register: Register, pages: [Issue]) ->
   }
 }
 
-pub fn confirm(edit register: Register, batch: Size, rows: [Row], at: Moment) {
+// Returns true if a blank has changed.
+pub fn confirm(edit register: Register, batch: Size, rows: [Row], at: Moment) -> Bool {
   spec pages = (old register).batches.get(batch) else []
   claim succeeds
     == (could_be_the_pile(rows, old register, batch)
@@ -299,5 +300,7 @@ pub fn confirm(edit register: Register, batch: Size, rows: [Row], at: Moment) {
       or found_on(blank, rows, register, pages) == register.issues.get(blank)
   }
 
+  has_changed = not corrections.is_empty()
   register.confirm(Confirmation { batch, corrections, at })
+  has_changed
 }

@@ -37,6 +37,24 @@ pub fn Certificate.fingerprint(self) -> Text {
   codec.hex(sha256.sha256(fields.join("")))
 }
 
+pub spec fn Certificate.continues(self, field: Str) -> Bool {
+  any entry in @entries { entry.box.field == field and entry.placement is :continued }
+}
+
+// Each is listed once and in order, however the form arranges its boxes.
+pub fn Certificate.continued_fields(self) -> List<Text> {
+  claim every field: Text { result.has(field) == @continues(field) }
+
+  var fields = List<Text>()
+  for entry in @entries {
+    if entry.placement is :continued { fields.push(entry.box.field) }
+  }
+
+  fields.sort()
+  fields.dedup()
+  fields
+}
+
 pub data Refused { line: Size, record: Text, faults: List<Text> }
 
 pub fn Refused.message(self) -> Text { "line {@line}, record {@record}: {@faults.join("; ")}" }

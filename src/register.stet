@@ -12,6 +12,7 @@ pub data Issue {
   blank: Blank,
   record: Text,
   fingerprint: Text,
+  continued: List<Text>?,  // The fields that its page says are continued. Older issues don't say.
   batch: Size,
   printer: Text,
   at: Moment,
@@ -327,6 +328,16 @@ pub fn Register.pages(self, batch: Size) -> [Issue] {
 }
 
 pub fn Register.printer_of(self, batch: Size) -> Str { @batches[batch][0].printer }
+
+// Says whether the batch was printed with a continuation sheet. An earlier version's doesn't say.
+pub fn Register.had_sheets(self, batch: Size) -> Bool? {
+  for page in @batches[batch] {
+    fields = try page.continued
+    if not fields.is_empty() { return true }
+  }
+
+  false
+}
 
 // Returns the good blank that carries this page now. The record's blank from another batch doesn't.
 pub fn Register.blank_with(self, page: Issue) -> Blank? {

@@ -1,5 +1,13 @@
 fn issue_of(blank: Blank, record: Str) -> Issue {
-  Issue { blank, record, fingerprint: "", batch: 1, printer: "desk", at: Moment.epoch() }
+  Issue {
+    blank,
+    record,
+    fingerprint: "",
+    continued: none,
+    batch: 1,
+    printer: "desk",
+    at: Moment.epoch(),
+  }
 }
 
 fn spoil_of(blank: Blank) -> Spoil { Spoil { blank, reason: "jam", at: Moment.epoch() } }

@@ -1,7 +1,15 @@
 import ./register { Confirmation, Issue, Range, Spoil }
 
 fn issue_of(blank: Blank, record: Str) -> Issue {
-  Issue { blank, record, fingerprint: "", batch: 1, printer: "desk", at: Moment.epoch() }
+  Issue {
+    blank,
+    record,
+    fingerprint: "",
+    continued: none,
+    batch: 1,
+    printer: "desk",
+    at: Moment.epoch(),
+  }
 }
 
 test "the statement lists blanks in order, and keeps a spoiled blank's record" {
