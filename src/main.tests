@@ -1164,6 +1164,30 @@ test "that advice goes by what was printed, or for an older batch by its file" w
   })
 }
 
+const fitting_has_changed =
+  "the form, widths or abbreviations have changed since the batch was printed"
+
+test "sheets doesn't drop a sheet that a certificate refers to" with scenarios {
+  with_births(births, () => {
+    expect run_command(print_from(101)).exit_code == 0
+    sheets = written("o/batches/1/continuation.html")
+    write_file("o/form.json", birth_form(abbreviate: true))
+    expect run_command("sheets o 1 records.csv") == refusal(
+      "record 7002 had place continued, and would now have nothing; {fitting_has_changed}"
+    )
+    expect written("o/batches/1/continuation.html") == sheets
+
+    // Once its blank is found clean, no certificate refers to that sheet.
+    expect confirm_pile(1, "102,102,clean") == CommandResult {
+      stdout: "7002: needs to be printed again\n100 received: 98 unused, 2 issued, 0 spoiled\n"
+        + sheets_advice,
+    }
+
+    expect run_command("sheets o 1 records.csv")
+      == CommandResult { stdout: "3: blank 103\nWrote o/batches/1/continuation.html\n" }
+  })
+}
+
 table Writer | arguments: Str {
   print_low  | "print o records.csv --printer desk --first-blank 101"
   print_high | "print o records.csv --printer desk --first-blank 103"
