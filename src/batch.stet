@@ -56,6 +56,13 @@ spec fn follows_the_stack(jobs: [Job], register: Register, first: Blank) -> Bool
     }
 }
 
+// Says that the register has just these fields down as continued, if it says at all.
+spec fn continues_the_same(issue: Issue, certificate: Certificate) -> Bool {
+  if issue.continued is some(fields) {
+    every field: Text { fields.has(field) == certificate.continues(field) }
+  }
+}
+
 // Gives a blank to each certificate that has none. If this fails, `register` has to be discarded.
 pub fn assign(edit register: Register, certificates: [Certificate], order: Order) -> List<Job> {
   // Each of these records ends up with a good blank, and no other record is given one.
@@ -94,6 +101,15 @@ pub fn assign(edit register: Register, certificates: [Certificate], order: Order
       (at == 0 or result[at - 1].certificate < job.certificate)
         and register.issues.get(job.blank) is some(issue)
         and issue.batch == order.batch
+    }
+  }
+
+  // The register says which fields each new page continues.
+  claim if succeeds {
+    every job in result {
+      register.issues.get(job.blank) is some(issue)
+        and issue.continued is not none
+        and continues_the_same(issue, certificates[job.certificate])
     }
   }
 
@@ -164,7 +180,8 @@ spec fn jobs_have(jobs: [Job], blank: Int) -> Bool {
   any job in jobs { job.blank == blank }
 }
 
-// Says that the job's blank is a good one of this batch, and carries these very entries.
+// Says that the job's blank is a good one of this batch, and carries these very entries, with
+// the same ones continued.
 spec fn is_as_printed(
   job: Job,
   register: Register,
@@ -177,6 +194,7 @@ spec fn is_as_printed(
     and issue.batch == batch
     and issue.record == certificate.record
     and issue.fingerprint == certificate.fingerprint()
+    and continues_the_same(issue, certificate)
 }
 
 // Returns a job for each of the batch's good blanks, in page order, with its record among those

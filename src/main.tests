@@ -598,7 +598,8 @@ test "changing the setting changes neither who passes nor what counts as printed
       stderr: refused,
     }
 
-    // The sheets follow today's setting, and have their entries in full.
+    // An older batch's sheets follow today's setting, and have their entries in full.
+    make_register_older()
     expect run_command("sheets o 1 records.csv").exit_code == 0
     sheets = written("o/batches/1/continuation.html")
     expect sheets.count(hospital) == if after == true { 0 } else { 2 }
@@ -1185,6 +1186,82 @@ test "sheets doesn't drop a sheet that a certificate refers to" with scenarios {
 
     expect run_command("sheets o 1 records.csv")
       == CommandResult { stdout: "3: blank 103\nWrote o/batches/1/continuation.html\n" }
+  })
+}
+
+// All that decides whether an entry of `long_place_rows` is continued, and one thing that doesn't.
+data Fitting {
+  abbreviates_place: Bool,
+  abbreviates_address: Bool,
+  has_tall_boxes: Bool,
+  has_narrow_letters: Bool,
+  lists_hospitals: Bool,
+  has_boxes_swapped: Bool,
+}
+
+fn Fitting.write_files(self) {
+  var form = place_form(@abbreviates_place, @abbreviates_address)
+  if @has_tall_boxes { form = form.replace(`"height_mm": 6`, `"height_mm": 11`) }
+  if @has_boxes_swapped {
+    (head, some(boxes)) = form.cut_text("[") else panic("a form has boxes")
+    (first, some(second)) = boxes.trim_suffix("]}").cut_text("},") else panic("it has two")
+    form = "{head}[{second},{first}}]}"
+  }
+
+  write_file("o/form.json", form)
+  width = if @has_narrow_letters { ",300" } else { ",500" }
+  write_file("o/widths.csv", monospaced_widths_csv("").replace(",500", width))
+  hospitals = if @lists_hospitals { "Medical College Hospital,MCH\n" } else { "" }
+  write_file(
+    "o/abbreviations.csv",
+    "full,short\nVillage,Vill.\nUpazila,Upz.\nDistrict,Dist.\n{hospitals}",
+  )
+}
+
+// Returns, for each page of the file, whether its place and its address have the note "*".
+fn Fitting.notes_in(self, path: Str) -> List<(Bool, Bool)> {
+  written(path).split_text("<section>").list()[1..].map(page => {
+    lines = printed_lines(page)
+    (first, last) = (lines[0] == "*", lines[lines.size - 1] == "*")
+    if @has_boxes_swapped { (last, first) } else { (first, last) }
+  })
+}
+
+test "whatever has changed, sheets has just what the good certificates say is continued" (
+  before: Fitting,
+  after: Fitting,
+  spoiled: [Bool; 3],
+) with scenarios {
+  with_place_office(place_form_json, long_place_rows(), () => {
+    before.write_files()
+    expect run_command(print_from(101)).exit_code == 0
+    printed = before.notes_in("o/batches/1/overlays.html")
+    expect confirm_pile(1, "101,101,clean\n102,104,1").exit_code == 0
+    for at in 0..3 {
+      if spoiled[at] {
+        expect run_command("spoil o {102 + at} --reason jam").exit_code == 0
+      }
+    }
+
+    after.write_files()
+    expect run_command("proof o records.csv").exit_code == 0
+    today = after.notes_in("o/proof.html")
+    had = (read_file("o/batches/1/continuation.html"), written("o/register.json"))
+    run = run_command("sheets o 1 records.csv")
+    good = [0, 1, 2].filter(at => not spoiled[at])
+    differing = good.filter(at => printed[at] != today[at])
+    expect [0, 1, 2].filter(at => run.stderr.contains("record {at + 1} ")) == differing
+    if differing.is_empty() {
+      expect run.exit_code == 0
+      sheets = written("o/batches/1/continuation.html")
+      expect sheets.count(hospital) == good.count(at => printed[at].0)
+      expect sheets.count(village) == good.count(at => printed[at].1)
+      expect sheet_owners(1)
+        == good.filter(at => printed[at] != (false, false)).map(at => "{at + 1} on {102 + at}")
+    } else {
+      expect run.exit_code == 2 and run.stdout == "" and run.stderr.contains(fitting_has_changed)
+      expect (read_file("o/batches/1/continuation.html"), written("o/register.json")) == had
+    }
   })
 }
 
