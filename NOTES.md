@@ -29,6 +29,8 @@
 13. A continuation sheet has its entries in full, whatever `abbreviate` says.
 14. Changing `abbreviate` never makes a record that was printed count as changed.
 15. A row with text after the last named column never reaches a certificate.
+16. `sheets` never leaves out an entry that a good certificate says is continued, unless the batch is
+    from an earlier version, which didn't save that.
 
 ## Other rules
 - A record needs an id, every required entry, real dates and a width for every letter cluster. One
@@ -85,6 +87,9 @@
   unless it has had another since.
 - `sheets` names every record that's missing, faulty or changed. If no record needs a sheet, it
   writes a continuation.html with no pages.
+- `sheets` also names every record on a good blank that would continue other fields than its page
+  did, and then writes nothing. A field is continued if any of its boxes is, and their order doesn't
+  matter. `print` doesn't count such a record as changed. An earlier version's batch isn't checked.
 - `confirm` says to run `sheets` just when the pile changed a blank, even only to clean, and the
   batch was printed with a continuation sheet. For an earlier version's batch, it goes by whether
   continuation.html has pages now.

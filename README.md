@@ -60,7 +60,9 @@ with the record that it had before. The batch's overlays.html and proof.html kee
 Continuation sheets name their blanks, so `sheets` writes the batch's continuation.html again, to be
 printed in place of the old sheets. `confirm` says to run it if the pile changed any blank of a
 batch that was printed with a sheet. It needs the records of all the batch's good blanks, as they
-were printed. It uses no blank, and also brings back a continuation.html that was lost.
+were printed. It uses no blank, and also brings back a continuation.html that was lost. If a change
+to the form, widths or abbreviations would continue other fields than a certificate does, it names
+those records and writes nothing. Put the old files back, and run it again.
 
 ## The office's folder
 example/ has one of each file. Its widths are made up, and cover only its own records.
@@ -103,9 +105,13 @@ line may break: only an address breaks after a comma with no space.
 - An old copy of register.json isn't noticed if it lacks no batch. Any receipts, withdrawals, spoils
   and confirmations since that copy are forgotten.
 - A confirmation can't be undone, so check pile.csv against the blanks before you run `confirm`.
-- `sheets` fits by today's form and widths. If they've changed since the batch was printed, it may
-  leave out an entry that a certificate says is continued, or add one that fitted its box. That
-  includes a change to `abbreviate`, so put the old setting back before you run it on an older batch.
+- Earlier versions didn't save which fields were continued, so two limits remain for their batches.
+  - If the form, widths or abbreviations have changed, `sheets` may leave out an entry that a
+    certificate says is continued, or add one that fitted its box. Put the old files back first.
+  - `confirm` says to run `sheets` only if continuation.html has pages. So if that file was lost, or
+    written again after a spoil, run `sheets` after a misfeed even if you aren't told to.
+- Don't go back to an earlier version: when it saves the register, it forgets which fields were
+  continued, and every batch then has those two limits.
 - Renaming a field makes the records that have been printed count as changed, and `print` then
   advises spoiling their blanks.
 
@@ -187,9 +193,12 @@ rely on. A name here means an entry in a box whose `kind` is name.
   blanks that changed, in order, with the record that each had.
 - `sheets` covers all of the batch's good blanks and no others, and goes ahead only if each one's
   record passed and doesn't count as changed. Each sheet names the blank that its record is on now.
-  The sheets follow today's form, so they may not match the printed certificates (see Limits).
+- `print` saves just which fields each page continues, and `sheets` goes ahead only if each good
+  blank's record continues those same fields. So it leaves out no entry that a good certificate says
+  is continued. That doesn't hold for an earlier version's batches (see Limits).
 - Only tested: reading pile.csv, which blank or record a refusal names, what `confirm`, `sheets` and
-  `batches` print, that `sheets` refuses nothing else, the order of its sheets, and saving them.
+  `batches` print, including the advice to run `sheets`, that `sheets` refuses nothing else, the
+  order of its sheets, and saving them.
 
 **The register**
 - The history that's saved has every receipt, withdrawal, issue, spoil and confirmation, including

@@ -197,8 +197,13 @@ spec fn is_as_printed(
     and continues_the_same(issue, certificate)
 }
 
+fn listed(fields: [Text]) -> Text {
+  if fields.is_empty() { "nothing" } else { fields.join(" and ") }
+}
+
 // Returns a job for each of the batch's good blanks, in page order, with its record among those
-// that passed. Fails unless each of those records is just as it was printed.
+// that passed. Fails unless each of those records is just as it was printed, and continues the same
+// fields.
 pub fn recall(register: Register, batch: Size, checked: Checked) -> List<Job> {
   // Every good blank of the batch has a job, and no other blank has.
   claim if succeeds {
@@ -215,7 +220,7 @@ pub fn recall(register: Register, batch: Size, checked: Checked) -> List<Job> {
   for at, certificate in checked.passed { positions[certificate.record] = at }
 
   refusals = Map.of(checked.refused, refused => (refused.record, refused.faults))
-  var jobs = List<Job>(), faults = List<Text>()
+  var jobs = List<Job>(), faults = List<Text>(), fits_differently = false
   prove every record, at in positions {
     at < checked.passed.size and checked.passed[at].record == record
   }
@@ -231,16 +236,27 @@ pub fn recall(register: Register, batch: Size, checked: Checked) -> List<Job> {
 
     blank = register.blank_with(page) else continue
     if positions.get(page.record) is some(at) {
-      if checked.passed[at].fingerprint() == register.issues[blank].fingerprint {
-        jobs.push(Job { certificate: at, blank })
-      } else {
+      (certificate, issue) = (checked.passed[at], register.issues[blank])
+      continued = certificate.continued_fields()
+      if certificate.fingerprint() != issue.fingerprint {
         faults.push("record {page.record} has changed since it was printed")
+      } else if issue.continued is some(printed) and printed != continued {
+        faults.push(
+          "record {page.record} had {listed(printed)} continued, and would now have {listed(continued)}"
+        )
+        fits_differently = true
+      } else {
+        jobs.push(Job { certificate: at, blank })
       }
     } else if refusals.get(page.record) is some(why) {
       faults.push("record {page.record} is faulty ({why.join("; ")})")
     } else {
       faults.push("record {page.record} is missing")
     }
+  }
+
+  if fits_differently {
+    faults.push("the form, widths or abbreviations have changed since the batch was printed")
   }
 
   if not faults.is_empty() { fail Problem { message: faults.join("; ") } }

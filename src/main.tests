@@ -1265,6 +1265,20 @@ test "whatever has changed, sheets has just what the good certificates say is co
   })
 }
 
+test "a field counts as continued once, whichever of its boxes has the note" with scenarios {
+  (first, second) = each((false, true), (true, false), (false, false))
+  twice = [place_form(false, true), place_form(first, second)].map(form => {
+    form.replace(`"place"`, `"address"`).replace(`"text"`, `"address"`)
+  })
+
+  with_place_office(twice[0], "2,Savar,\"{village}\"", () => {
+    expect run_command(print_from(101)).exit_code == 0
+    write_file("o/form.json", twice[1])
+    expect run_command("sheets o 1 records.csv")
+      == CommandResult { stdout: "2: blank 101\nWrote o/batches/1/continuation.html\n" }
+  })
+}
+
 table Writer | arguments: Str {
   print_low  | "print o records.csv --printer desk --first-blank 101"
   print_high | "print o records.csv --printer desk --first-blank 103"

@@ -1,6 +1,6 @@
 #!/bin/sh
 # Prints 5,000 records from two desks at once, then an entry of 100,000 words, and then
-# confirms a pile that came out backward.
+# confirms a pile that came out backward, and writes its sheets again.
 set -eu
 cp -R "$(dirname "$0")/../example" office
 
@@ -44,3 +44,9 @@ awk 'BEGIN {
 grep -q '^20260000000010001: blank 35000$' out
 "$PROGRAM" register office > register.csv 2> totals
 [ "$(grep -c ',"corrected",' register.csv)" -eq 5000 ]
+
+# Without its abbreviations, every third record's address would be continued.
+echo full,short > office/abbreviations.csv
+if "$PROGRAM" sheets office 4 backward.csv > out 2> err; then exit 1; fi
+[ "$(grep -o 'would now have address_en' err | wc -l)" -eq 1666 ]
+grep -q 'abbreviations have changed' err
