@@ -1279,6 +1279,14 @@ test "a field counts as continued once, whichever of its boxes has the note" wit
   })
 }
 
+const merged_header = "a stray quote seems to have merged the header with the next row"
+
+test "a stray quote in the header doesn't lose the first record" with scenarios {
+  with_births("id,name,place,\"remark\n1,Ali,Savar,late\"\n2,Rina,Dhaka,\n", () => {
+    expect_nothing_printed("the records: {merged_header}")
+  })
+}
+
 table Writer | arguments: Str {
   print_low  | "print o records.csv --printer desk --first-blank 101"
   print_high | "print o records.csv --printer desk --first-blank 103"
