@@ -1287,6 +1287,45 @@ test "a stray quote in the header doesn't lose the first record" with scenarios 
   })
 }
 
+table NamePiece | text: Str | is_break: Bool {
+  letter        | "x"       | false
+  comma         | ","       | false
+  line_feed     | "\n"      | true
+  windows       | "\r\n"    | true
+  lone_return   | "\r"      | true
+}
+
+test "any file is refused just if a column's name has a line break and a comma" with scenarios {
+  pieces = [each(NamePiece.all), NamePiece.letter, each(NamePiece.all)]
+  (path, file) = each(
+    ("o/widths.csv", "widths.csv"),
+    ("o/abbreviations.csv", "abbreviations.csv"),
+    ("records.csv", "the records"),
+    ("pile.csv", "the pile"),
+  )
+  (name, is_first) = ("\"{pieces.map(piece => piece.text).join("")}\"", each(false, true))
+  command = if path == "pile.csv" { confirm_misfeed } else { "proof o records.csv" }
+  with_births(births, () => {
+    write_file("pile.csv", "first,last,page\n101,101,clean\n")
+    sound = run_command("proof o records.csv")
+    var lines = written(path).lines().map(line => "{line}")
+    for at, edit line in lines {
+      cell: Str = if at == 0 { name } else { "" }
+      line = if is_first { "{cell},{line}" } else { "{line},{cell}" }
+    }
+
+    write_file(path, lines.join("\n"))
+    expect run_command(command)
+      == if pieces.has(:comma) and pieces.any(piece => piece.is_break) {
+        refusal("{file}: {merged_header}")
+      } else if path == "pile.csv" {
+        refusal("the pile: its header has to be first,last,page")
+      } else {
+        sound
+      }
+  })
+}
+
 table Writer | arguments: Str {
   print_low  | "print o records.csv --printer desk --first-blank 101"
   print_high | "print o records.csv --printer desk --first-blank 103"

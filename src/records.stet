@@ -99,6 +99,11 @@ fn Sheet.of(lines: [Line], form: Form) -> Sheet {
         == lines[1..].filter(is_filled)
   }
 
+  // No row is hidden inside a column's name.
+  claim if succeeds {
+    every name in lines[0].cells { not (name.has(',') and (name.has('\n') or name.has('\r'))) }
+  }
+
   claim if succeeds {
     result.columns.has("id") and every box in form.boxes { result.columns.has(box.field) }
   }
