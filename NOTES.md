@@ -41,6 +41,8 @@
 - A row is refused if any cell has both a line break and as many commas as separate the header's
   columns, or more, since two stray quotes have probably merged rows. One stray quote refuses the
   whole file.
+- Any CSV file is refused as a whole if a cell of its header has both a line break and a comma. A
+  line break alone is allowed.
 - Text is condensed before it's shrunk. The largest size that fits wins, in steps of 0.5 pt, and is
   condensed no more than it needs. Lines are left-aligned, and centered from top to bottom.
 - A word is split, between clusters and with no hyphen, only when nothing else fits. That includes

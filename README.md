@@ -122,7 +122,8 @@ So is telling whether a record has changed since it was printed, which `print` a
 rely on. A name here means an entry in a box whose `kind` is name.
 
 **Records**
-- If a records file can be read, each row that isn't blank is either passed or refused, once.
+- If a records file can be read, each row that isn't blank is either passed or refused, once, and no
+  column's name has both a line break and a comma, as it would if it had swallowed a row.
 - A row is passed just when it has the right number of cells, no text after the last named column,
   an id that no other row has, no faulty id or entry, and a width for every cluster, and doesn't
   look like two rows merged by stray quotes.

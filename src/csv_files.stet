@@ -2,6 +2,13 @@
 import csv
 import ./problem { Problem }
 
+// A quote that's opened in the header and closed in a row makes a column's name of all between.
+pub fn check_header(names: [Text]) {
+  if names.any(name => name.has(',') and (name.has('\n') or name.has('\r'))) {
+    fail Problem { message: "a stray quote seems to have merged the header with the next row" }
+  }
+}
+
 // Returns the number of cells up to the last that has text.
 fn extent(cells: [Text]) -> Int {
   if cells.find_last_where(cell => not cell.is_blank()) is some(last) { last + 1 } else { 0 }
@@ -15,6 +22,7 @@ pub fn is_spilled(cells: [Text], header: [Text]) -> Bool { extent(cells) > exten
 pub fn decode<T: csv.Csv + Owned>(text: Str) -> List<T> {
   {
     var reader = csv.named_reader(text, ',')
+    check_header(reader.names)
     while reader.next() {
       if is_spilled(reader.row, reader.names) {
         fail Problem {

@@ -1,5 +1,6 @@
 // What staff found when they checked a batch's printed pile, and how that corrects the register.
 import csv
+import ./csv_files
 import ./problem { Problem }
 import ./register {
   Blank, Confirmation, Correction, Issue, Range, Refusal, Register, corrects, goes_upward,
@@ -39,7 +40,9 @@ fn Row.of(cells: [Str], line: Size) -> Row {
 pub fn parse(text: Str) -> List<Row> {
   var reader = csv.reader(text, ','), rows = List<Row>()
   {
-    if not reader.next() or reader.row.map(cell => cell.trim()) != ["first", "last", "page"] {
+    header: [Text] = if reader.next() { reader.row } else { [] }
+    csv_files.check_header(header) catch e { fail Problem { message: "the pile: {e.message}" } }
+    if header.map(cell => cell.trim()) != ["first", "last", "page"] {
       fail Problem { message: "the pile: its header has to be first,last,page" }
     }
 

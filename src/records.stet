@@ -116,6 +116,7 @@ fn Sheet.of(lines: [Line], form: Form) -> Sheet {
 
   var columns = Map<Text, Size>(), rows = List<Row>()
   header = if lines.first() is some(first) {
+    csv_files.check_header(first.cells)
     first.cells.map(name => clusters.tidy(name))
   } else {
     []
