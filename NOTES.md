@@ -1,9 +1,7 @@
 # Notes
 
 ## Open questions
-- Should `"abbreviate": true` on a name's box make the form faulty? The setting is for any box, but
-  SPEC.md says that names are never shortened. For now the form is accepted, and the name is fitted
-  in full or continued, as if the setting weren't there.
+None.
 
 ## Rules that must always hold
 1. A name is never shortened: every letter of it is printed, in order, whatever its box's
@@ -49,7 +47,8 @@
   names.
 - In an address, in its box or on a continuation sheet, a comma ends a word even if no space follows.
   A break there isn't reported as a split word.
-- `"abbreviate": null` makes the form faulty, like any other value but `true` or `false`.
+- `"abbreviate": null` makes the form faulty, like any other value but `true` or `false`. A name's
+  box may say `true`, which has no effect.
 - An entry is printed in full if it fits at any allowed size. If it's abbreviated, every approved
   abbreviation that saves room is used, even one that puts English letters in a Bengali box.
 - Abbreviations match whole words, with exact case, from left to right and longest first. A visarga
