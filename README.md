@@ -110,8 +110,7 @@ line may break: only an address breaks after a comma with no space.
     certificate says is continued, or add one that fitted its box. Put the old files back first.
   - `confirm` says to run `sheets` only if continuation.html has pages. So if that file was lost, or
     written again after a spoil, run `sheets` after a misfeed even if you aren't told to.
-- Don't go back to an earlier version: when it saves the register, it forgets which fields were
-  continued, and every batch then has those two limits.
+- Once this version has printed a batch, an earlier one refuses register.json, and calls it damaged.
 - Renaming a field makes the records that have been printed count as changed, and `print` then
   advises spoiling their blanks.
 
