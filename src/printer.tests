@@ -73,12 +73,8 @@ fn Stretch.of_side(self, drawn_mm: Int) -> Mm {
 
 type Side = Int where 100 <= it <= 500
 
-test "a printer is told to print at 100% just if a side is over 2% out" (
-  width: Side,
-  height: Side,
-) {
-  (top, bottom) = (each(Stretch.all), each(Stretch.all))
-  (left, right) = (each(Stretch.all), each(Stretch.all))
+fn expect_verdict(width: Side, height: Side, sides: [Stretch; 4]) {
+  (top, bottom, left, right) = (sides[0], sides[1], sides[2], sides[3])
   measured = Measurements {
     top_left: Reading { x_mm: 20, y_mm: 20 },
     top_right: Reading { x_mm: top.of_side(width - 40) + 20, y_mm: 20 },
@@ -91,6 +87,19 @@ test "a printer is told to print at 100% just if a side is over 2% out" (
 
   var problem = ""
   measured.check(Paper { width: Mm(width), height: Mm(height) }) catch e { problem = e.message }
-  expect problem.contains("at 100%") == [top, bottom, left, right].any(side => not side.is_allowed)
+  expect problem.contains("at 100%") == sides.any(side => not side.is_allowed)
   if top == bottom and left == right and top.is_allowed and left.is_allowed { expect problem == "" }
+}
+
+test "a printer is told to print at 100% just if a side is over 2% out" (
+  width: Side,
+  height: Side,
+) {
+  for top in Stretch.all {
+    for bottom in Stretch.all {
+      for left in Stretch.all {
+        for right in Stretch.all { expect_verdict(width, height, [top, bottom, left, right]) }
+      }
+    }
+  }
 }
