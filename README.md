@@ -86,8 +86,8 @@ A box in form.json may have `"abbreviate": true` or `"abbreviate": false`.
 | `false` | It's never abbreviated. A word is split, or it goes onto a continuation sheet. |
 | left out | As `true` for an address, and as `false` for any other kind. |
 
-**A name is never abbreviated, even if its box says `true`.** Any other value, such as `"yes"`, makes
-the form faulty.
+**A name is never abbreviated, even if its box says `true`.** Any other value, such as `"yes"` or
+`null`, makes the form faulty.
 
 An entry that fits in full, even if it has to be condensed or shrunk, isn't abbreviated unless a word
 would be split. A continuation sheet always has its entries in full. Two boxes that show the same
@@ -95,24 +95,46 @@ field may differ. The setting doesn't change which records pass, which count as 
 line may break: only an address breaks after a comma with no space.
 
 ## Limits
+**Faults that aren't noticed in the files that staff supply**
 - A records file that's cut off in its last cell isn't noticed, so "Dhaka" may be printed as "Dha".
+  Nor is an abbreviations.csv that's cut off there, so "District" may become "D".
 - Forgotten quotes aren't noticed if the text spills no further than a named column, and the row
   still has the right number of cells. With `address,remark` in the header, a row that ends
   `,Charpara,Savar` has the address "Charpara". That goes for abbreviations.csv and widths.csv too.
+- A stray quote in the header that closes in the next row's first cell loses that record with no
+  message, although later rows are refused.
+- An id that a spreadsheet has rounded isn't noticed if it still has the right length.
+- `NULL` and `N/A` pass as names.
+- Without `id_digits`, an invisible character that's listed in widths.csv makes a different id, so
+  one child can get two blanks.
 - A test page that was scaled by 2% or less is taken for the printer's own stretch, and overlays are
   corrected for it. Printed at 100%, they can then be 3 mm out at the top and bottom of A4.
-- An id that a spreadsheet has rounded isn't noticed if it still has the right length.
+
+**The form**
+- A person's name inside an address or a text box is abbreviated like other words. So is an id or a
+  date whose box says `true`.
+- Renaming a field makes the records that have been printed count as changed, and `print` then
+  advises spoiling their blanks.
+
+**The register and the batches**
+- A confirmation can't be undone, so check pile.csv against the blanks before you run `confirm`.
+- A smudged blank that carries a moved page has to be spoiled after `confirm`. If it's spoiled
+  first, the pile can't list it, and it stays down for the wrong record.
+- If `print` fails after saving the register, it exits with 2, but its blanks are issued. They are
+  also issued if it's cut off then. The next command that reads the register puts the pages in
+  batches/, and `print` says that there's nothing to print, so look for them there.
 - An old copy of register.json isn't noticed if it lacks no batch. Any receipts, withdrawals, spoils
   and confirmations since that copy are forgotten.
-- A confirmation can't be undone, so check pile.csv against the blanks before you run `confirm`.
+- A folder in batches/ with a number above the last batch's, such as 2026, stops every command that
+  reads the register.
+
+**Earlier versions**
 - Earlier versions didn't save which fields were continued, so two limits remain for their batches.
   - If the form, widths or abbreviations have changed, `sheets` may leave out an entry that a
     certificate says is continued, or add one that fitted its box. Put the old files back first.
   - `confirm` says to run `sheets` only if continuation.html has pages. So if that file was lost, or
     written again after a spoil, run `sheets` after a misfeed even if you aren't told to.
 - Once this version has printed a batch, an earlier one refuses register.json, and calls it damaged.
-- Renaming a field makes the records that have been printed count as changed, and `print` then
-  advises spoiling their blanks.
 
 ## What's proved
 Each part says where its proof stops. None of the proofs covers a crash. They also take the form,
