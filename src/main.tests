@@ -28,6 +28,11 @@ fn with_office(scene: fn()) {
 
 fn written(path: Str) -> Text { read_file(path) else panic("{path} wasn't written") }
 
+// Returns the markup of each page in a file that the program wrote.
+fn pages_of(path: Str) -> List<Text> {
+  written(path).split_text("<section>").list()[1..].map(page => "{page}")
+}
+
 fn refusal(message: Str) -> CommandResult {
   CommandResult { exit_code: 2, stderr: "certs: {message}\n" }
 }
@@ -176,15 +181,13 @@ test "each record that passes gets one blank, one overlay and one proof" with sc
       "105 105 unused",
     ]
 
-    overlays = written("o/batches/1/overlays.html").split_text("<section>").list()
-    expect overlays.size == 4
-    for page in 1..=3 {
-      expect overlays[page].starts_with("<p>Page {page}: blank {101 + page},")
-      expect printed_lines(overlays[page])[0] == "2026269250100010{page}"
-      expect overlays[page].contains(
-        "matrix(0.999966 -0.005882 0.005836 0.999966 -1.610153 1.127119)"
-      )
-      expect overlays[page].count("<text") == printed_lines(overlays[page]).size
+    overlays = pages_of("o/batches/1/overlays.html")
+    expect overlays.size == 3
+    for at, overlay in overlays {
+      expect overlay.starts_with("<p>Page {at + 1}: blank {102 + at},")
+      expect printed_lines(overlay)[0] == "2026269250100010{at + 1}"
+      expect overlay.contains("matrix(0.999966 -0.005882 0.005836 0.999966 -1.610153 1.127119)")
+      expect overlay.count("<text") == printed_lines(overlay).size
     }
 
     expect printed_lines(written("o/batches/1/proof.html"))
@@ -749,8 +752,7 @@ fn confirm_pile(batch: Int, rows: Str) -> CommandResult {
 
 // Returns the id on each of a batch's continuation sheets, and the blank that the sheet names.
 fn sheet_owners(batch: Int) -> List<Text> {
-  sheets = written("o/batches/{batch}/continuation.html").split_text("<section>").list()
-  sheets[1..].map(sheet => {
+  pages_of("o/batches/{batch}/continuation.html").map(sheet => {
     blank = sheet.cut_text("for certificate no. ").1 else panic("a sheet names its blank")
     "{printed_lines(sheet)[0]} on {blank.cut('<').0}"
   })
@@ -1220,7 +1222,7 @@ fn Fitting.write_files(self) {
 
 // Returns, for each page of the file, whether its place and its address have the note "*".
 fn Fitting.notes_in(self, path: Str) -> List<(Bool, Bool)> {
-  written(path).split_text("<section>").list()[1..].map(page => {
+  pages_of(path).map(page => {
     lines = printed_lines(page)
     (first, last) = (lines[0] == "*", lines[lines.size - 1] == "*")
     if @has_boxes_swapped { (last, first) } else { (first, last) }
@@ -1619,10 +1621,10 @@ fn Model.expect_register(self) {
 fn Model.expect_pages(self) {
   var statuses = List<Text>()
   for at, batch in @batches {
-    overlays = written("o/batches/{at + 1}/overlays.html").split_text("<section>").list()
-    expect overlays.size == batch.pages.size + 1
+    overlays = pages_of("o/batches/{at + 1}/overlays.html")
+    expect overlays.size == batch.pages.size
     for place, page in batch.pages {
-      lines = printed_lines(overlays[place + 1])
+      lines = printed_lines(overlays[place])
       expect lines[0] == page.person.id() and lines.has(page.person.name)
     }
 
@@ -1650,11 +1652,11 @@ fn Model.expect_advice(self, number: Few, stdout: Str) {
     return
   }
 
-  overlays = written("o/batches/{batch}/overlays.html").split_text("<section>").list()
-  page = overlays.find_where(overlay => overlay.contains(": blank {number},"))
+  overlays = pages_of("o/batches/{batch}/overlays.html")
+  at = overlays.find_where(overlay => overlay.contains(": blank {number},"))
     else panic("an issued blank has an overlay")
   expect stdout.lines()[1..]
-    == ["If batch {batch} hasn't been printed yet, leave out its page {page}."]
+    == ["If batch {batch} hasn't been printed yet, leave out its page {at + 1}."]
 }
 
 fn write_records(people: [Person]) {

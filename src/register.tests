@@ -1,14 +1,4 @@
-fn issue_of(blank: Blank, record: Str) -> Issue {
-  Issue {
-    blank,
-    record,
-    fingerprint: "",
-    continued: none,
-    batch: 1,
-    printer: "desk",
-    at: Moment.epoch(),
-  }
-}
+import ./samples { issue_of }
 
 fn spoil_of(blank: Blank) -> Spoil { Spoil { blank, reason: "jam", at: Moment.epoch() } }
 

@@ -5,6 +5,7 @@ import ./abbreviations { Abbreviations }
 import ./clusters
 import ./form { Form }
 import ./records { Certificate, Checked }
+import ./register { Blank, Issue }
 import ./widths { Cluster, Widths, spelling }
 import ./wrapping { Line, inked }
 
@@ -71,6 +72,18 @@ pub fn check_sample(text: Str, form_json: Str = sample_form_json) -> Checked {
 }
 
 pub fn sample_certificate(row: Str) -> Certificate { check_sample(sample_header + row).passed[0] }
+
+pub fn issue_of(blank: Blank, record: Str) -> Issue {
+  Issue {
+    blank,
+    record,
+    fingerprint: "",
+    continued: none,
+    batch: 1,
+    printer: "desk",
+    at: Moment.epoch(),
+  }
+}
 
 // Returns the contents of each piece of measured text in a drawing.
 pub fn printed_lines(drawing: Str) -> List<Text> {

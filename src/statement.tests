@@ -1,16 +1,5 @@
 import ./register { Confirmation, Issue, Range, Spoil }
-
-fn issue_of(blank: Blank, record: Str) -> Issue {
-  Issue {
-    blank,
-    record,
-    fingerprint: "",
-    continued: none,
-    batch: 1,
-    printer: "desk",
-    at: Moment.epoch(),
-  }
-}
+import ./samples { issue_of }
 
 test "the statement lists blanks in order, and keeps a spoiled blank's record" {
   register = Register.replay([
