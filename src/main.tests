@@ -1,4 +1,4 @@
-// These tests run the real main on a simulated machine, with the example office in o/.
+// These tests run the real main on a simulated machine.
 import csv
 import json
 import server/scenarios {
@@ -6,24 +6,31 @@ import server/scenarios {
   run_command, write_file,
 }
 import time
-import ./samples { monospaced_widths_csv, printed_lines, with_abbreviate }
+import ./offices {
+  TestBox, TestOffice, birth_form, birth_office, example_lines, example_office, form_with, hospital,
+  long_hospital, long_place_rows, mistyped_register, place_boxes, place_office, plain_office,
+  plain_records, plain_rows, sound_example_office, twin_boxes, village,
+}
+import ./samples { monospaced_widths_csv, printed_lines }
 
-const form_json: [u8] = embed "../example/form.json"
-const widths_csv: [u8] = embed "../example/widths.csv"
-const abbreviations_csv: [u8] = embed "../example/abbreviations.csv"
-const front_desk_json: [u8] = embed "../example/printers/front-desk.json"
-const records_csv: [u8] = embed "../example/records.csv"
-
-fn with_office(scene: fn()) {
-  files = [
-    ("o/form.json", form_json),
-    ("o/widths.csv", widths_csv),
-    ("o/abbreviations.csv", abbreviations_csv),
-    ("o/printers/desk.json", front_desk_json),
-    ("records.csv", records_csv),
+// Runs the scene with the office in o/, its printer named desk, and its records in records.csv.
+fn with_office(office: TestOffice, scene: fn()) {
+  var files: List<(Str, [u8])> = [
+    ("o/form.json", office.form.bytes),
+    ("o/widths.csv", office.widths.bytes),
+    ("o/abbreviations.csv", office.abbreviations.bytes),
+    ("o/printers/desk.json", office.printer.bytes),
+    ("records.csv", office.records.bytes),
   ]
+  if office.blanks is :saved(register) { files.push(("o/register.json", register.bytes)) }
 
-  scenarios.run(main, autostart: false, files: files[..], scene)
+  scenarios.run(main, autostart: false, files: files[..], () => {
+    if office.blanks is :received(first, last) {
+      expect run_command("receive o {first} {last}").exit_code == 0
+    }
+
+    scene()
+  })
 }
 
 fn written(path: Str) -> Text { read_file(path) else panic("{path} wasn't written") }
@@ -38,7 +45,7 @@ fn refusal(message: Str) -> CommandResult {
 }
 
 test "the test page has four crosses, and is corrected only on request" with scenarios {
-  with_office(() => {
+  with_office(example_office(), () => {
     expect run_command("test-page o") == CommandResult { stdout: "Wrote o/test-page.html\n" }
     plain = written("o/test-page.html")
     expect plain.contains("@page \{ size: 210.00mm 297.00mm; margin: 0 }")
@@ -54,7 +61,7 @@ test "the test page has four crosses, and is corrected only on request" with sce
 }
 
 test "a faulty file is named" with scenarios {
-  with_office(() => {
+  with_office(example_office(), () => {
     expect run_command("test-page o --printer back")
       == refusal(`"o/printers/back.json": no such file or folder`)
     write_file("o/widths.csv", "cluster,width\nab,1\n")
@@ -69,7 +76,7 @@ test "a faulty file stops a batch before any blank is used" with scenarios {
     ("o/printers/desk.json", "printers/desk.json"),
     ("records.csv", "the records"),
   )
-  with_stock(() => {
+  with_office(example_office(:received(101, 105)), () => {
     write_file(path, "\"")
     run = run_command(print_from(101))
     expect run.exit_code == 2 and run.stderr.starts_with("certs: {name}: ")
@@ -81,7 +88,7 @@ const fourth_is_refused = "certs: refused line 5, record 20262692501000104: "
   + "born: it isn't a date such as 31/12/2026; mother: it's empty\n"
 
 test "proof reports on every record" with scenarios {
-  with_office(() => {
+  with_office(example_office(), () => {
     expect run_command("proof o records.csv") == CommandResult {
       exit_code: 1,
       stdout: """
@@ -101,7 +108,7 @@ test "proof reports on every record" with scenarios {
 
 test "a spreadsheet's blank row changes nothing, in any file" (place: u8) with scenarios {
   path = each("o/widths.csv", "o/abbreviations.csv", "records.csv")
-  with_office(() => {
+  with_office(example_office(), () => {
     before = run_command("proof o records.csv").stdout
     var rows = written(path).lines().map(row => "{row}")
     rows.insert(1 + Int(place) % rows.size, ",".repeat(rows[0].count(",")))
@@ -116,7 +123,7 @@ fn register_rows() -> List<Text> {
 }
 
 test "blanks are received and spoiled" with scenarios {
-  with_office(() => {
+  with_office(example_office(), () => {
     expect run_command("receive o 0101 105")
       == CommandResult { stdout: "5 received: 5 unused, 0 issued, 0 spoiled\n" }
     expect run_command("spoil o 102 --reason torn")
@@ -140,8 +147,7 @@ test "blanks are received and spoiled" with scenarios {
 test "a damaged register is refused, and left as it is" with scenarios {
   received = `{"event": "received", "first": 1, "last": 2}`
   damaged = each("", "\{\"events\": [{received}", "\{\"events\": [{received}, {received}]}")
-  with_office(() => {
-    write_file("o/register.json", damaged)
+  with_office(example_office(:saved(damaged)), () => {
     run = run_command("receive o 7 8")
     expect run.exit_code == 2 and run.stderr.starts_with("certs: register.json is damaged: ")
     expect written("o/register.json") == damaged
@@ -152,15 +158,8 @@ fn print_from(first_blank: Int) -> Text {
   "print o records.csv --printer desk --first-blank {first_blank}"
 }
 
-fn with_stock(scene: fn()) {
-  with_office(() => {
-    expect run_command("receive o 101 105").exit_code == 0
-    scene()
-  })
-}
-
 test "each record that passes gets one blank, one overlay and one proof" with scenarios {
-  with_stock(() => {
+  with_office(example_office(:received(101, 105)), () => {
     expect run_command(print_from(102)) == CommandResult {
       exit_code: 1,
       stdout: """
@@ -200,7 +199,7 @@ test "each record that passes gets one blank, one overlay and one proof" with sc
 }
 
 test "running it again uses a blank only for the record whose blank was spoiled" with scenarios {
-  with_stock(() => {
+  with_office(example_office(:received(101, 105)), () => {
     _ = run_command(print_from(101))
     expect run_command(print_from(104)).stdout.ends_with("from batch 1\nThere's nothing to print\n")
     expect run_command("spoil o 102 --reason jam").stdout
@@ -220,13 +219,8 @@ test "running it again uses a blank only for the record whose blank was spoiled"
   })
 }
 
-fn keep_good_records() {
-  write_file("records.csv", written("records.csv").lines()[..4].join("\n"))
-}
-
 test "a record that has changed since it was printed is refused" with scenarios {
-  with_stock(() => {
-    keep_good_records()
+  with_office(sound_example_office(), () => {
     expect run_command(print_from(101)).exit_code == 0
     before = register_rows()
     write_file("records.csv", written("records.csv").replace("Annie", "Anny"))
@@ -238,7 +232,7 @@ test "a record that has changed since it was printed is refused" with scenarios 
 }
 
 test "with too few blanks, none is used" with scenarios {
-  with_stock(() => {
+  with_office(example_office(:received(101, 105)), () => {
     expect run_command(print_from(104))
       == refusal("only 2 unused blanks are left from 104, so none was used")
     expect register_rows() == ["101 105 unused"]
@@ -247,7 +241,7 @@ test "with too few blanks, none is used" with scenarios {
 }
 
 test "a register that's older than the batches is refused" with scenarios {
-  with_stock(() => {
+  with_office(example_office(:received(101, 105)), () => {
     backup = written("o/register.json")
     _ = run_command(print_from(101))
     write_file("o/register.json", backup)
@@ -256,37 +250,9 @@ test "a register that's older than the batches is refused" with scenarios {
   })
 }
 
-// Each box takes two lines, of 23 clusters as they are.
-const plain_form_json = """
-  \{"width_mm": 210, "height_mm": 297, "font": "Nikosh",
-   "lettering": \{"size_pt": 12, "min_size_pt": 9, "min_width_percent": 80,
-                 "line_spacing_percent": 120},
-   "boxes": [
-    \{"field": "born", "label": "born", "kind": "date", "script": "any", "note": "*",
-     "x_mm": 30, "y_mm": 40, "width_mm": 50, "height_mm": 11},
-    \{"field": "name", "label": "name", "kind": "name", "script": "any", "note": "*",
-     "x_mm": 30, "y_mm": 60, "width_mm": 50, "height_mm": 11},
-    \{"field": "father", "label": "father", "kind": "name", "script": "any", "note": "*",
-     "x_mm": 30, "y_mm": 80, "width_mm": 50, "height_mm": 11, "optional": true},
-    \{"field": "address", "label": "address", "kind": "address", "script": "any", "note": "*",
-     "x_mm": 30, "y_mm": 100, "width_mm": 50, "height_mm": 11}]}
-  """
-
-// An office with that form, blanks 101 to 200, and these records.
-fn with_plain_office(rows: Str, scene: fn()) {
-  with_office(() => {
-    write_file("o/form.json", plain_form_json)
-    write_file("o/widths.csv", monospaced_widths_csv("০১২৩৪৫৬৭৮৯"))
-    write_file("o/abbreviations.csv", "full,short\n")
-    write_file("records.csv", "id,born,name,father,address\n{rows}\n")
-    expect run_command("receive o 101 200").exit_code == 0
-    scene()
-  })
-}
-
 // Expects `proof` and `print` to refuse this row in the same words, and no blank to be used.
 fn expect_refused(row: Str, message: Str) {
-  with_plain_office(row, () => {
+  with_office(plain_office(row), () => {
     for command in ["proof o records.csv", print_from(101)] {
       run = run_command(command)
       expect run.exit_code == 1 and run.stderr == "certs: refused line 2, {message}\n"
@@ -305,8 +271,7 @@ test "an id that a spreadsheet has rewritten gets no blank" with scenarios {
 
 test "an id has as many digits as the form asks for" with scenarios {
   rows = ["0012", "12", "'012", "০০১৩", "00014", "A015"].map(id => "{id},1/2/2020,Ali,,Dhaka")
-  with_plain_office(rows.join("\n"), () => {
-    write_file("o/form.json", plain_form_json.replace(`"font"`, `"id_digits": 4, "font"`))
+  with_office(plain_office(rows.join("\n"), id_digits: 4), () => {
     expect run_command("proof o records.csv") == CommandResult {
       exit_code: 1,
       stdout: """
@@ -343,7 +308,7 @@ test "just the dates from 1900 to today in Bangladesh pass" (days_on: u16, drawn
   earliest = time.Date { year: 1900, month: 1, day: 1 }
   dates = [days_after(earliest, -1), earliest, today, days_after(today, 1), drawn]
   rows = List.filled_by(dates.size, at => "{at},{dates[at]},Ali,,Dhaka")
-  with_plain_office(rows.join("\n"), () => {
+  with_office(plain_office(rows.join("\n")), () => {
     move_clock(24h * Int(days_on) + later)
     report = run_command("proof o records.csv").stdout
     for at, date in dates {
@@ -382,7 +347,7 @@ test "garbled records don't hold up the sound ones" with scenarios {
     10,1/2/2020,Ali,,"House 1, Road 2,
     Savar, Dhaka"
     """
-  with_plain_office(rows, () => {
+  with_office(plain_office(rows), () => {
     run = run_command(print_from(101))
     expect run.stdout == """
       1: blank 101, fits as it is
@@ -397,9 +362,8 @@ test "garbled records don't hold up the sound ones" with scenarios {
 
 test "a place name isn't cut in two for want of a space after a comma" with scenarios {
   address = "Charpara,Ashuganj-Bazar,Ashuganj,Brahmanbaria,Chattogram-3402,Bangladesh"
-  with_office(() => {
-    lines = written("records.csv").lines()[..2].join("\n")
-    write_file("records.csv", lines.replace("Charpara, Savar, Dhaka", address))
+  records = example_lines()[..2].join("\n").replace("Charpara, Savar, Dhaka", address)
+  with_office(TestOffice { ..example_office(), records }, () => {
     expect not run_command("proof o records.csv").stdout.contains("split")
     expect printed_lines(written("o/proof.html")).last_items(2)
       == ["Charpara,Ashuganj-Bazar,Ashuganj,", "Brahmanbaria,Chattogram-3402,Bangladesh"]
@@ -413,7 +377,7 @@ test "only an address breaks after a comma, and at no other mark" with scenarios
     3,1/2/2020,"Abdullah,Mohammad,Shamsuzzaman",,Dhaka
     4,1/2/2020,Ali,,Charpara-Ashuganj-Brahmanbaria
     """
-  with_plain_office(rows, () => {
+  with_office(plain_office(rows), () => {
     expect run_command("proof o records.csv") == CommandResult {
       stdout: """
         1: fits as it is
@@ -427,63 +391,6 @@ test "only an address breaks after a comma, and at no other mark" with scenarios
   })
 }
 
-// As it was saved before there were withdrawals. 2000000 should have been 200.
-const mistyped_register = """
-  \{"events": [
-    \{"event": "received", "first": 101, "last": 2000000},
-    \{"event": "spoiled", "blank": 102, "reason": "torn", "at": "2020-12-01T04:00:00Z"},
-    \{"event": "issued", "blank": 101, "record": "7", "fingerprint": "{"0".repeat(64)}",
-     "batch": 1, "printer": "p", "at": "2020-12-01T05:00:00Z"},
-    \{"event": "issued", "blank": 103, "record": "8", "fingerprint": "{"0".repeat(64)}",
-     "batch": 1, "printer": "p", "at": "2020-12-01T05:00:00Z"}]}
-  """
-
-// Each box takes one line, of 23 clusters as they are.
-const place_form_json = """
-  \{"width_mm": 210, "height_mm": 297, "font": "Nikosh",
-   "lettering": \{"size_pt": 12, "min_size_pt": 9, "min_width_percent": 80,
-                 "line_spacing_percent": 120},
-   "boxes": [
-    \{"field": "place", "label": "place", "kind": "text", "script": "any", "note": "*",
-     "x_mm": 30, "y_mm": 40, "width_mm": 50, "height_mm": 6},
-    \{"field": "address", "label": "address", "kind": "address", "script": "any", "note": "*",
-     "x_mm": 30, "y_mm": 60, "width_mm": 50, "height_mm": 6}]}
-  """
-
-// Returns that form with `abbreviate` in each box, or left out where it's none.
-fn place_form(place: Bool?, address: Bool?) -> Text {
-  var form: Text = place_form_json
-  if place is some(value) { form = with_abbreviate(form, "place", "{value}") }
-  if address is some(value) { form = with_abbreviate(form, "address", "{value}") }
-  form
-}
-
-const hospital = "Sir Salimullah Medical College Hospital, Dhaka"
-const village = "Village Char, Upazila Savar, District Dhaka"
-
-fn long_place_rows() -> Text {
-  "1,\"{hospital}\",Dhaka\n2,Savar,\"{village}\"\n3,\"{hospital}\",\"{village}\""
-}
-
-fn with_place_office(form: Str, rows: Str, scene: fn()) {
-  with_plain_office("", () => {
-    write_file("o/form.json", form)
-    write_file(
-      "o/abbreviations.csv",
-      """
-        full,short
-        Medical College Hospital,MCH
-        Health Complex,H.C.
-        Village,Vill.
-        Upazila,Upz.
-        District,Dist.
-        """,
-    )
-    write_file("records.csv", "id,place,address\n{rows}\n")
-    scene()
-  })
-}
-
 fn expect_proof_report(report: Str) {
   expect run_command("proof o records.csv")
     == CommandResult { stdout: "{report}\nWrote proof.html and proof-continuation.html in o\n" }
@@ -494,10 +401,10 @@ test "a box that says true is abbreviated as a last resort before a sheet" with 
     1,Savar Health Complex,Dhaka
     2,Dhaka Medical College Hospital,Dhaka
     3,"{hospital}",Dhaka
-    4,"Shaheed Ziaur Rahman Medical College Hospital, Silimpur, Bogura",Dhaka
+    4,"{long_hospital}",Dhaka
     5,"sir salimullah medical college hospital, dhaka",Dhaka
     """
-  with_place_office(place_form(true, none), rows, () => {
+  with_office(place_office(place_boxes(true, none), rows), () => {
     expect_proof_report("""
       1: fits as it is
       2: place: 11.5 pt, 82% wide
@@ -508,13 +415,12 @@ test "a box that says true is abbreviated as a last resort before a sheet" with 
     proofs = written("o/proof.html")
     expect proofs.contains(">place: abbreviated, 94% wide</text>")
     expect printed_lines(proofs)[4] == "Sir Salimullah MCH, Dhaka"
-    expect printed_lines(written("o/proof-continuation.html"))[2]
-      == "Shaheed Ziaur Rahman Medical College Hospital, Silimpur, Bogura"
+    expect printed_lines(written("o/proof-continuation.html"))[2] == long_hospital
   })
 }
 
 test "with no setting, just an address is abbreviated" with scenarios {
-  with_place_office(place_form(none, none), "3,\"{hospital}\",\"{village}\"", () => {
+  with_office(place_office(place_boxes(none, none), "3,\"{hospital}\",\"{village}\""), () => {
     expect_proof_report(
       "3: place: on a continuation sheet; address: abbreviated, 10.0 pt, 80% wide"
     )
@@ -522,8 +428,8 @@ test "with no setting, just an address is abbreviated" with scenarios {
 }
 
 test "two boxes that show the same field may differ" with scenarios {
-  form = place_form(false, true).replace(`"place"`, `"address"`).replace(`"text"`, `"address"`)
-  with_place_office(form, "1,\"{hospital}\",Dhaka\n2,Savar,\"{village}\"", () => {
+  rows = "1,\"{hospital}\",Dhaka\n2,Savar,\"{village}\""
+  with_office(place_office(twin_boxes(false, true), rows), () => {
     expect_proof_report("""
       1: fits as it is
       2: address: on a continuation sheet; address: abbreviated, 10.0 pt, 80% wide
@@ -532,14 +438,17 @@ test "two boxes that show the same field may differ" with scenarios {
 }
 
 test "the setting doesn't change where a line may break" with scenarios {
-  form = place_form(true, false).replace(`"height_mm": 6`, `"height_mm": 11`)
   cell = `"Charpara,Ashuganj,Brahmanbaria,Chattogram"`
-  with_place_office(form, "1,{cell},{cell}", () => expect_proof_report("1: place: a word is split"))
+  with_office(place_office(place_boxes(true, false, lines: 2), "1,{cell},{cell}"), () => {
+    expect_proof_report("1: place: a word is split")
+  })
 }
 
 test "a setting that isn't true or false stops every command that reads the form" with scenarios {
   command = each("test-page o", "proof o records.csv", print_from(101), "sheets o 1 records.csv")
-  with_place_office(with_abbreviate(place_form_json, "place", `"yes"`), long_place_rows(), () => {
+  var boxes = place_boxes(none, none)
+  boxes[0].abbreviate = `"yes"`
+  with_office(place_office(boxes, long_place_rows), () => {
     before = written("o/register.json")
     run = run_command(command)
     expect run.exit_code == 2 and run.stdout == "" and run.stderr.contains("abbreviate")
@@ -551,17 +460,15 @@ test "a setting that isn't true or false stops every command that reads the form
 }
 
 test "print and sheets follow the setting, with a register from before it" with scenarios {
-  with_place_office(place_form(true, false), long_place_rows(), () => {
-    write_file(
-      "o/register.json",
-      """
-        \{"events": [
-          \{"event": "received", "first": 101, "last": 200},
-          \{"event": "issued", "blank": 101, "record": "3", "batch": 1, "printer": "desk",
-           "fingerprint": "2cda831b8f58cd9e794e48ac3a6cae9ba1c83ce9f6cd1b356a9768f82216f26f",
-           "at": "2026-12-01T05:00:00Z"}]}
-        """,
-    )
+  older = """
+    \{"events": [
+      \{"event": "received", "first": 101, "last": 200},
+      \{"event": "issued", "blank": 101, "record": "3", "batch": 1, "printer": "desk",
+       "fingerprint": "2cda831b8f58cd9e794e48ac3a6cae9ba1c83ce9f6cd1b356a9768f82216f26f",
+       "at": "2026-12-01T05:00:00Z"}]}
+    """
+  office = place_office(place_boxes(true, false), long_place_rows)
+  with_office(TestOffice { ..office, blanks: :saved(older) }, () => {
     expect run_command(print_from(102)) == CommandResult {
       stdout: """
         1: blank 102, place: abbreviated, 94% wide
@@ -585,10 +492,10 @@ test "print and sheets follow the setting, with a register from before it" with 
 test "changing the setting changes neither who passes nor what counts as printed" with scenarios {
   settings: List<Bool?> = [none, true, false]
   (before, after) = (settings[each(0..3)], settings[each(0..3)])
-  with_place_office(place_form(before, before), long_place_rows() + "\n4,1207,1207", () => {
+  with_office(place_office(place_boxes(before, before), long_place_rows + "\n4,1207,1207"), () => {
     refused = "certs: refused line 5, record 4: address: it has no letters\n"
     expect run_command(print_from(101)).stderr == refused
-    write_file("o/form.json", place_form(after, after))
+    write_file("o/form.json", form_with(place_boxes(after, after)))
     expect run_command(print_from(104)) == CommandResult {
       exit_code: 1,
       stdout: """
@@ -611,8 +518,7 @@ test "changing the setting changes neither who passes nor what counts as printed
 }
 
 test "a mistyped receipt is put right, and the register shows it" with scenarios {
-  with_office(() => {
-    write_file("o/register.json", mistyped_register)
+  with_office(example_office(:saved(mistyped_register)), () => {
     expect run_command("withdraw o 103 2000000 --reason mistyped")
       == refusal("blank 103 has been used or spoiled")
     expect written("o/register.json") == mistyped_register
@@ -644,7 +550,7 @@ test "a mistyped receipt is put right, and the register shows it" with scenarios
 }
 
 test "a withdrawal needs a range and a reason, and is saved with its time" with scenarios {
-  with_stock(() => {
+  with_office(example_office(:received(101, 105)), () => {
     before = written("o/register.json")
     expect run_command("withdraw o 103 102 --reason x")
       == refusal("the first blank's number is above the last's")
@@ -659,7 +565,7 @@ test "a withdrawal needs a range and a reason, and is saved with its time" with 
 }
 
 test "withdrawals stay listed, oldest first, once their numbers are back in use" with scenarios {
-  with_stock(() => {
+  with_office(example_office(:received(101, 105)), () => {
     for command in [
       "withdraw o 104 105 --reason late",
       "withdraw o 101 103 --reason early",
@@ -676,19 +582,9 @@ test "withdrawals stay listed, oldest first, once their numbers are back in use"
   })
 }
 
-// The name is too long for its box if the id is in `continued`.
-fn plain_rows(ids: [Int], continued: [Int] = []) -> Text {
-  rows = ids.map(id => {
-    name = if continued.has(id) { "Abdullah ".repeat(14) } else { "Ali" }
-    "{id},1/2/2020,{name.trim()},,Dhaka"
-  })
-
-  rows.join("\n")
-}
-
 // Batch 1 has records 1 to 5 on blanks 101 to 105, and continuation sheets for 3 and 5.
 fn with_printed_batch(scene: fn()) {
-  with_plain_office(plain_rows([1, 2, 3, 4, 5], continued: [3, 5]), () => {
+  with_office(plain_office(plain_rows([1, 2, 3, 4, 5], continued: [3, 5])), () => {
     expect run_command(print_from(101)) == CommandResult {
       stdout: """
         1: blank 101, fits as it is
@@ -738,7 +634,7 @@ test "confirm names the records with no blank, and spoil then names no page" wit
 }
 
 test "an older register's batches are not confirmed" with scenarios {
-  with_office(() => {
+  with_office(example_office(), () => {
     expect run_command("batches o") == CommandResult {}
     write_file("o/register.json", mistyped_register)
     expect run_command("batches o") == CommandResult { stdout: "Batch 1, for p: not confirmed\n" }
@@ -775,7 +671,7 @@ test "after a misfeed, each record has the blank that its page landed on" with s
 
     // Record 5 has no good blank, and 9 isn't in the batch.
     rows = plain_rows([4, 3, 2, 1], continued: [3]) + "\n9,1/2/2020,,,Dhaka"
-    write_file("some.csv", "id,born,name,father,address\n{rows}\n")
+    write_file("some.csv", plain_records(rows))
     expect run_command("sheets o 1 some.csv")
       == CommandResult { stdout: "3: blank 104\nWrote o/batches/1/continuation.html\n" }
     expect sheet_owners(1) == ["3 on 104"]
@@ -816,8 +712,7 @@ const jammed_register = """
   """
 
 test "a jammed page that the printer repeated is placed on the next blank" with scenarios {
-  with_office(() => {
-    write_file("o/register.json", jammed_register)
+  with_office(example_office(:saved(jammed_register)), () => {
     expect confirm_pile(1, "103,105,2") == CommandResult {
       stdout: """
         12: blank 103, not 102
@@ -916,7 +811,7 @@ test "sheets needs every record on the batch's good blanks, as it was printed" w
     expect read_file("o/batches/2/continuation.html") is none
 
     rows = plain_rows([2, 3, 4, 4, 5], continued: [3])
-    write_file("records.csv", "id,born,name,father,address\n{rows}\n")
+    write_file("records.csv", plain_records(rows))
     expect run_command("sheets o 1 records.csv") == refusal(
       "record 1 is missing; record 4 is faulty (id: another row has it too); "
         + "record 5 has changed since it was printed"
@@ -939,29 +834,6 @@ test "a batch that no longer needs continuation sheets is left with none" with s
   })
 }
 
-// That form with a name's box, and then a place's that's an address.
-fn birth_form(abbreviate: Bool) -> Text {
-  place_form(none, abbreviate)
-    .replace(`"place", "label": "place", "kind": "text"`, `"name", "label": "name", "kind": "name"`)
-    .replace(`"address", "label": "address"`, `"place", "label": "place"`)
-}
-
-// Record 7002's place fits only if it's abbreviated, and record 3's never does.
-const births = """
-  id,name,place
-  1,Ali,Savar
-  7002,Rina,"{hospital}"
-  3,Annie,"Shaheed Ziaur Rahman Medical College Hospital, Silimpur, Bogura"
-
-  """
-
-fn with_births(records: Str, scene: fn()) {
-  with_place_office(birth_form(abbreviate: false), "", () => {
-    write_file("records.csv", records)
-    scene()
-  })
-}
-
 fn expect_nothing_printed(message: Str) {
   before = written("o/register.json")
   expect run_command(print_from(101)) == refusal(message)
@@ -978,7 +850,7 @@ test "a record that spills past the last named column gets no blank" with scenar
     3,3,Annie,Dhaka,,{" "}
 
     """
-  with_births(records, () => {
+  with_office(TestOffice { ..birth_office(), records }, () => {
     expect run_command(print_from(101)) == CommandResult {
       exit_code: 1,
       stdout: """
@@ -997,7 +869,7 @@ test "an abbreviation or a width that spills past it stops a batch" with scenari
     ("abbreviations.csv", "full,short,\nVillage,Vill.,\nUttar Charpara,Ashuganj,U.C.\n"),
     ("widths.csv", "cluster,width,\na,500,\nW,1,050\n"),
   )
-  with_births(births, () => {
+  with_office(birth_office(), () => {
     write_file("o/{name}", contents)
     expect_nothing_printed("{name}: a row has text after the last named column, on line 3")
   })
@@ -1037,7 +909,7 @@ test "in any file, a row is faulty just if it has text after the last named colu
     is_faulty = not spare.name.is_text and (is_faulty or spare.cell.is_text)
   }
 
-  with_births(births, () => {
+  with_office(birth_office(), () => {
     sound = run_command("proof o records.csv")
     add_columns(path, spares, line)
     run = run_command("proof o records.csv")
@@ -1052,22 +924,20 @@ test "in any file, a row is faulty just if it has text after the last named colu
   })
 }
 
-fn write_crosses(left: Str, right: Str, top: Str, bottom: Str) {
-  write_file(
-    "o/printers/desk.json",
+// The births' office, with a printer whose crosses landed on these four lines.
+fn office_with_crosses(left: Str, right: Str, top: Str, bottom: Str) -> TestOffice {
+  printer = """
+    \{"top_left": \{"x_mm": {left}, "y_mm": {top}}, "top_right": \{"x_mm": {right}, "y_mm": {top}},
+     "bottom_left": \{"x_mm": {left}, "y_mm": {bottom}},
+     "bottom_right": \{"x_mm": {right}, "y_mm": {bottom}}}
     """
-      \{"top_left": \{"x_mm": {left}, "y_mm": {top}}, "top_right": \{"x_mm": {right}, "y_mm": {top}},
-       "bottom_left": \{"x_mm": {left}, "y_mm": {bottom}},
-       "bottom_right": \{"x_mm": {right}, "y_mm": {bottom}}}
-      """,
-  )
+  TestOffice { ..birth_office(), printer }
 }
 
 test "a test page that was printed with fit to page is refused" with scenarios {
   message = "printers/desk.json: top_left and top_right are 159.80 mm apart, which is over 2% from "
     + "the 170.00 mm that was drawn. Print the test page at 100%, and measure it again"
-  with_births(births, () => {
-    write_crosses("25.1", "184.9", "27.7", "269.3")
+  with_office(office_with_crosses("25.1", "184.9", "27.7", "269.3"), () => {
     expect_nothing_printed(message)
     expect run_command("test-page o --printer desk") == refusal(message)
     expect read_file("o/test-page.html") is none
@@ -1075,8 +945,7 @@ test "a test page that was printed with fit to page is refused" with scenarios {
 }
 
 test "a test page that's exactly 2% out is corrected" with scenarios {
-  with_births(births, () => {
-    write_crosses("21.7", "188.3", "17.43", "279.57")
+  with_office(office_with_crosses("21.7", "188.3", "17.43", "279.57"), () => {
     expect run_command(print_from(101)) == CommandResult {
       stdout: """
         1: blank 101, fits as it is
@@ -1094,7 +963,7 @@ test "a test page that's exactly 2% out is corrected" with scenarios {
 const sheets_advice = "Its continuation sheets may name the wrong blanks: run sheets.\n"
 
 test "confirm says to run sheets when a sheet's blank is found clean" with scenarios {
-  with_plain_office(plain_rows([1, 2], continued: [2]), () => {
+  with_office(plain_office(plain_rows([1, 2], continued: [2])), () => {
     expect run_command(print_from(101)).exit_code == 0
     expect confirm_pile(1, "102,102,clean") == CommandResult {
       stdout: "2: needs to be printed again\n100 received: 99 unused, 1 issued, 0 spoiled\n"
@@ -1104,7 +973,7 @@ test "confirm says to run sheets when a sheet's blank is found clean" with scena
 }
 
 test "confirm says to run sheets when a page comes back whose sheet was dropped" with scenarios {
-  with_plain_office(plain_rows([2, 1], continued: [2]), () => {
+  with_office(plain_office(plain_rows([2, 1], continued: [2])), () => {
     for command in [print_from(101), "spoil o 101 --reason jam", "sheets o 1 records.csv"] {
       expect run_command(command).exit_code == 0
     }
@@ -1147,7 +1016,7 @@ test "that advice goes by what was printed, or for an older batch by its file" w
     ("101,101,clean", true),
     ("101,101,clean\n103,103,1", true),
   )
-  with_plain_office(plain_rows([1, 2], continued: if has_sheet { [2] } else { [] }), () => {
+  with_office(plain_office(plain_rows([1, 2], continued: if has_sheet { [2] } else { [] })), () => {
     expect run_command(print_from(101)).exit_code == 0
     if is_older { make_register_older() }
     if file is :emptied {
@@ -1171,7 +1040,7 @@ const fitting_has_changed =
   "the form, widths or abbreviations have changed since the batch was printed"
 
 test "sheets doesn't drop a sheet that a certificate refers to" with scenarios {
-  with_births(births, () => {
+  with_office(birth_office(), () => {
     expect run_command(print_from(101)).exit_code == 0
     sheets = written("o/batches/1/continuation.html")
     write_file("o/form.json", birth_form(abbreviate: true))
@@ -1201,23 +1070,17 @@ data Fitting {
   has_boxes_swapped: Bool,
 }
 
-fn Fitting.write_files(self) {
-  var form = place_form(@abbreviates_place, @abbreviates_address)
-  if @has_tall_boxes { form = form.replace(`"height_mm": 6`, `"height_mm": 11`) }
-  if @has_boxes_swapped {
-    (head, some(boxes)) = form.cut_text("[") else panic("a form has boxes")
-    (first, some(second)) = boxes.trim_suffix("]}").cut_text("},") else panic("it has two")
-    form = "{head}[{second},{first}}]}"
-  }
+fn Fitting.office(self) -> TestOffice {
+  lines = if @has_tall_boxes { 2 } else { 1 }
+  var boxes = place_boxes(@abbreviates_place, @abbreviates_address, lines)
+  if @has_boxes_swapped { boxes.reverse() }
 
-  write_file("o/form.json", form)
-  width = if @has_narrow_letters { ",300" } else { ",500" }
-  write_file("o/widths.csv", monospaced_widths_csv("").replace(",500", width))
   hospitals = if @lists_hospitals { "Medical College Hospital,MCH\n" } else { "" }
-  write_file(
-    "o/abbreviations.csv",
-    "full,short\nVillage,Vill.\nUpazila,Upz.\nDistrict,Dist.\n{hospitals}",
-  )
+  TestOffice {
+    ..place_office(boxes, long_place_rows),
+    widths: monospaced_widths_csv("", width: if @has_narrow_letters { 300 } else { 500 }),
+    abbreviations: "full,short\nVillage,Vill.\nUpazila,Upz.\nDistrict,Dist.\n{hospitals}",
+  }
 }
 
 // Returns, for each page of the file, whether its place and its address have the note "*".
@@ -1234,8 +1097,7 @@ test "whatever has changed, sheets has just what the good certificates say is co
   after: Fitting,
   spoiled: [Bool; 3],
 ) with scenarios {
-  with_place_office(place_form_json, long_place_rows(), () => {
-    before.write_files()
+  with_office(before.office(), () => {
     expect run_command(print_from(101)).exit_code == 0
     printed = before.notes_in("o/batches/1/overlays.html")
     expect confirm_pile(1, "101,101,clean\n102,104,1").exit_code == 0
@@ -1245,7 +1107,10 @@ test "whatever has changed, sheets has just what the good certificates say is co
       }
     }
 
-    after.write_files()
+    changed = after.office()
+    write_file("o/form.json", changed.form)
+    write_file("o/widths.csv", changed.widths)
+    write_file("o/abbreviations.csv", changed.abbreviations)
     expect run_command("proof o records.csv").exit_code == 0
     today = after.notes_in("o/proof.html")
     had = (read_file("o/batches/1/continuation.html"), written("o/register.json"))
@@ -1269,13 +1134,9 @@ test "whatever has changed, sheets has just what the good certificates say is co
 
 test "a field counts as continued once, whichever of its boxes has the note" with scenarios {
   (first, second) = each((false, true), (true, false), (false, false))
-  twice = [place_form(false, true), place_form(first, second)].map(form => {
-    form.replace(`"place"`, `"address"`).replace(`"text"`, `"address"`)
-  })
-
-  with_place_office(twice[0], "2,Savar,\"{village}\"", () => {
+  with_office(place_office(twin_boxes(false, true), "2,Savar,\"{village}\""), () => {
     expect run_command(print_from(101)).exit_code == 0
-    write_file("o/form.json", twice[1])
+    write_file("o/form.json", form_with(twin_boxes(first, second)))
     expect run_command("sheets o 1 records.csv")
       == CommandResult { stdout: "2: blank 101\nWrote o/batches/1/continuation.html\n" }
   })
@@ -1284,7 +1145,8 @@ test "a field counts as continued once, whichever of its boxes has the note" wit
 const merged_header = "a stray quote seems to have merged the header with the next row"
 
 test "a stray quote in the header doesn't lose the first record" with scenarios {
-  with_births("id,name,place,\"remark\n1,Ali,Savar,late\"\n2,Rina,Dhaka,\n", () => {
+  records = "id,name,place,\"remark\n1,Ali,Savar,late\"\n2,Rina,Dhaka,\n"
+  with_office(TestOffice { ..birth_office(), records }, () => {
     expect_nothing_printed("the records: {merged_header}")
   })
 }
@@ -1307,7 +1169,7 @@ test "any file is refused just if a column's name has a line break and a comma" 
   )
   (name, is_first) = ("\"{pieces.map(piece => piece.text).join("")}\"", each(false, true))
   command = if path == "pile.csv" { confirm_misfeed } else { "proof o records.csv" }
-  with_births(births, () => {
+  with_office(birth_office(), () => {
     write_file("pile.csv", "first,last,page\n101,101,clean\n")
     sound = run_command("proof o records.csv")
     var lines = written(path).lines().map(line => "{line}")
@@ -1338,8 +1200,7 @@ table Writer | arguments: Str {
 
 test "two commands at once act as if one ran after the other" (first: Writer, second: Writer)
     with scenarios {
-  with_stock(() => {
-    keep_good_records()
+  with_office(sound_example_office(), () => {
     check_concurrent(first.arguments, second.arguments, reads: ["register o"])
   })
 }
@@ -1347,8 +1208,7 @@ test "two commands at once act as if one ran after the other" (first: Writer, se
 test "whatever fails, a command happens completely or not at all" with scenarios {
   set_time_limit(120s)
   command = each(Writer.print_low, Writer.spoil, Writer.receive, Writer.withdraw)
-  with_stock(() => {
-    keep_good_records()
+  with_office(sound_example_office(), () => {
     check_all_or_nothing(command.arguments, reads: ["register o"])
   })
 }
@@ -1403,7 +1263,7 @@ table Person | row: Int | name: Str {
 fn Person.id(self) -> Text { "2026269250100010{@row}" }
 
 fn Person.line(self) -> Text {
-  line = records_csv.utf8_lossy().lines()[@row].replace("Annie Akter", @name)
+  line = example_lines()[@row].replace("Annie Akter", @name)
   "{line}\n"
 }
 
@@ -1660,7 +1520,7 @@ fn Model.expect_advice(self, number: Few, stdout: Str) {
 }
 
 fn write_records(people: [Person]) {
-  header = records_csv.utf8_lossy().cut('\n').0
+  header = example_lines()[0]
   write_file("records.csv", "{header}\n{people.map(person => person.line()).join("")}")
 }
 
@@ -1710,7 +1570,7 @@ fn Model.follow(edit self, action: Action) {
 }
 
 fn expect_day_agrees(actions: [Action]) {
-  with_office(() => {
+  with_office(example_office(), () => {
     var model = Model { blanks: List.filled(blank_count, ModelBlank {}) }
     for action in actions {
       model.follow(action)

@@ -16,15 +16,15 @@ pub fn monospaced(text: Str) -> List<Cluster> {
 
 pub fn shown(lines: [Line]) -> Text { lines.map(line => spelling(inked(line))).join("|") }
 
-// A table in which printable ASCII, and each cluster of `bengali`, is half an em wide.
-pub fn monospaced_widths_csv(bengali: Str) -> Text {
+// A table in which printable ASCII, and each cluster of `bengali`, has the same width.
+pub fn monospaced_widths_csv(bengali: Str, width: Int = 500) -> Text {
   var known = Set.of(clusters.split(clusters.tidy(bengali)))
   for code in u8(' ')..=u8('~') { known.add("{Char(code)}") }
 
   var file = csv.Writer.for_programs(',')
   file.write_row(["cluster", "width"])
   for cluster in known {
-    file.write_row([if cluster == " " { "space" } else { cluster }, "500"])
+    file.write_row([if cluster == " " { "space" } else { cluster }, "{width}"])
   }
 
   file.take_text()
