@@ -2,10 +2,7 @@
 import csv
 import json
 import time
-import server/scenarios {
-  CommandResult, check_all_or_nothing, check_concurrent, main_host, move_clock, read_file,
-  run_command, write_file,
-}
+import server/scenarios { CommandResult, main_host, move_clock, read_file, run_command, write_file }
 import ./offices {
   TestOffice, birth_form, birth_office, example_lines, example_office, form_with, hospital,
   long_hospital, long_place_rows, mistyped_register, place_boxes, place_office, plain_office,
@@ -33,14 +30,14 @@ pub fn with_office(office: TestOffice, scene: fn()) {
   })
 }
 
-fn written(path: Str) -> Text { read_file(path) else panic("{path} wasn't written") }
+pub fn written(path: Str) -> Text { read_file(path) else panic("{path} wasn't written") }
 
 // Returns the markup of each page in a file that the program wrote.
 pub fn pages_of(path: Str) -> List<Text> {
   written(path).split_text("<section>").list()[1..].map(page => "{page}")
 }
 
-fn refusal(message: Str) -> CommandResult {
+pub fn refusal(message: Str) -> CommandResult {
   CommandResult { exit_code: 2, stderr: "certs: {message}\n" }
 }
 
@@ -57,30 +54,6 @@ test "the test page has four crosses, and is corrected only on request" with sce
     expect run_command("test-page o --printer desk").exit_code == 0
     expect written("o/test-page.html")
       .contains("matrix(0.999966 -0.005882 0.005836 0.999966 -1.610153 1.127119)")
-  })
-}
-
-test "a faulty file is named" with scenarios {
-  with_office(example_office(), () => {
-    expect run_command("test-page o --printer back")
-      == refusal(`"o/printers/back.json": no such file or folder`)
-    write_file("o/widths.csv", "cluster,width\nab,1\n")
-    expect run_command("test-page o") == refusal(`widths.csv: "ab" isn't one letter cluster`)
-  })
-}
-
-test "a faulty file stops a batch before any blank is used" with scenarios {
-  (path, name) = each(
-    ("o/form.json", "form.json"),
-    ("o/abbreviations.csv", "abbreviations.csv"),
-    ("o/printers/desk.json", "printers/desk.json"),
-    ("records.csv", "the records"),
-  )
-  with_office(example_office(:received(101, 105)), () => {
-    write_file(path, "\"")
-    run = run_command(print_from(101))
-    expect run.exit_code == 2 and run.stderr.starts_with("certs: {name}: ")
-    expect register_rows() == ["101 105 unused"]
   })
 }
 
@@ -106,19 +79,8 @@ test "proof reports on every record" with scenarios {
   })
 }
 
-test "a spreadsheet's blank row changes nothing, in any file" (place: u8) with scenarios {
-  path = each("o/widths.csv", "o/abbreviations.csv", "records.csv")
-  with_office(example_office(), () => {
-    before = run_command("proof o records.csv").stdout
-    var rows = written(path).lines().map(row => "{row}")
-    rows.insert(1 + Int(place) % rows.size, ",".repeat(rows[0].count(",")))
-    write_file(path, rows.join("\n"))
-    expect run_command("proof o records.csv").stdout == before
-  })
-}
-
 // Returns each row's first blank, last blank, status, record and batch.
-fn register_rows() -> List<Text> {
+pub fn register_rows() -> List<Text> {
   csv.rows(run_command("register o").stdout, ',')[1..].map(row => "{row[..5].join(" ").trim()}")
 }
 
@@ -444,21 +406,6 @@ test "the setting doesn't change where a line may break" with scenarios {
   })
 }
 
-test "a setting that isn't true or false stops every command that reads the form" with scenarios {
-  command = each("test-page o", "proof o records.csv", print_from(101), "sheets o 1 records.csv")
-  var boxes = place_boxes(none, none)
-  boxes[0].abbreviate = `"yes"`
-  with_office(place_office(boxes, long_place_rows), () => {
-    before = written("o/register.json")
-    run = run_command(command)
-    expect run.exit_code == 2 and run.stdout == "" and run.stderr.contains("abbreviate")
-    expect written("o/register.json") == before
-    for name in ["test-page", "proof", "proof-continuation", "batches/1/overlays"] {
-      expect read_file("o/{name}.html") is none
-    }
-  })
-}
-
 test "print and sheets follow the setting, with a register from before it" with scenarios {
   older = """
     \{"events": [
@@ -583,7 +530,7 @@ test "withdrawals stay listed, oldest first, once their numbers are back in use"
 }
 
 // Batch 1 has records 1 to 5 on blanks 101 to 105, and continuation sheets for 3 and 5.
-fn with_printed_batch(scene: fn()) {
+pub fn with_printed_batch(scene: fn()) {
   with_office(plain_office(plain_rows([1, 2, 3, 4, 5], continued: [3, 5])), () => {
     expect run_command(print_from(101)) == CommandResult {
       stdout: """
@@ -834,94 +781,11 @@ test "a batch that no longer needs continuation sheets is left with none" with s
   })
 }
 
-fn expect_nothing_printed(message: Str) {
+pub fn expect_nothing_printed(message: Str) {
   before = written("o/register.json")
   expect run_command(print_from(101)) == refusal(message)
   expect written("o/register.json") == before
   expect read_file("o/batches/1/overlays.html") is none
-}
-
-test "a record that spills past the last named column gets no blank" with scenarios {
-  records = """
-    ,id,name,place,"clerk
-    remark",
-    1,1,Ali,"Charpara, Savar",late,
-    2,7002,Rina,Charpara,Savar,late
-    3,3,Annie,Dhaka,,{" "}
-
-    """
-  with_office(TestOffice { ..birth_office(), records }, () => {
-    expect run_command(print_from(101)) == CommandResult {
-      exit_code: 1,
-      stdout: """
-        1: blank 101, fits as it is
-        3: blank 102, fits as it is
-        Wrote o/batches/1, for 2 blanks
-
-        """,
-      stderr: "certs: refused line 4, record 7002: it has text after the last named column\n",
-    }
-  })
-}
-
-test "an abbreviation or a width that spills past it stops a batch" with scenarios {
-  (name, contents) = each(
-    ("abbreviations.csv", "full,short,\nVillage,Vill.,\nUttar Charpara,Ashuganj,U.C.\n"),
-    ("widths.csv", "cluster,width,\na,500,\nW,1,050\n"),
-  )
-  with_office(birth_office(), () => {
-    write_file("o/{name}", contents)
-    expect_nothing_printed("{name}: a row has text after the last named column, on line 3")
-  })
-}
-
-table Filling | text: Str | is_text: Bool {
-  empty       | ""        | false
-  spaces      | "  "      | false
-  no_break    | "\u{a0}"  | false
-  word        | "Savar"   | true
-  mark        | " - "     | true
-}
-
-// A column that the program doesn't use, and what one row has in it.
-data Spare { name: Filling, cell: Filling }
-type Spares = List<Spare> where it.size <= 4
-
-// Adds these columns to the file. Only this line, which counts from 1, has anything in them.
-fn add_columns(path: Str, spares: [Spare], line: Int) {
-  var lines = written(path).lines().map(row => "{row}")
-  for column, spare in spares {
-    // Names differ, even if they're only spaces.
-    lines[0].add(",{spare.name.text.repeat(column + 1)}")
-    for at in 1..lines.size {
-      lines[at].add(if at + 1 == line { ",{spare.cell.text}" } else { "," })
-    }
-  }
-
-  write_file(path, lines.join("\n"))
-}
-
-test "in any file, a row is faulty just if it has text after the last named column" (spares: Spares)
-    with scenarios {
-  (path, line) = (each("o/widths.csv", "o/abbreviations.csv", "records.csv"), each(2, 4))
-  var is_faulty = false
-  for spare in spares {
-    is_faulty = not spare.name.is_text and (is_faulty or spare.cell.is_text)
-  }
-
-  with_office(birth_office(), () => {
-    sound = run_command("proof o records.csv")
-    add_columns(path, spares, line)
-    run = run_command("proof o records.csv")
-    if not is_faulty {
-      expect run == sound
-    } else if path.strip_prefix("o/") is some(name) {
-      expect run == refusal("{name}: a row has text after the last named column, on line {line}")
-    } else {
-      expect run.exit_code == 1 and run.stderr.starts_with("certs: refused line {line},")
-      expect run.stdout == sound.stdout.replace("{sound.stdout.lines()[line - 2]}\n", "")
-    }
-  })
 }
 
 // The births' office, with a printer whose crosses landed on these four lines.
@@ -1139,114 +1003,5 @@ test "a field counts as continued once, whichever of its boxes has the note" wit
     write_file("o/form.json", form_with(twin_boxes(first, second)))
     expect run_command("sheets o 1 records.csv")
       == CommandResult { stdout: "2: blank 101\nWrote o/batches/1/continuation.html\n" }
-  })
-}
-
-const merged_header = "a stray quote seems to have merged the header with the next row"
-
-test "a stray quote in the header doesn't lose the first record" with scenarios {
-  records = "id,name,place,\"remark\n1,Ali,Savar,late\"\n2,Rina,Dhaka,\n"
-  with_office(TestOffice { ..birth_office(), records }, () => {
-    expect_nothing_printed("the records: {merged_header}")
-  })
-}
-
-table NamePiece | text: Str | is_break: Bool {
-  letter        | "x"       | false
-  comma         | ","       | false
-  line_feed     | "\n"      | true
-  windows       | "\r\n"    | true
-  lone_return   | "\r"      | true
-}
-
-test "any file is refused just if a column's name has a line break and a comma" with scenarios {
-  pieces = [each(NamePiece.all), NamePiece.letter, each(NamePiece.all)]
-  (path, file) = each(
-    ("o/widths.csv", "widths.csv"),
-    ("o/abbreviations.csv", "abbreviations.csv"),
-    ("records.csv", "the records"),
-    ("pile.csv", "the pile"),
-  )
-  (name, is_first) = ("\"{pieces.map(piece => piece.text).join("")}\"", each(false, true))
-  command = if path == "pile.csv" { confirm_misfeed } else { "proof o records.csv" }
-  with_office(birth_office(), () => {
-    write_file("pile.csv", "first,last,page\n101,101,clean\n")
-    sound = run_command("proof o records.csv")
-    var lines = written(path).lines().map(line => "{line}")
-    for at, edit line in lines {
-      cell: Str = if at == 0 { name } else { "" }
-      line = if is_first { "{cell},{line}" } else { "{line},{cell}" }
-    }
-
-    write_file(path, lines.join("\n"))
-    expect run_command(command)
-      == if pieces.has(:comma) and pieces.any(piece => piece.is_break) {
-        refusal("{file}: {merged_header}")
-      } else if path == "pile.csv" {
-        refusal("the pile: its header has to be first,last,page")
-      } else {
-        sound
-      }
-  })
-}
-
-table Writer | arguments: Str {
-  print_low  | "print o records.csv --printer desk --first-blank 101"
-  print_high | "print o records.csv --printer desk --first-blank 103"
-  spoil      | "spoil o 102 --reason jam"
-  receive    | "receive o 106 110"
-  withdraw   | "withdraw o 102 104 --reason mistyped"
-}
-
-test "two commands at once act as if one ran after the other" (first: Writer, second: Writer)
-    with scenarios {
-  with_office(sound_example_office(), () => {
-    check_concurrent(first.arguments, second.arguments, reads: ["register o"])
-  })
-}
-
-test "whatever fails, a command happens completely or not at all" with scenarios {
-  set_time_limit(120s)
-  command = each(Writer.print_low, Writer.spoil, Writer.receive, Writer.withdraw)
-  with_office(sound_example_office(), () => {
-    check_all_or_nothing(command.arguments, reads: ["register o"])
-  })
-}
-
-// Batch 1's pages have slipped by one from the second, and record 6 is waiting to be printed.
-fn with_misfeed(scene: fn()) {
-  with_printed_batch(() => {
-    write_file("pile.csv", "first,last,page\n102,102,clean\n103,106,2\n")
-    write_file("records.csv", written("records.csv") + plain_rows([6]))
-    scene()
-  })
-}
-
-const confirm_misfeed = "confirm o 1 --pile pile.csv"
-const redo_sheets = "sheets o 1 records.csv"
-
-test "a confirmation and another command at once act as if one ran after the other" with scenarios {
-  other: Text = each(
-    "confirm o 1",
-    print_from(102),
-    print_from(106),
-    "spoil o 103 --reason jam",
-    "withdraw o 106 200 --reason mistyped",
-    redo_sheets,
-  )
-  (first, second) = each(("{confirm_misfeed}", other), (other, "{confirm_misfeed}"))
-  with_misfeed(() => check_concurrent(first, second, reads: ["register o", "batches o"]))
-}
-
-test "whatever fails, a confirmation is saved whole or not at all" with scenarios {
-  set_time_limit(120s)
-  with_misfeed(() => check_all_or_nothing(confirm_misfeed, reads: ["register o", "batches o"]))
-}
-
-test "whatever fails, a batch has its old continuation sheets or its new ones" with scenarios {
-  set_time_limit(120s)
-  with_misfeed(() => {
-    expect run_command(confirm_misfeed).exit_code == 0
-    check_all_or_nothing(redo_sheets)
   })
 }
