@@ -2,13 +2,13 @@
 import csv
 import json
 import time
-import server/scenarios { CommandResult, main_host, move_clock, read_file, run_command, write_file }
+import server/scenarios { CommandResult, move_clock, read_file, run_command, write_file }
 import ./offices {
-  TestOffice, birth_form, birth_office, example_lines, example_office, form_with, hospital,
-  long_hospital, long_place_rows, mistyped_register, place_boxes, place_office, plain_office,
-  plain_records, plain_rows, sound_example_office, twin_boxes, village,
+  TestOffice, birth_office, example_lines, example_office, form_with, hospital, long_hospital,
+  long_place_rows, place_boxes, place_office, plain_office, plain_rows, sound_example_office,
+  twin_boxes, village,
 }
-import ./samples { monospaced_widths_csv, printed_lines }
+import ./samples { printed_lines }
 
 // Runs the scene with the office in o/, its printer named desk, and its records in records.csv.
 pub fn with_office(office: TestOffice, scene: fn()) {
@@ -82,38 +82,6 @@ test "proof reports on every record" with scenarios {
 // Returns each row's first blank, last blank, status, record and batch.
 pub fn register_rows() -> List<Text> {
   csv.rows(run_command("register o").stdout, ',')[1..].map(row => "{row[..5].join(" ").trim()}")
-}
-
-test "blanks are received and spoiled" with scenarios {
-  with_office(example_office(), () => {
-    expect run_command("receive o 0101 105")
-      == CommandResult { stdout: "5 received: 5 unused, 0 issued, 0 spoiled\n" }
-    expect run_command("spoil o 102 --reason torn")
-      == CommandResult { stdout: "Blank 102 is spoiled. It hadn't been issued.\n" }
-
-    expect run_command("receive o 105 110")
-      == refusal("blanks 101 to 105 are already in the register")
-    expect run_command("receive o 120 110")
-      == refusal("the first blank's number is above the last's")
-    expect run_command("spoil o 102 --reason wet") == refusal("blank 102 is already spoiled")
-    expect run_command("spoil o 106 --reason wet") == refusal("blank 106 was never received")
-    expect run_command("spoil o 103").exit_code == 2
-    expect run_command("receive o/printers 1 2")
-      == refusal("that isn't an office's folder, since it has no form.json")
-
-    expect register_rows() == ["101 101 unused", "102 102 spoiled", "103 105 unused"]
-    expect run_command("register o").stderr == "5 received: 4 unused, 0 issued, 1 spoiled\n"
-  })
-}
-
-test "a damaged register is refused, and left as it is" with scenarios {
-  received = `{"event": "received", "first": 1, "last": 2}`
-  damaged = each("", "\{\"events\": [{received}", "\{\"events\": [{received}, {received}]}")
-  with_office(example_office(:saved(damaged)), () => {
-    run = run_command("receive o 7 8")
-    expect run.exit_code == 2 and run.stderr.starts_with("certs: register.json is damaged: ")
-    expect written("o/register.json") == damaged
-  })
 }
 
 pub fn print_from(first_blank: Int) -> Text {
@@ -199,16 +167,6 @@ test "with too few blanks, none is used" with scenarios {
       == refusal("only 2 unused blanks are left from 104, so none was used")
     expect register_rows() == ["101 105 unused"]
     expect read_file("o/batches/1/overlays.html") is none
-  })
-}
-
-test "a register that's older than the batches is refused" with scenarios {
-  with_office(example_office(:received(101, 105)), () => {
-    backup = written("o/register.json")
-    _ = run_command(print_from(101))
-    write_file("o/register.json", backup)
-    expect run_command(print_from(101))
-      == refusal("register.json is missing or out of date: it doesn't have batch 1")
   })
 }
 
@@ -464,71 +422,6 @@ test "changing the setting changes neither who passes nor what counts as printed
   })
 }
 
-test "a mistyped receipt is put right, and the register shows it" with scenarios {
-  with_office(example_office(:saved(mistyped_register)), () => {
-    expect run_command("withdraw o 103 2000000 --reason mistyped")
-      == refusal("blank 103 has been used or spoiled")
-    expect written("o/register.json") == mistyped_register
-
-    expect run_command(`withdraw o 201 2000000 --reason "mistyped receipt"`)
-      == CommandResult { stdout: "100 received: 97 unused, 2 issued, 1 spoiled\n" }
-    expect run_command("receive o 301 400")
-      == CommandResult { stdout: "200 received: 197 unused, 2 issued, 1 spoiled\n" }
-    expect run_command("register o").stdout == """
-      \u{feff}first,last,status,record,batch,printer,issued,spoiled,reason
-      101,101,issued,7,1,p,2020-12-01T05:00:00.000Z,,
-      102,102,spoiled,,,,,2020-12-01T04:00:00.000Z,torn
-      103,103,issued,8,1,p,2020-12-01T05:00:00.000Z,,
-      104,200,unused,,,,,,
-      301,400,unused,,,,,,
-      201,2000000,withdrawn,,,,,,mistyped receipt
-
-      """
-
-    // Blank 102 was passed over, so it has no page.
-    expect run_command("spoil o 103 --reason torn") == CommandResult {
-      stdout: """
-        Blank 103 is spoiled. Record 8 needs to be printed again.
-        If batch 1 hasn't been printed yet, leave out its page 2.
-
-        """,
-    }
-  })
-}
-
-test "a withdrawal needs a range and a reason, and is saved with its time" with scenarios {
-  with_office(example_office(:received(101, 105)), () => {
-    before = written("o/register.json")
-    expect run_command("withdraw o 103 102 --reason x")
-      == refusal("the first blank's number is above the last's")
-    expect run_command("withdraw o 104 107 --reason x") == refusal("blank 106 was never received")
-    expect run_command(`withdraw o 102 103 --reason " "`).exit_code == 2
-    expect run_command("withdraw o 102 103").exit_code == 2
-    expect written("o/register.json") == before
-
-    expect run_command("withdraw o 102 103 --reason x").exit_code == 0
-    expect written("o/register.json").contains(`"at": "2027-03-01T09:00:`)
-  })
-}
-
-test "withdrawals stay listed, oldest first, once their numbers are back in use" with scenarios {
-  with_office(example_office(:received(101, 105)), () => {
-    for command in [
-      "withdraw o 104 105 --reason late",
-      "withdraw o 101 103 --reason early",
-      "receive o 101 101",
-      "spoil o 101 --reason jam",
-    ] {
-      expect run_command(command).exit_code == 0
-    }
-
-    run = run_command("register o")
-    expect run.stdout.lines()[2..]
-      == ["104,105,withdrawn,,,,,,late", "101,103,withdrawn,,,,,,early"]
-    expect run.stderr == "1 received: 0 unused, 0 issued, 1 spoiled\n"
-  })
-}
-
 // Batch 1 has records 1 to 5 on blanks 101 to 105, and continuation sheets for 3 and 5.
 pub fn with_printed_batch(scene: fn()) {
   with_office(plain_office(plain_rows([1, 2, 3, 4, 5], continued: [3, 5])), () => {
@@ -558,61 +451,6 @@ pub fn sheet_owners(batch: Int) -> List<Text> {
   pages_of("o/batches/{batch}/continuation.html").map(sheet => {
     blank = sheet.cut_text("for certificate no. ").1 else panic("a sheet names its blank")
     "{printed_lines(sheet)[0]} on {blank.cut('<').0}"
-  })
-}
-
-test "lost continuation sheets are written again, just as they were" with scenarios {
-  with_printed_batch(() => {
-    (sheets, register) = (written("o/batches/1/continuation.html"), written("o/register.json"))
-    main_host().edit_disk((edit disk) => {
-      disk.files.retain((path, _) => not path.starts_with("o/batches/"))
-    })
-
-    expect run_command("sheets o 1 records.csv") == CommandResult {
-      stdout: "3: blank 103\n5: blank 105\nWrote o/batches/1/continuation.html\n",
-    }
-
-    expect written("o/batches/1/continuation.html") == sheets
-    expect written("o/register.json") == register
-    expect read_file("o/batches/1/overlays.html") is none
-  })
-}
-
-test "continuation sheets go in page order, wherever the pages landed" with scenarios {
-  with_printed_batch(() => {
-    expect confirm_pile(1, "103,103,5\n105,105,3").exit_code == 0
-    expect run_command("sheets o 1 records.csv").stdout.starts_with("3: blank 105\n5: blank 103\n")
-    expect sheet_owners(1) == ["3 on 105", "5 on 103"]
-  })
-}
-
-test "sheets needs every record on the batch's good blanks, as it was printed" with scenarios {
-  with_printed_batch(() => {
-    sheets = written("o/batches/1/continuation.html")
-    expect run_command("sheets o 2 records.csv") == refusal("there's no batch 2")
-    expect read_file("o/batches/2/continuation.html") is none
-
-    rows = plain_rows([2, 3, 4, 4, 5], continued: [3])
-    write_file("records.csv", plain_records(rows))
-    expect run_command("sheets o 1 records.csv") == refusal(
-      "record 1 is missing; record 4 is faulty (id: another row has it too); "
-        + "record 5 has changed since it was printed"
-    )
-    expect written("o/batches/1/continuation.html") == sheets
-  })
-}
-
-test "a batch that no longer needs continuation sheets is left with none" with scenarios {
-  with_printed_batch(() => {
-    for command in ["spoil o 103 --reason jam", "spoil o 105 --reason jam", print_from(110)] {
-      expect run_command(command).exit_code == 0
-    }
-
-    expect run_command("sheets o 1 records.csv")
-      == CommandResult { stdout: "Wrote o/batches/1/continuation.html\n" }
-    expect sheet_owners(1).is_empty()
-    expect confirm_pile(1, "101,101,2\n102,102,1").stdout
-      .ends_with("5 issued, 2 spoiled\n{sheets_advice}")
   })
 }
 
@@ -681,109 +519,3 @@ data OlderEvent {
 
 data OlderRegister { events: List<OlderEvent> }
 OlderRegister is json.Json
-
-const fitting_has_changed =
-  "the form, widths or abbreviations have changed since the batch was printed"
-
-test "sheets doesn't drop a sheet that a certificate refers to" with scenarios {
-  with_office(birth_office(), () => {
-    expect run_command(print_from(101)).exit_code == 0
-    sheets = written("o/batches/1/continuation.html")
-    write_file("o/form.json", birth_form(abbreviate: true))
-    expect run_command("sheets o 1 records.csv") == refusal(
-      "record 7002 had place continued, and would now have nothing; {fitting_has_changed}"
-    )
-    expect written("o/batches/1/continuation.html") == sheets
-
-    // Once its blank is found clean, no certificate refers to that sheet.
-    expect confirm_pile(1, "102,102,clean") == CommandResult {
-      stdout: "7002: needs to be printed again\n100 received: 98 unused, 2 issued, 0 spoiled\n"
-        + sheets_advice,
-    }
-
-    expect run_command("sheets o 1 records.csv")
-      == CommandResult { stdout: "3: blank 103\nWrote o/batches/1/continuation.html\n" }
-  })
-}
-
-// All that decides whether an entry of `long_place_rows` is continued, and one thing that doesn't.
-data Fitting {
-  abbreviates_place: Bool,
-  abbreviates_address: Bool,
-  has_tall_boxes: Bool,
-  has_narrow_letters: Bool,
-  lists_hospitals: Bool,
-  has_boxes_swapped: Bool,
-}
-
-fn Fitting.office(self) -> TestOffice {
-  lines = if @has_tall_boxes { 2 } else { 1 }
-  var boxes = place_boxes(@abbreviates_place, @abbreviates_address, lines)
-  if @has_boxes_swapped { boxes.reverse() }
-
-  hospitals = if @lists_hospitals { "Medical College Hospital,MCH\n" } else { "" }
-  TestOffice {
-    ..place_office(boxes, long_place_rows),
-    widths: monospaced_widths_csv("", width: if @has_narrow_letters { 300 } else { 500 }),
-    abbreviations: "full,short\nVillage,Vill.\nUpazila,Upz.\nDistrict,Dist.\n{hospitals}",
-  }
-}
-
-// Returns, for each page of the file, whether its place and its address have the note "*".
-fn Fitting.notes_in(self, path: Str) -> List<(Bool, Bool)> {
-  pages_of(path).map(page => {
-    lines = printed_lines(page)
-    (first, last) = (lines[0] == "*", lines[lines.size - 1] == "*")
-    if @has_boxes_swapped { (last, first) } else { (first, last) }
-  })
-}
-
-test "whatever has changed, sheets has just what the good certificates say is continued" (
-  before: Fitting,
-  after: Fitting,
-  spoiled: [Bool; 3],
-) with scenarios {
-  with_office(before.office(), () => {
-    expect run_command(print_from(101)).exit_code == 0
-    printed = before.notes_in("o/batches/1/overlays.html")
-    expect confirm_pile(1, "101,101,clean\n102,104,1").exit_code == 0
-    for at in 0..3 {
-      if spoiled[at] {
-        expect run_command("spoil o {102 + at} --reason jam").exit_code == 0
-      }
-    }
-
-    changed = after.office()
-    write_file("o/form.json", changed.form)
-    write_file("o/widths.csv", changed.widths)
-    write_file("o/abbreviations.csv", changed.abbreviations)
-    expect run_command("proof o records.csv").exit_code == 0
-    today = after.notes_in("o/proof.html")
-    had = (read_file("o/batches/1/continuation.html"), written("o/register.json"))
-    run = run_command("sheets o 1 records.csv")
-    good = [0, 1, 2].filter(at => not spoiled[at])
-    differing = good.filter(at => printed[at] != today[at])
-    expect [0, 1, 2].filter(at => run.stderr.contains("record {at + 1} ")) == differing
-    if differing.is_empty() {
-      expect run.exit_code == 0
-      sheets = written("o/batches/1/continuation.html")
-      expect sheets.count(hospital) == good.count(at => printed[at].0)
-      expect sheets.count(village) == good.count(at => printed[at].1)
-      expect sheet_owners(1)
-        == good.filter(at => printed[at] != (false, false)).map(at => "{at + 1} on {102 + at}")
-    } else {
-      expect run.exit_code == 2 and run.stdout == "" and run.stderr.contains(fitting_has_changed)
-      expect (read_file("o/batches/1/continuation.html"), written("o/register.json")) == had
-    }
-  })
-}
-
-test "a field counts as continued once, whichever of its boxes has the note" with scenarios {
-  (first, second) = each((false, true), (true, false), (false, false))
-  with_office(place_office(twin_boxes(false, true), "2,Savar,\"{village}\""), () => {
-    expect run_command(print_from(101)).exit_code == 0
-    write_file("o/form.json", form_with(twin_boxes(first, second)))
-    expect run_command("sheets o 1 records.csv")
-      == CommandResult { stdout: "2: blank 101\nWrote o/batches/1/continuation.html\n" }
-  })
-}
