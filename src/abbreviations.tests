@@ -26,6 +26,12 @@ test "a spreadsheet's blank row is passed over" {
   expect spelling(abbreviations.shorten(monospaced("Road 4"))) == "Rd 4"
 }
 
+test "so is a row that has only a remark" {
+  listed = "full,short,remark\n,,Roads follow\nRoad,Rd,\n"
+  abbreviations = Abbreviations.parse(listed, monospaced_widths(""))
+  expect spelling(abbreviations.shorten(monospaced("Road 4"))) == "Rd 4"
+}
+
 test "a faulty list is refused" {
   row = each("Lane,", ",Ln", "Road,Road", "District,জে", "Lane")
   expect Abbreviations.parse("{approved}{row}\n", monospaced_widths("গ্রা")) fails Problem { .. }

@@ -169,6 +169,21 @@ pub fn birth_office() -> TestOffice {
   made_up_office(birth_form(abbreviate: false), place_abbreviations, births)
 }
 
+pub fn tall_name_boxes() -> List<TestBox> {
+  [
+    TestBox { field: "name", kind: :name, y_mm: 40, lines: 2 },
+    TestBox { field: "place", kind: :address, y_mm: 60 },
+  ]
+}
+
+// A name of two lines and a place of one, with widths for the two clusters of লক্ষ্মী.
+pub fn tall_name_office(rows: Str) -> TestOffice {
+  TestOffice {
+    ..made_up_office(form_with(tall_name_boxes()), place_abbreviations, "id,name,place\n{rows}\n"),
+    widths: monospaced_widths_csv("লক্ষ্মী"),
+  }
+}
+
 // As it was saved before there were withdrawals. 2000000 should have been 200.
 pub const mistyped_register = """
   \{"events": [

@@ -223,3 +223,41 @@ test "that advice goes by what was printed, or for an older batch by its file" w
       == (is_change and has_sheet and (not is_older or file is :as_printed))
   })
 }
+
+// As it was saved before the register said which fields were continued.
+const unsaid_register = """
+  \{"events": [
+    \{"event": "received", "first": 101, "last": 200},
+    \{"event": "issued", "blank": 101, "record": "1", "fingerprint": "{"0".repeat(64)}",
+     "batch": 1, "printer": "p", "at": "2020-12-01T05:00:00Z"},
+    \{"event": "issued", "blank": 102, "record": "2", "fingerprint": "{"0".repeat(64)}",
+     "batch": 1, "printer": "p", "at": "2020-12-01T05:00:00Z"}]}
+  """
+
+test "an older batch whose file has a sheet gets that advice when two pages swap" with scenarios {
+  sheets = """
+    <!doctype html>
+    <html><head><meta charset="utf-8"><title>Batch 1 continuation, for p</title>
+    </head><body>
+    <section><p>Continuation sheet 1 of 1 for certificate no. 102</p>
+    <svg xmlns="http://www.w3.org/2000/svg">
+    </svg></section>
+    </body></html>
+
+    """
+  with_office(example_office(:saved(unsaid_register)), () => {
+    write_file("o/batches/1/continuation.html", sheets)
+    expect confirm_pile(1, ",,,,\n102,102,1\n101,101,2") == CommandResult {
+      stdout: "1: blank 102, not 101\n2: blank 101, not 102\n"
+        + "100 received: 98 unused, 2 issued, 0 spoiled\n{sheets_advice}",
+    }
+  })
+}
+
+test "an older batch isn't confirmed if its file can't be read to give that advice" with scenarios {
+  with_office(example_office(:saved(unsaid_register)), () => {
+    write_file("o/batches/1/continuation.html/inside", "")
+    expect confirm_pile(1, "101,101,clean").exit_code == 2
+    expect written("o/register.json") == unsaid_register
+  })
+}

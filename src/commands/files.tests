@@ -3,6 +3,7 @@ import server/scenarios { CommandResult, read_file, run_command, write_file }
 import ../main { expect_nothing_printed, print_from, refusal, register_rows, with_office, written }
 import ../offices {
   TestOffice, birth_office, example_office, long_place_rows, place_boxes, place_office,
+  tall_name_office,
 }
 
 test "a faulty file is named" with scenarios {
@@ -52,6 +53,32 @@ test "a spreadsheet's blank row changes nothing, in any file" (place: u8) with s
     rows.insert(1 + Int(place) % rows.size, ",".repeat(rows[0].count(",")))
     write_file(path, rows.join("\n"))
     expect run_command("proof o records.csv").stdout == before
+  })
+}
+
+test "each file has its own idea of an empty row" with scenarios {
+  wrong_length = "a row has a different number of cells than the header, on line 2"
+  (name, row, fault) = each(
+    ("records.csv", ",,,,,", ""),
+    ("records.csv", " , ", ""),
+    ("o/abbreviations.csv", ",", ""),
+    ("o/abbreviations.csv", " , ", ""),
+    ("o/abbreviations.csv", ",,", "abbreviations.csv: {wrong_length}"),
+    ("o/widths.csv", ",", ""),
+    ("o/widths.csv", " , ", "widths.csv: width: must be a whole number, on line 2"),
+    ("o/widths.csv", ",,", "widths.csv: {wrong_length}"),
+  )
+  with_office(tall_name_office("1,Ali,Savar"), () => {
+    (header, some(rest)) = written(name).cut('\n') else panic("each file has rows")
+    write_file(name, "{header}\n{row}\n{rest}")
+    expect run_command("proof o records.csv")
+      == if fault.is_empty() {
+        CommandResult {
+          stdout: "1: fits as it is\nWrote proof.html and proof-continuation.html in o\n",
+        }
+      } else {
+        refusal(fault)
+      }
   })
 }
 
@@ -183,5 +210,26 @@ test "any file is refused just if a column's name has a line break and a comma" 
       } else {
         sound
       }
+  })
+}
+
+test "of two faults in a file, each file has its own that's named" with scenarios {
+  unclosed = "a quote isn't closed, on line 3"
+  (path, contents, message) = each(
+    ("records.csv", "id,name,place,\"a,\nb\"\n1,\"Ali", "the records: {unclosed}"),
+    ("pile.csv", "first,last,page,\"a,\nb\"\n1,\"2", "the pile: {merged_header}"),
+    ("pile.csv", "first,last,page\nx,2,3\n1,\"2", `the pile: line 2: "x" isn't a blank's number`),
+    ("o/widths.csv", "cluster,width,\"a,\nb\"\na,\"500", "widths.csv: {merged_header}"),
+    ("o/widths.csv", "cluster,width\na,wide\nb,\"500", "widths.csv: {unclosed}"),
+    (
+      "o/widths.csv",
+      "cluster,width,\na,wide,\nW,1,050\nb,\"500",
+      "widths.csv: a row has text after the last named column, on line 3",
+    ),
+  )
+  command = if path == "pile.csv" { "confirm o 1 --pile pile.csv" } else { "proof o records.csv" }
+  with_office(birth_office(), () => {
+    write_file(path, contents)
+    expect run_command(command) == refusal(message)
   })
 }

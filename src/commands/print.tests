@@ -5,8 +5,9 @@ import ../main {
   written,
 }
 import ../offices {
-  TestOffice, example_office, form_with, hospital, long_place_rows, place_boxes, place_office,
-  plain_office, sound_example_office, village,
+  TestBox, TestOffice, example_office, form_with, hospital, long_hospital, long_place_rows,
+  place_boxes, place_office, plain_office, sound_example_office, tall_name_boxes, tall_name_office,
+  village,
 }
 import ../samples { printed_lines }
 
@@ -89,6 +90,46 @@ test "with too few blanks, none is used" with scenarios {
       == refusal("only 2 unused blanks are left from 104, so none was used")
     expect register_rows() == ["101 105 unused"]
     expect read_file("o/batches/1/overlays.html") is none
+  })
+}
+
+test "a batch passes over a spoiled blank, and goes on into the next receipt" with scenarios {
+  with_office(tall_name_office("1,Ali,Savar\n2,Rina,\"{long_hospital}\"\n3,Annie,Dhaka"), () => {
+    for command in ["receive o 301 301", "spoil o 199 --reason torn"] {
+      expect run_command(command).exit_code == 0
+    }
+
+    expect run_command(print_from(200))
+      == refusal("only 2 unused blanks are left from 200, so none was used")
+    expect run_command(print_from(198)) == CommandResult {
+      stdout: """
+        1: blank 198, fits as it is
+        2: blank 200, place: on a continuation sheet
+        3: blank 301, fits as it is
+        Wrote o/batches/1, for 3 blanks
+
+        """,
+    }
+  })
+}
+
+test "a second box for the same field doesn't count as a change" with scenarios {
+  with_office(tall_name_office("1,Ali,Savar\n2,Rina,\"{long_hospital}\"\n3,Annie,Dhaka"), () => {
+    expect run_command(print_from(101)).exit_code == 0
+    counterfoil = TestBox { field: "name", kind: :name, y_mm: 80, lines: 2 }
+    write_file("o/form.json", form_with(tall_name_boxes() + [counterfoil]))
+    write_file("records.csv", written("records.csv").replace("Annie", "Anny"))
+    expect run_command(print_from(104)) == CommandResult {
+      exit_code: 1,
+      stdout: """
+        1: already has blank 101, from batch 1
+        2: already has blank 102, from batch 1
+        There's nothing to print
+
+        """,
+      stderr: "certs: refused record 3: it has blank 103, with different entries. "
+        + "To correct it, spoil that blank first\n",
+    }
   })
 }
 

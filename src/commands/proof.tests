@@ -4,7 +4,7 @@ import server/scenarios { CommandResult, move_clock, run_command }
 import ../main { fourth_is_refused, with_office, written }
 import ../offices {
   TestOffice, example_lines, example_office, hospital, long_hospital, place_boxes, place_office,
-  plain_office, twin_boxes, village,
+  plain_office, tall_name_office, twin_boxes, village,
 }
 import ../samples { printed_lines }
 
@@ -66,6 +66,33 @@ test "just the dates from 1900 to today in Bangladesh pass" (days_on: u16, drawn
     report = run_command("proof o records.csv").stdout
     for at, date in dates {
       expect report.contains("{at}: fits as it is") == (earliest <= date <= today)
+    }
+  })
+}
+
+test "a Bengali name is measured and split in whole clusters" with scenarios {
+  rows = """
+    ১,{"ক্ষ্মী".repeat(39)},Savar
+    2,{"লক্ষ্মী".repeat(20)},Savar
+    3,লক্ষ,Savar
+    a৪,Ali,Savar
+    A4,Rina,Savar
+    """
+  with_office(tall_name_office(rows), () => {
+    expect run_command("proof o records.csv") == CommandResult {
+      exit_code: 1,
+      stdout: """
+        1: name: 9.0 pt, 80% wide
+        2: name: a word is split
+        Wrote proof.html and proof-continuation.html in o
+
+        """,
+      stderr: """
+        certs: refused line 4, record 3: name: widths.csv has no width for ক্ষ (U+0995 U+09CD U+09B7)
+        certs: refused line 5, record A4: id: another row has it too
+        certs: refused line 6, record A4: id: another row has it too
+
+        """,
     }
   })
 }

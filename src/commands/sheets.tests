@@ -5,8 +5,8 @@ import ../main {
   with_printed_batch, written,
 }
 import ../offices {
-  TestOffice, birth_form, birth_office, form_with, hospital, long_place_rows, place_boxes,
-  place_office, plain_records, plain_rows, twin_boxes, village,
+  TestOffice, birth_form, birth_office, form_with, hospital, long_hospital, long_place_rows,
+  place_boxes, place_office, plain_records, plain_rows, tall_name_office, twin_boxes, village,
 }
 import ../samples { monospaced_widths_csv, printed_lines }
 
@@ -48,6 +48,17 @@ test "sheets needs every record on the batch's good blanks, as it was printed" w
         + "record 5 has changed since it was printed"
     )
     expect written("o/batches/1/continuation.html") == sheets
+  })
+}
+
+test "sheets names each record's fault, in page order" with scenarios {
+  with_office(tall_name_office("1,Ali,Savar\n2,Rina,\"{long_hospital}\"\n3,Annie,Dhaka"), () => {
+    expect run_command(print_from(101)).exit_code == 0
+    write_file("records.csv", "id,name,place\n3,Anny,Dhaka\n2,,\"{long_hospital}\"\n")
+    expect run_command("sheets o 1 records.csv") == refusal(
+      "record 1 is missing; record 2 is faulty (name: it's empty); "
+        + "record 3 has changed since it was printed"
+    )
   })
 }
 
