@@ -69,52 +69,51 @@ fn Abbreviation.applies(self, text: [Cluster], at: Size) -> Bool {
     and total_width(@short) < total_width(text[at..end])
 }
 
-// Says that the phrase's full form is in the address, as whole words that end at `end`.
-spec fn Abbreviation.is_written_before(self, address: [Cluster], end: Int) -> Bool {
+// Says that the phrase's full form is in the text, as whole words that end at `end`.
+spec fn Abbreviation.is_written_before(self, text: [Cluster], end: Int) -> Bool {
   start = end - @full.size
-  0 <= start < end <= address.size
-    and (every offset, cluster in @full { address[start + offset].text == cluster })
-    and not is_word_at(address, start - 1)
-    and not is_word_at(address, end)
+  0 <= start < end <= text.size
+    and (every offset, cluster in @full { text[start + offset].text == cluster })
+    and not is_word_at(text, start - 1)
+    and not is_word_at(text, end)
 }
 
-// Says that `short` is the address as far as `end`, with no change but approved abbreviations.
-pub spec fn Abbreviations.allow(self, address: [Cluster], end: Int, short: [Cluster]) -> Bool {
+// Says that `short` is the text as far as `end`, with no change but approved abbreviations.
+pub spec fn Abbreviations.allow(self, text: [Cluster], end: Int, short: [Cluster]) -> Bool {
   decreases end
 
-  if end <= 0 or end > address.size { return end == 0 and short.is_empty() }
-  is_kept = short.last() == address[end - 1] and @allow(address, end - 1, short[..short.size - 1])
+  if end <= 0 or end > text.size { return end == 0 and short.is_empty() }
+  is_kept = short.last() == text[end - 1] and @allow(text, end - 1, short[..short.size - 1])
   is_kept or any one in @approved {
     rest = short.size - one.short.size
     rest >= 0
       and short[rest..] == one.short
-      and ((one.is_written_before(address, end)
-          and @allow(address, end - one.full.size, short[..rest]))
-        or (address[end - 1].text == "."
+      and ((one.is_written_before(text, end) and @allow(text, end - one.full.size, short[..rest]))
+        or (text[end - 1].text == "."
           and one.short.last()?.text == "."
-          and one.is_written_before(address, end - 1)
-          and @allow(address, end - 1 - one.full.size, short[..rest])))
+          and one.is_written_before(text, end - 1)
+          and @allow(text, end - 1 - one.full.size, short[..rest])))
   }
 }
 
-pub fn Abbreviations.shorten(self, address: [Cluster]) -> List<Cluster> {
-  claim @allow(address, address.size, result)
-  claim total_width(result) <= total_width(address)
+pub fn Abbreviations.shorten(self, text: [Cluster]) -> List<Cluster> {
+  claim @allow(text, text.size, result)
+  claim total_width(result) <= total_width(text)
 
   var shortened = List<Cluster>(), at = 0
-  while at < address.size {
-    // What's been written so far stands for the address as far as `at`.
-    invariant at <= address.size and @allow(address, at, shortened)
-    invariant total_width(shortened) <= total_width(address[..at])
+  while at < text.size {
+    // What's been written so far stands for the text as far as `at`.
+    invariant at <= text.size and @allow(text, at, shortened)
+    invariant total_width(shortened) <= total_width(text[..at])
 
-    if @approved.first_where(abbreviation => abbreviation.applies(address, at)) is some(found) {
+    if @approved.first_where(abbreviation => abbreviation.applies(text, at)) is some(found) {
       shortened.extend(found.short)
       at += found.full.size
 
       // "Road." becomes "Rd.", and not "Rd..".
-      if found.short.last()?.text == "." and address.get(at)?.text == "." { at += 1 }
+      if found.short.last()?.text == "." and text.get(at)?.text == "." { at += 1 }
     } else {
-      shortened.push(address[at])
+      shortened.push(text[at])
       at += 1
     }
   }

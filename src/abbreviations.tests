@@ -3,9 +3,9 @@ import ./widths { spelling }
 
 const approved = "full,short\nPost,Pst\nPost Office,P.O.\nRoad,Rd.\nRd.,R\nLn,Lane\nগ্রাম,গ্রা\n"
 
-fn shortened(address: Str) -> Text {
+fn shortened(text: Str) -> Text {
   abbreviations = Abbreviations.parse(approved, monospaced_widths("গ্রা"))
-  spelling(abbreviations.shorten(monospaced(address)))
+  spelling(abbreviations.shorten(monospaced(text)))
 }
 
 test "whole words are replaced once, longest phrase first" {
@@ -15,8 +15,8 @@ test "whole words are replaced once, longest phrase first" {
 }
 
 test "part of a word is left alone" {
-  address = each("Roads", "RingRoad", "Road5", "Road's", "road", "চট্টগ্রাম", "গ্রামের", "")
-  expect shortened(address) == address
+  text = each("Roads", "RingRoad", "Road5", "Road's", "road", "চট্টগ্রাম", "গ্রামের", "")
+  expect shortened(text) == text
 }
 
 test "an abbreviation that's no narrower isn't used" { expect shortened("Ln 4") == "Ln 4" }

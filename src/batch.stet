@@ -8,17 +8,17 @@ pub data Job { certificate: Size, blank: Blank }
 
 pub data Order { batch: Size, printer: Text, first_blank: Blank, at: Moment }
 
-// Blanks that were used or spoiled have left the stack.
-spec fn is_in_stack(register: Register, blank: Int) -> Bool {
+// Says that the blank is in stock, and is neither issued nor spoiled.
+spec fn is_unused(register: Register, blank: Int) -> Bool {
   (any range in register.stock { range.first <= blank <= range.last })
     and not register.issues.has(blank)
     and not register.spoils.has(blank)
 }
 
 fn next_unused(register: Register, from: Blank) -> Blank? {
-  claim if result is some(next) { from <= next and is_in_stack(register, next) }
+  claim if result is some(next) { from <= next and is_unused(register, next) }
   claim every blank: Blank {
-    if from <= blank and is_in_stack(register, blank) { result is some(next) and next <= blank }
+    if from <= blank and is_unused(register, blank) { result is some(next) and next <= blank }
   }
 
   ranges = register.stock.sorted_by(range => range.first)
@@ -45,13 +45,13 @@ fn next_unused(register: Register, from: Blank) -> Blank? {
   none
 }
 
-spec fn follows_the_stack(jobs: [Job], register: Register, first: Blank) -> Bool {
+spec fn are_the_next_unused(jobs: [Job], register: Register, first: Blank) -> Bool {
   (jobs.is_empty() or jobs[0].blank == first)
-    and (every job in jobs { is_in_stack(register, job.blank) })
+    and (every job in jobs { is_unused(register, job.blank) })
     and every at in 1..jobs.size {
       jobs[at - 1].blank < jobs[at].blank
         and every between in jobs[at - 1].blank + 1..jobs[at].blank {
-          not is_in_stack(register, between)
+          not is_unused(register, between)
         }
     }
 }
@@ -92,8 +92,8 @@ pub fn assign(edit register: Register, certificates: [Certificate], order: Order
     register.issues.size == (old register).issues.size + result.size
   }
 
-  // The blanks are the next ones in the stack: they go up from the first, and none is skipped.
-  claim if succeeds { follows_the_stack(result, old register, order.first_blank) }
+  // The blanks are the next unused ones: they go up from the first, and none is skipped.
+  claim if succeeds { are_the_next_unused(result, old register, order.first_blank) }
 
   // The records keep their order, and are put down as this batch's.
   claim if succeeds {
@@ -113,22 +113,21 @@ pub fn assign(edit register: Register, certificates: [Certificate], order: Order
     }
   }
 
-  // It refuses only a first blank that isn't in the stack, or when the stack runs out.
+  // It refuses only a first blank that isn't unused, or when the unused ones run out.
   claim if fails {
     (any certificate in certificates { not register.good_blanks.has(certificate.record) })
-      and (not is_in_stack(old register, order.first_blank) or every blank: Blank {
-        blank < order.first_blank or not is_in_stack(register, blank)
-      })
+      and (not is_unused(old register, order.first_blank)
+        or every blank: Blank { blank < order.first_blank or not is_unused(register, blank) })
   }
 
   var jobs = List<Job>()
   for at, certificate in certificates {
     invariant register.issues.size == (old register).issues.size + jobs.size
-    invariant follows_the_stack(jobs, old register, order.first_blank)
+    invariant are_the_next_unused(jobs, old register, order.first_blank)
     invariant register.stock == (old register).stock
     invariant every blank: Blank {
-      is_in_stack(register, blank)
-        == (is_in_stack(old register, blank)
+      is_unused(register, blank)
+        == (is_unused(old register, blank)
           and not (jobs.last() is some(last) and order.first_blank <= blank <= last.blank))
     }
 

@@ -63,7 +63,7 @@ pub data Checked { passed: List<Certificate>, refused: List<Refused> }
 
 type Row { line: Size, id: Text, cells: List<Text> }
 
-type Sheet { header: List<Text>, columns: Map<Text, Size>, rows: List<Row> }
+type Spreadsheet { header: List<Text>, columns: Map<Text, Size>, rows: List<Row> }
   // A field is looked up in the column that has its name.
   claim every field, column in @columns { @header.get(column) == field }
 
@@ -90,7 +90,7 @@ spec fn is_filled(line: Line) -> Bool {
   any cell in line.cells { not cell.is_blank() }
 }
 
-fn Sheet.of(lines: [Line], form: Form) -> Sheet {
+fn Spreadsheet.of(lines: [Line], form: Form) -> Spreadsheet {
   // The first line names the columns, and every other that has anything in it is a row.
   claim if succeeds {
     not lines.is_empty()
@@ -137,11 +137,11 @@ fn Sheet.of(lines: [Line], form: Form) -> Sheet {
     rows.push(Row { line: line.number, id, cells: line.cells })
   }
 
-  Sheet { header, columns, rows }
+  Spreadsheet { header, columns, rows }
 }
 
 // What the row has in the column that's named for this field.
-spec fn Sheet.cell(self, row: Row, field: Str) -> Str {
+spec fn Spreadsheet.cell(self, row: Row, field: Str) -> Str {
   row.cells.get(@columns.get(field) else -1) else ""
 }
 
@@ -159,7 +159,7 @@ spec fn can_fill(cell: Str, box: FormBox, widths: Widths, today: time.Date) -> B
   checks.fault(clusters.tidy(cell), box, today) is none and can_measure(cell, widths)
 }
 
-spec fn Sheet.is_sound(self, row: Row, form: Form, widths: Widths, today: time.Date) -> Bool {
+spec fn Spreadsheet.is_sound(self, row: Row, form: Form, widths: Widths, today: time.Date) -> Bool {
   row.cells.size == @header.size
     and (every at, cell in row.cells {
       cell.is_blank() or any column, name in @header { at <= column and not name.is_blank() }
@@ -175,7 +175,13 @@ spec fn Sheet.is_sound(self, row: Row, form: Form, widths: Widths, today: time.D
 }
 
 // The certificate has the row's id, and each of the form's boxes has all of the row's own cell.
-spec fn Sheet.became(self, row: Row, form: Form, widths: Widths, certificate: Certificate) -> Bool {
+spec fn Spreadsheet.became(
+  self,
+  row: Row,
+  form: Form,
+  widths: Widths,
+  certificate: Certificate,
+) -> Bool {
   certificate.record == row.id
     and is_measure_of(certificate.measured_id, row.id, widths)
     and certificate.entries.size == form.boxes.size
@@ -185,12 +191,12 @@ spec fn Sheet.became(self, row: Row, form: Form, widths: Widths, certificate: Ce
 }
 
 // Two stray quotes make one cell of all that's between them, which has a row's worth of commas.
-fn Sheet.is_merged(self, row: Row) -> Bool {
+fn Spreadsheet.is_merged(self, row: Row) -> Bool {
   row.cells.any(cell => (cell.has('\n') or cell.has('\r')) and cell.count(",") >= @header.size - 1)
 }
 
 // Fails with all that's wrong with the row, so that staff can mend it in one go.
-fn Sheet.certificate(
+fn Spreadsheet.certificate(
   self,
   row: Row,
   is_repeated: Bool,
@@ -272,7 +278,7 @@ fn Sheet.certificate(
 }
 
 // Rows that share an id all fail, since there's no telling which is right.
-fn Sheet.check(
+fn Spreadsheet.check(
   self,
   form: Form,
   widths: Widths,
@@ -328,9 +334,9 @@ pub fn check(
   today: time.Date,
 ) -> Checked {
   claim if succeeds {
-    result == Sheet.of(read_lines(text), form).check(form, widths, abbreviations, today)
+    result == Spreadsheet.of(read_lines(text), form).check(form, widths, abbreviations, today)
   }
 
   lines = read_lines(text) catch e { fail Problem { message: "{e}" } }
-  Sheet.of(lines, form).check(form, widths, abbreviations, today)
+  Spreadsheet.of(lines, form).check(form, widths, abbreviations, today)
 }
