@@ -17,7 +17,9 @@ Row is csv.Csv
 
 pub fn Abbreviations.parse(text: Str, widths: Widths) -> Abbreviations {
   rows = csv_files.decode<Row>(text)
-  Abbreviations.of(rows.filter(row => not (row.full.is_blank() and row.short.is_blank())), widths)
+
+  // Only these two columns count, so a row that has just a remark is passed over too.
+  Abbreviations.of(rows.filter(row => not csv_files.is_empty([row.full, row.short])), widths)
 }
 
 spec fn Abbreviation.is_from(self, row: Row) -> Bool {

@@ -1,5 +1,4 @@
 // What staff found when they checked a batch's printed pile, and how that corrects the register.
-import csv
 import ./csv_files
 import ./problem { Problem }
 import ./register {
@@ -10,7 +9,9 @@ import ./register {
 // The first blank carries `page`, and each later one the next page. With none, they're all clean.
 pub data Row { line: Size, blanks: Range, page: Size? }
 
-fn faulty(line: Size, why: Str) -> Problem { Problem { message: "the pile: line {line}: {why}" } }
+fn faulty(line: Size, why: Str) -> Problem { Problem { message: "line {line}: {why}" } }
+
+fn in_pile(problem: Problem) -> Problem { Problem { message: "the pile: {problem.message}" } }
 
 fn blank_in(cell: Str, line: Size) -> Blank {
   if cell.parse_digits(10) is some(number) and Blank.of(number) is some(blank) { return blank }
@@ -37,24 +38,22 @@ fn Row.of(cells: [Str], line: Size) -> Row {
 }
 
 // Cells are read as text, since a number such as 1.23457E+14 has lost digits in a spreadsheet.
-pub fn parse(text: Str) -> List<Row> {
-  var reader = csv.reader(text, ','), rows = List<Row>()
-  {
-    header: [Text] = if reader.next() { reader.row } else { [] }
-    csv_files.check_header(header) catch e { fail Problem { message: "the pile: {e.message}" } }
-    if header.map(cell => cell.trim()) != ["first", "last", "page"] {
-      fail Problem { message: "the pile: its header has to be first,last,page" }
-    }
+fn read_rows(text: Str) -> List<Row> {
+  var reader = csv_files.Reader.open(text), rows = List<Row>()
+  csv_files.check_header(reader.header)
+  if reader.header.map(cell => cell.trim()) != ["first", "last", "page"] {
+    fail Problem { message: "its header has to be first,last,page" }
+  }
 
-    while reader.next() {
-      if reader.row.all(cell => cell.is_blank()) { continue }
-      rows.push(Row.of(reader.row.map(cell => cell.trim()), reader.line))
-    }
-  } catch csv.ParseError(e) {
-    fail Problem { message: "the pile: {e}" }
+  while reader.next_row() is some(row) {
+    rows.push(Row.of(row.cells.map(cell => cell.trim()), row.line))
   }
 
   rows
+}
+
+pub fn parse(text: Str) -> List<Row> {
+  read_rows(text) catch problem { fail in_pile(problem) }
 }
 
 spec fn Row.has_its_pages(self, page_count: Int) -> Bool {
@@ -230,7 +229,7 @@ fn corrections_for(register: Register, batch: Size, rows: [Row]) -> List<Correct
   pages = register.unconfirmed_pages(batch)
   used = register.used_blanks()
   var corrections = List<Correction>()
-  sorted = checked_rows(rows, pages.size)
+  sorted = checked_rows(rows, pages.size) catch problem { fail in_pile(problem) }
   for at, row in sorted {
     invariant are_called_for(corrections, sorted[..at], register, pages)
     invariant every correction in corrections {

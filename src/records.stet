@@ -1,13 +1,12 @@
 // Reads the records, checks each one, and lays out those that pass.
 import codec
-import csv
 import json
 import sha256
 import time
 import ./abbreviations { Abbreviations }
 import ./checks
 import ./clusters
-import ./csv_files
+import ./csv_files { Table }
 import ./entries { Entry }
 import ./form { Form, FormBox }
 import ./problem { Problem }
@@ -67,41 +66,11 @@ type Spreadsheet { header: List<Text>, columns: Map<Text, Size>, rows: List<Row>
   // A field is looked up in the column that has its name.
   claim every field, column in @columns { @header.get(column) == field }
 
-data Line { number: Size, cells: List<Text> }
-
-// Rows are read untyped, so that one with a stray comma fails alone and not the whole file.
-fn read_lines(text: Str) -> List<Line> {
-  spec whole = csv.table_of(csv.without_bom(text, true), ',')
-  claim if succeeds { csv.has_same_cells(result.map(line => line.cells), whole) }
-
-  var reader = csv.reader(text, ','), lines = List<Line>()
-  while reader.next() {
-    invariant lines.size <= whole.size
-      and csv.table_of(reader.remaining(), ',') == whole[lines.size..]
-    invariant csv.has_same_cells(lines.map(line => line.cells), whole[..lines.size])
-
-    lines.push(Line { number: reader.line, cells: reader.row })
-  }
-
-  lines
-}
-
-spec fn is_filled(line: Line) -> Bool {
-  any cell in line.cells { not cell.is_blank() }
-}
-
-fn Spreadsheet.of(lines: [Line], form: Form) -> Spreadsheet {
-  // The first line names the columns, and every other that has anything in it is a row.
+fn Spreadsheet.of(file: Table, form: Form) -> Spreadsheet {
+  // It has the file's header, and each of the file's rows.
   claim if succeeds {
-    not lines.is_empty()
-      and result.header == lines[0].cells.map(name => clusters.tidy(name))
-      and result.rows.map(row => Line { number: row.line, cells: row.cells })
-        == lines[1..].filter(is_filled)
-  }
-
-  // No row is hidden inside a column's name.
-  claim if succeeds {
-    every name in lines[0].cells { not (name.has(',') and (name.has('\n') or name.has('\r'))) }
+    result.header == file.header.map(name => clusters.tidy(name))
+      and result.rows.map(row => csv_files.Row { line: row.line, cells: row.cells }) == file.rows
   }
 
   claim if succeeds {
@@ -115,13 +84,7 @@ fn Spreadsheet.of(lines: [Line], form: Form) -> Spreadsheet {
   }
 
   var columns = Map<Text, Size>(), rows = List<Row>()
-  header = if lines.first() is some(first) {
-    csv_files.check_header(first.cells)
-    first.cells.map(name => clusters.tidy(name))
-  } else {
-    []
-  }
-
+  header = file.header.map(name => clusters.tidy(name))
   for field in ["id"] + form.boxes.map(box => box.field) {
     column = header.find(field) else fail Problem { message: "there's no column named {field}" }
     if header.count(name => name == field) > 1 {
@@ -131,10 +94,9 @@ fn Spreadsheet.of(lines: [Line], form: Form) -> Spreadsheet {
     columns[field] = column
   }
 
-  for line in lines[1..] {
-    if line.cells.all(cell => cell.is_blank()) { continue }
-    id = if line.cells.get(columns["id"]) is some(cell) { checks.canonical_id(cell) } else { "" }
-    rows.push(Row { line: line.number, id, cells: line.cells })
+  for row in file.rows {
+    id = if row.cells.get(columns["id"]) is some(cell) { checks.canonical_id(cell) } else { "" }
+    rows.push(Row { line: row.line, id, cells: row.cells })
   }
 
   Spreadsheet { header, columns, rows }
@@ -190,11 +152,6 @@ spec fn Spreadsheet.became(
     }
 }
 
-// Two stray quotes make one cell of all that's between them, which has a row's worth of commas.
-fn Spreadsheet.is_merged(self, row: Row) -> Bool {
-  row.cells.any(cell => (cell.has('\n') or cell.has('\r')) and cell.count(",") >= @header.size - 1)
-}
-
 // Fails with all that's wrong with the row, so that staff can mend it in one go.
 fn Spreadsheet.certificate(
   self,
@@ -226,7 +183,7 @@ fn Spreadsheet.certificate(
     fail Refused { line: row.line, record: row.id, faults }
   }
 
-  if @is_merged(row) {
+  if csv_files.is_merged(row.cells, @header) {
     faults.push("stray quotes seem to have merged it with the next row")
   }
 
@@ -334,9 +291,8 @@ pub fn check(
   today: time.Date,
 ) -> Checked {
   claim if succeeds {
-    result == Spreadsheet.of(read_lines(text), form).check(form, widths, abbreviations, today)
+    result == Spreadsheet.of(csv_files.read(text), form).check(form, widths, abbreviations, today)
   }
 
-  lines = read_lines(text) catch e { fail Problem { message: "{e}" } }
-  Spreadsheet.of(lines, form).check(form, widths, abbreviations, today)
+  Spreadsheet.of(csv_files.read(text), form).check(form, widths, abbreviations, today)
 }
