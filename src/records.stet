@@ -121,17 +121,25 @@ spec fn can_fill(cell: Str, box: FormBox, widths: Widths, today: time.Date) -> B
   checks.fault(clusters.tidy(cell), box, today) is none and can_measure(cell, widths)
 }
 
+// Says that each of the row's cells is under its own column's name.
+spec fn Spreadsheet.lines_up(self, row: Row) -> Bool {
+  row.cells.size == @header.size and every at, cell in row.cells {
+    cell.is_blank() or any column, name in @header { at <= column and not name.is_blank() }
+  }
+}
+
+spec fn Spreadsheet.has_sound_id(self, row: Row, form: Form) -> Bool {
+  not row.id.is_empty()
+    and checks.id_fault(@cell(row, "id"), form.id_digits) is none
+    and @rows.count(other => other.id == row.id) <= 1
+}
+
 spec fn Spreadsheet.is_sound(self, row: Row, form: Form, widths: Widths, today: time.Date) -> Bool {
-  row.cells.size == @header.size
-    and (every at, cell in row.cells {
-      cell.is_blank() or any column, name in @header { at <= column and not name.is_blank() }
-    })
+  @lines_up(row)
     and (every cell in row.cells {
       not (cell.has('\n') or cell.has('\r')) or cell.count(",") < @header.size - 1
     })
-    and not row.id.is_empty()
-    and checks.id_fault(@cell(row, "id"), form.id_digits) is none
-    and @rows.count(other => other.id == row.id) <= 1
+    and @has_sound_id(row, form)
     and can_measure(row.id, widths)
     and every box in form.boxes { can_fill(@cell(row, box.field), box, widths, today) }
 }
@@ -152,6 +160,48 @@ spec fn Spreadsheet.became(
     }
 }
 
+// Says why the row's cells can't be matched to the columns, or returns none if they can.
+fn Spreadsheet.shape_fault(self, row: Row) -> Text? {
+  claim (result is none) == @lines_up(row)
+
+  if row.cells.size != @header.size {
+    return "it has {row.cells.size} cells, and there are {@header.size} columns"
+  }
+
+  if csv_files.is_spilled(row.cells, @header) { return "it has text after the last named column" }
+  none
+}
+
+fn Spreadsheet.id_faults(self, row: Row, is_repeated: Bool, form: Form) -> List<Text> {
+  proved require is_repeated == (@rows.count(other => other.id == row.id) > 1)
+  claim result.is_empty() == @has_sound_id(row, form)
+
+  if row.id.is_empty() { return ["id: it's empty"] }
+  var faults = List<Text>()
+  if checks.id_fault(row.cells[@columns["id"]], form.id_digits) is some(fault) {
+    faults.push("id: {fault}")
+  }
+
+  if is_repeated { faults.push("id: another row has it too") }
+  faults
+}
+
+// Returns the cell's clusters, or fails with the reason that it can't go in the box.
+fn measure_for(box: FormBox, cell: Str, widths: Widths, today: time.Date) -> List<Cluster> {
+  claim succeeds == can_fill(cell, box, widths, today)
+  claim if succeeds { is_measure_of(result, cell, widths) }
+
+  if checks.fault(clusters.tidy(cell), box, today) is some(fault) {
+    fail Problem { message: fault }
+  }
+
+  widths.measure(cell) catch e { fail Problem { message: "{e}" } }
+}
+
+fn Row.refused(self, take faults: List<Text>) -> Refused {
+  Refused { line: @line, record: @id, faults }
+}
+
 // Fails with all that's wrong with the row, so that staff can mend it in one go.
 fn Spreadsheet.certificate(
   self,
@@ -169,34 +219,14 @@ fn Spreadsheet.certificate(
     refused.line == row.line and refused.record == row.id and not refused.faults.is_empty()
   }
 
-  claim if succeeds { not is_repeated and not row.id.is_empty() }
-  claim if succeeds { result.entries.size == form.boxes.size }
+  if @shape_fault(row) is some(fault) { fail row.refused([fault]) }
 
   var faults = List<Text>(), entries = List<Entry>()
-  if row.cells.size != @header.size {
-    faults.push("it has {row.cells.size} cells, and there are {@header.size} columns")
-    fail Refused { line: row.line, record: row.id, faults }
-  }
-
-  if csv_files.is_spilled(row.cells, @header) {
-    faults.push("it has text after the last named column")
-    fail Refused { line: row.line, record: row.id, faults }
-  }
-
   if csv_files.is_merged(row.cells, @header) {
     faults.push("stray quotes seem to have merged it with the next row")
   }
 
-  if row.id.is_empty() {
-    faults.push("id: it's empty")
-  } else {
-    if checks.id_fault(row.cells[@columns["id"]], form.id_digits) is some(fault) {
-      faults.push("id: {fault}")
-    }
-
-    if is_repeated { faults.push("id: another row has it too") }
-  }
-
+  faults.append(@id_faults(row, is_repeated, form))
   measured_id = widths.measure(row.id) catch e {
     faults.push("id: {e}")
     []
@@ -216,21 +246,15 @@ fn Spreadsheet.certificate(
       }
     }
 
-    cell = row.cells[@columns[box.field]]
-    if checks.fault(clusters.tidy(cell), box, today) is some(fault) {
-      faults.push("{box.field}: {fault}")
-      continue
-    }
-
-    measured = widths.measure(cell) catch e {
-      faults.push("{box.field}: {e}")
+    measured = measure_for(box, row.cells[@columns[box.field]], widths, today) catch problem {
+      faults.push("{box.field}: {problem.message}")
       continue
     }
 
     entries.push(Entry.place(measured, box, abbreviations))
   }
 
-  if not faults.is_empty() { fail Refused { line: row.line, record: row.id, faults } }
+  if not faults.is_empty() { fail row.refused(faults) }
   Certificate { record: row.id, measured_id, entries }
 }
 
