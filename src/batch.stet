@@ -1,7 +1,9 @@
 // Matches records to blanks, in the order that the blanks lie in the printer's tray.
+import ./events { Issue }
 import ./problem { Problem }
+import ./ranges { Blank }
 import ./records { Certificate, Checked }
-import ./register { Blank, Issue, Register }
+import ./register { Register }
 
 // `certificate` is a position in the list that was assigned.
 pub data Job { certificate: Size, blank: Blank }

@@ -1,4 +1,6 @@
-import ./register { Range, Refusal, Spoil }
+import ./events { Spoil }
+import ./ranges { Range }
+import ./register { Refusal }
 import ./samples { sample_certificate }
 
 fn stocked() -> Register {

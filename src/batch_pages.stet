@@ -7,8 +7,8 @@ import ./form { Form, Paper }
 import ./overlay
 import ./printer { Transform }
 import ./proof_sheet
+import ./ranges { Blank }
 import ./records { Certificate }
-import ./register { Blank }
 import ./storage { BatchFile }
 
 data Pages { overlays: List<Page> = [], proofs: List<Page> = [], sheets: List<Page> = [] }

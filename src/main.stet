@@ -6,12 +6,14 @@ import ./batch { Job, Order }
 import ./batch_pages
 import ./continuation
 import ./drawing { document }
+import ./events { Spoil, Withdrawal }
 import ./office { Office }
 import ./pile
 import ./problem { Problem }
 import ./proof_sheet
+import ./ranges { Blank, Range }
 import ./records { Certificate, Refused }
-import ./register { Blank, Range, Refusal, Register, Spoil, Withdrawal }
+import ./register { Refusal, Register }
 import ./statement
 import ./storage
 import ./test_page

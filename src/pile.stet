@@ -1,10 +1,9 @@
 // What staff found when they checked a batch's printed pile, and how that corrects the register.
 import ./csv_files
+import ./events { Confirmation, Correction, Issue }
 import ./problem { Problem }
-import ./register {
-  Blank, Confirmation, Correction, Issue, Range, Refusal, Register, corrects, goes_upward,
-  is_ascending, placed,
-}
+import ./ranges { Blank, Range, is_ascending, next_gap, within }
+import ./register { Refusal, Register, corrects, goes_upward, issue_after, placed }
 
 // The first blank carries `page`, and each later one the next page. With none, they're all clean.
 pub data Row { line: Size, blanks: Range, page: Size? }
@@ -124,17 +123,6 @@ fn checked_rows(rows: [Row], page_count: Size) -> List<Row> {
   sorted
 }
 
-fn within(ascending: [Blank], range: Range) -> [Blank] {
-  proved require is_ascending(ascending)
-  claim is_ascending(result)
-  claim every blank: Blank {
-    result.has(blank) == (ascending.has(blank) and range.has(blank))
-  }
-
-  rest = ascending[ascending.partition_point(blank => blank < range.first)..]
-  rest[..rest.partition_point(blank => blank <= range.last)]
-}
-
 // Fails at the lowest blank that can't be in the batch's pile. `used` is those in the range that
 // are issued or spoiled. A mistyped range may have 15 digits, so this doesn't try each number.
 fn check_blanks(register: Register, batch: Size, range: Range, used: [Blank]) {
@@ -146,7 +134,7 @@ fn check_blanks(register: Register, batch: Size, range: Range, used: [Blank]) {
     if range.has(blank) { register.may_be_in_pile(blank, batch) }
   }
 
-  gap = register.next_gap(range.first)
+  gap = next_gap(register.stock, range.first)
   for blank in used {
     if blank < gap { register.check_in_pile(blank, batch) }
   }
@@ -184,7 +172,7 @@ fn Row.corrections(self, register: Register, pages: [Issue], used: [Blank]) -> L
 
     had = register.issues.get(blank)
     correction = Correction { blank, was: had?.record, page: first_page + (blank - @blanks.first) }
-    if correction.issue(pages) != had { corrections.push(correction) }
+    if issue_after(correction, pages) != had { corrections.push(correction) }
   }
 
   corrections

@@ -1,51 +1,7 @@
 // The register of numbered blanks. It changes only by events, and is rebuilt from them whenever
 // it's read, so a file that breaks these rules is refused too.
-import json { Json }
-
-pub type Blank = Int where 0 <= it <= 999_999_999_999_999
-
-pub data Range { first: Blank, last: Blank } where first <= last, "the first is above the last"
-
-pub fn Range.has(self, blank: Int) -> Bool { @first <= blank <= @last }
-
-pub data Issue {
-  blank: Blank,
-  record: Text,
-  fingerprint: Text,
-  continued: List<Text>?,  // The fields that its page says are continued. Older issues don't say.
-  batch: Size,
-  printer: Text,
-  at: Moment,
-}
-
-pub data Spoil { blank: Blank, reason: Text, at: Moment }
-
-pub data Withdrawal { range: Range, reason: Text, at: Moment }
-
-// A blank that was found with another of its batch's pages on it, or with none. `was` is the record
-// that it was down for, if any. Pages count from 1.
-pub data Correction { blank: Blank, was: Text?, page: Size? }
-
-// Returns what the blank is down for afterwards, given its batch's pages.
-pub fn Correction.issue(self, pages: [Issue]) -> Issue? {
-  claim result == placed(self, pages)
-
-  number = try @page
-  page = try pages.get(number - 1)
-  Issue { ..page, blank: @blank }
-}
-
-// Staff have checked a batch's printed pile. The corrections go upward by blank.
-pub data Confirmation { batch: Size, corrections: List<Correction>, at: Moment }
-
-pub type Event =
-  | received(Range)
-  | issued(Issue)
-  | spoiled(Spoil)
-  | withdrawn(Withdrawal)
-  | confirmed(Confirmation)
-
-pub Event is Json { tag = :member("event") }
+import ./events { Confirmation, Correction, Event, Issue, Spoil, Withdrawal }
+import ./ranges { Blank, Range, is_ascending, is_disjoint, next_gap, without }
 
 pub type Refusal =
   | already_received(Range)
@@ -136,6 +92,15 @@ pub spec fn corrects(corrections: [Correction], blank: Int) -> Bool {
   any correction in corrections { correction.blank == blank }
 }
 
+// Returns what the blank is down for afterwards, given its batch's pages.
+pub fn issue_after(correction: Correction, pages: [Issue]) -> Issue? {
+  claim result == placed(correction, pages)
+
+  number = try correction.page
+  page = try pages.get(number - 1)
+  Issue { ..page, blank: correction.blank }
+}
+
 // A corrected blank takes all but its number from its page.
 pub spec fn placed(correction: Correction, pages: [Issue]) -> Issue? {
   page = correction.page else return none
@@ -208,12 +173,6 @@ spec fn keeps_the_rules(history: [Event]) -> Bool {
   last = history.last() else return true
   earlier = history[..history.size - 1]
   keeps_the_rules(earlier) and may_follow(earlier, last)
-}
-
-spec fn is_disjoint(ranges: [Range]) -> Bool {
-  every i, one in ranges {
-    every j, other in ranges { i == j or one.last < other.first or other.last < one.first }
-  }
 }
 
 // `issues` says what's on each blank now, after any corrections. A blank that was issued and then
@@ -297,12 +256,6 @@ pub fn Register.is_received(self, blank: Blank) -> Bool { @stock.any(range => ra
 
 pub fn Register.is_used(self, blank: Blank) -> Bool { @issues.has(blank) or @spoils.has(blank) }
 
-pub spec fn is_ascending(blanks: [Blank]) -> Bool {
-  every i, one in blanks {
-    every j, other in blanks { i >= j or one < other }
-  }
-}
-
 // Returns the blanks that are issued or spoiled.
 pub fn Register.used_blanks(self) -> List<Blank> {
   claim is_ascending(result)
@@ -363,47 +316,8 @@ pub fn Register.receive(edit self, range: Range) {
   @history.push(:received(range))
 }
 
-// Returns what's left of `stock` once the numbers in `gone` are taken out.
-fn without(stock: [Range], gone: Range) -> List<Range> {
-  proved require is_disjoint(stock)
-  claim is_disjoint(result)
-  claim every blank: Blank {
-    result.any(range => range.has(blank))
-      == (stock.any(range => range.has(blank)) and not gone.has(blank))
-  }
-
-  var left = List<Range>()
-  for at, range in stock {
-    invariant every part in left {
-      any done in stock[..at] { done.first <= part.first and part.last <= done.last }
-    }
-
-    if range.first < gone.first {
-      left.push(Range { first: range.first, last: min(range.last, gone.first - 1) })
-    }
-
-    if gone.last < range.last {
-      left.push(Range { first: max(range.first, gone.last + 1), last: range.last })
-    }
-  }
-
-  left
-}
-
 spec fn Register.is_unused(self, blank: Blank) -> Bool {
   @is_received(blank) and not @is_used(blank)
-}
-
-// Returns the first number that isn't in stock, counting up from `from`.
-pub fn Register.next_gap(self, from: Blank) -> Int {
-  claim from <= result and not @stock.any(range => range.has(result))
-  claim every blank: Blank {
-    if from <= blank < result { @is_received(blank) }
-  }
-
-  var next: Int = from
-  while @stock.first_where(range => range.has(next)) is some(range) { next = range.last + 1 }
-  next
 }
 
 // Returns the lowest number in the range that isn't in stock and unused. A mistyped range may have
@@ -414,7 +328,7 @@ fn Register.lowest_unavailable(self, range: Range) -> Blank? {
     if range.has(blank) and not @is_unused(blank) { result is some(lowest) and lowest <= blank }
   }
 
-  gap = @next_gap(range.first)
+  gap = next_gap(@stock, range.first)
   used = (@issues.keys() + @spoils.keys()).filter(blank => range.first <= blank < gap)
   lowest: Int = used.min() else gap
   if lowest <= range.last { lowest } else { none }
@@ -547,7 +461,7 @@ fn Register.check_one_blank_each(self, corrections: [Correction], pages: [Issue]
       }
     }
 
-    issue = correction.issue(pages) else continue
+    issue = issue_after(correction, pages) else continue
     keeps_another = @good_blanks.get(issue.record) is some(blank) and not corrected.has(blank)
     if keeps_another or not records.add(issue.record) { fail Refusal.two_good_blanks(issue.record) }
   }
@@ -663,7 +577,7 @@ fn place_pages(
           and issue.record == record)
     }
 
-    issue = correction.issue(pages) else continue
+    issue = issue_after(correction, pages) else continue
     good_blanks[issue.record] = issue.blank
     issues[issue.blank] = issue
   }

@@ -1,3 +1,4 @@
+import json
 import ./samples { issue_of }
 
 fn spoil_of(blank: Blank) -> Spoil { Spoil { blank, reason: "jam", at: Moment.epoch() } }

@@ -3,9 +3,10 @@ import csv
 import time
 import ./abbreviations { Abbreviations }
 import ./clusters
+import ./events { Issue }
 import ./form { Form }
+import ./ranges { Blank }
 import ./records { Certificate, Checked }
-import ./register { Blank, Issue }
 import ./widths { Cluster, Widths, spelling }
 import ./wrapping { Line, inked }
 

@@ -1,7 +1,9 @@
 // The register as an auditor reads it: every blank in order, and what became of it, and then
 // every withdrawal and every correction.
 import csv
-import ./register { Blank, Correction, Event, Range, Register, Withdrawal, is_ascending }
+import ./events { Correction, Event, Withdrawal }
+import ./ranges { Blank, Range, is_ascending }
+import ./register { Register }
 
 // `first` and `last` differ only for a run of unused blanks.
 data Row { first: Int, last: Int, status: Status }

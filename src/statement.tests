@@ -1,4 +1,4 @@
-import ./register { Confirmation, Issue, Range, Spoil }
+import ./events { Confirmation, Issue, Spoil }
 import ./samples { issue_of }
 
 test "the statement lists blanks in order, and keeps a spoiled blank's record" {

@@ -6,8 +6,9 @@
 import io
 import json { Json }
 import ./drawing
+import ./events { Event }
 import ./problem { Problem }
-import ./register { Event, Register }
+import ./register { Register }
 
 data Saved { events: List<Event> }
 Saved is Json { is_saved = true }
