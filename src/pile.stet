@@ -1,9 +1,10 @@
 // What staff found when they checked a batch's printed pile, and how that corrects the register.
+import ./corrections { corrects, goes_upward, issue_after, placed }
 import ./csv_files
 import ./events { Confirmation, Correction, Issue }
 import ./problem { Problem }
 import ./ranges { Blank, Range, is_ascending, next_gap, within }
-import ./register { Refusal, Register, corrects, goes_upward, issue_after, placed }
+import ./register { Refusal, Register }
 
 // The first blank carries `page`, and each later one the next page. With none, they're all clean.
 pub data Row { line: Size, blanks: Range, page: Size? }

@@ -1,6 +1,13 @@
 // The register of numbered blanks. It changes only by events, and is rebuilt from them whenever
-// it's read, so a file that breaks these rules is refused too.
+// it's read, so a file that breaks the rules in history.stet is refused too.
+import ./corrections {
+  clear_blanks, corrects, goes_upward, issue_after, place_pages, placed, places_each_once,
+}
 import ./events { Confirmation, Correction, Event, Issue, Spoil, Withdrawal }
+import ./history {
+  is_good_for, is_in_stock, issue_on, keeps_the_rules, may_correct, may_follow, printed_in,
+  takes_away, was_confirmed, was_spoiled, was_withdrawn,
+}
 import ./ranges { Blank, Range, is_ascending, is_disjoint, next_gap, without }
 
 pub type Refusal =
@@ -26,153 +33,6 @@ pub table Refusal.message(self) -> Text {
   :in_another_batch(blank, batch) => "blank {blank} was issued in batch {batch}"
   :two_good_blanks(record)        => "record {record} would have two good blanks"
   :bad_correction(blank)          => "the correction to blank {blank} doesn't agree with the history"
-}
-
-// The register's rules in terms of the history alone, which is all that's saved.
-spec fn may_follow(earlier: [Event], event: Event) -> Bool {
-  match event {
-    :received(range) => every blank in range.first..=range.last { not is_in_stock(earlier, blank) }
-    :issued(issue) => is_in_stock(earlier, issue.blank)
-      and not was_spoiled(earlier, issue.blank)
-      and issue_on(earlier, issue.blank) is none
-      and every blank: Blank { not is_good_for(earlier, blank, issue.record) }
-    :spoiled(spoil) => is_in_stock(earlier, spoil.blank) and not was_spoiled(earlier, spoil.blank)
-    :withdrawn(withdrawal) => every blank in withdrawal.range.first..=withdrawal.range.last {
-      is_in_stock(earlier, blank)
-        and issue_on(earlier, blank) is none
-        and not was_spoiled(earlier, blank)
-    }
-    :confirmed(confirmation) => not printed_in(earlier, confirmation.batch).is_empty()
-      and not was_confirmed(earlier, confirmation.batch)
-      and goes_upward(confirmation.corrections)
-      and (every correction in confirmation.corrections {
-        may_correct(earlier, confirmation.batch, correction)
-      })
-      and not gives_two_blanks(earlier, confirmation)
-  }
-}
-
-pub spec fn goes_upward(corrections: [Correction]) -> Bool {
-  every i, one in corrections {
-    every j, other in corrections { i >= j or one.blank < other.blank }
-  }
-}
-
-spec fn may_correct(earlier: [Event], batch: Int, correction: Correction) -> Bool {
-  had = issue_on(earlier, correction.blank)
-  is_in_stock(earlier, correction.blank)
-    and not was_spoiled(earlier, correction.blank)
-    and (if had is some(issue) { issue.batch == batch })
-    and correction.was == had?.record
-    and if correction.page is some(page) { 1 <= page <= printed_in(earlier, batch).size }
-}
-
-// Says that a record is placed twice, or is placed while it keeps a good blank that it had.
-spec fn gives_two_blanks(earlier: [Event], confirmation: Confirmation) -> Bool {
-  pages = printed_in(earlier, confirmation.batch)
-  not places_each_once(confirmation.corrections, pages)
-    or any correction in confirmation.corrections {
-      placed(correction, pages) is some(issue) and any blank: Blank {
-        is_good_for(earlier, blank, issue.record) and not corrects(confirmation.corrections, blank)
-      }
-    }
-}
-
-spec fn places_each_once(corrections: [Correction], pages: [Issue]) -> Bool {
-  every i, one in corrections {
-    every j, other in corrections {
-      if i < j and placed(one, pages) is some(first) and placed(other, pages) is some(second) {
-        first.record != second.record
-      }
-    }
-  }
-}
-
-pub spec fn corrects(corrections: [Correction], blank: Int) -> Bool {
-  any correction in corrections { correction.blank == blank }
-}
-
-// Returns what the blank is down for afterwards, given its batch's pages.
-pub fn issue_after(correction: Correction, pages: [Issue]) -> Issue? {
-  claim result == placed(correction, pages)
-
-  number = try correction.page
-  page = try pages.get(number - 1)
-  Issue { ..page, blank: correction.blank }
-}
-
-// A corrected blank takes all but its number from its page.
-pub spec fn placed(correction: Correction, pages: [Issue]) -> Issue? {
-  page = correction.page else return none
-  if 1 <= page <= pages.size { Issue { ..pages[page - 1], blank: correction.blank } } else { none }
-}
-
-// Says that the blank was received, and hasn't been withdrawn since.
-spec fn is_in_stock(history: [Event], blank: Int) -> Bool {
-  last = history.last() else return false
-  if last is :received(range) and range.first <= blank <= range.last { return true }
-  if last is :withdrawn(withdrawal) and withdrawal.range.first <= blank <= withdrawal.range.last {
-    return false
-  }
-
-  is_in_stock(history[..history.size - 1], blank)
-}
-
-spec fn was_withdrawn(history: [Event], blank: Int) -> Bool {
-  any event in history {
-    event is :withdrawn(withdrawal) and withdrawal.range.first <= blank <= withdrawal.range.last
-  }
-}
-
-// What the blank is down for, by the latest issue or correction that names it.
-spec fn issue_on(history: [Event], blank: Int) -> Issue? {
-  last = history.last() else return none
-  earlier = history[..history.size - 1]
-  if last is :issued(issue) and issue.blank == blank { return issue }
-  if last is :confirmed(confirmation)
-      and confirmation.corrections.first_where(one => one.blank == blank) is some(correction) {
-    return placed(correction, printed_in(earlier, confirmation.batch))
-  }
-
-  issue_on(earlier, blank)
-}
-
-spec fn is_good_for(history: [Event], blank: Int, record: Str) -> Bool {
-  issue_on(history, blank) is some(issue)
-    and issue.record == record
-    and not was_spoiled(history, blank)
-}
-
-// Says that the event is a confirmation that corrects this issue's blank, and names its record.
-spec fn takes_away(event: Event, issue: Issue) -> Bool {
-  event is :confirmed(confirmation)
-    and confirmation.batch == issue.batch
-    and any correction in confirmation.corrections {
-      correction.blank == issue.blank and correction.was == issue.record
-    }
-}
-
-spec fn was_spoiled(history: [Event], blank: Int) -> Bool {
-  any event in history { event is :spoiled(spoil) and spoil.blank == blank }
-}
-
-spec fn was_confirmed(history: [Event], batch: Int) -> Bool {
-  any event in history {
-    event is :confirmed(confirmation) and confirmation.batch == batch
-  }
-}
-
-// The issues that `print` made for a batch, which are its pages in order.
-spec fn printed_in(history: [Event], batch: Int) -> [Issue] {
-  last = history.last() else return []
-  earlier = printed_in(history[..history.size - 1], batch)
-  if last is :issued(issue) and issue.batch == batch { earlier + [issue] } else { earlier }
-}
-
-spec fn keeps_the_rules(history: [Event]) -> Bool {
-  last = history.last() else return true
-  earlier = history[..history.size - 1]
-  keeps_the_rules(earlier) and may_follow(earlier, last)
 }
 
 // `issues` says what's on each blank now, after any corrections. A blank that was issued and then
@@ -485,102 +345,6 @@ fn Register.check_confirmation(self, confirmation: Confirmation) {
   pages = @unconfirmed_pages(confirmation.batch)
   @check_corrections(confirmation, pages)
   @check_one_blank_each(confirmation.corrections, pages)
-}
-
-// Leaves each corrected blank with no record.
-fn clear_blanks(
-  edit issues: Map<Blank, Issue>,
-  edit good_blanks: Map<Text, Blank>,
-  corrections: [Correction],
-) {
-  proved require every correction in corrections {
-    if issues.get(correction.blank) is some(issue) {
-      good_blanks.get(issue.record) == correction.blank
-    }
-  }
-
-  proved require every record, blank in good_blanks {
-    issues.get(blank) is some(issue) and issue.record == record
-  }
-
-  claim every blank: Blank {
-    issues.get(blank) == if corrects(corrections, blank) { none } else { (old issues).get(blank) }
-  }
-
-  claim every record: Text {
-    good_blanks.get(record)
-      == if (old good_blanks).get(record) is some(blank) and not corrects(corrections, blank) {
-        some(blank)
-      } else {
-        none
-      }
-  }
-
-  for at, correction in corrections {
-    invariant every blank: Blank {
-      issues.get(blank)
-        == if corrects(corrections[..at], blank) { none } else { (old issues).get(blank) }
-    }
-
-    if issues.swap_remove(correction.blank) is some(issue) {
-      _ = good_blanks.swap_remove(issue.record)
-    }
-  }
-}
-
-// Gives each corrected blank its page, if it has one.
-fn place_pages(
-  edit issues: Map<Blank, Issue>,
-  edit good_blanks: Map<Text, Blank>,
-  corrections: [Correction],
-  pages: [Issue],
-) {
-  proved require goes_upward(corrections) and places_each_once(corrections, pages)
-  proved require every correction in corrections {
-    not issues.has(correction.blank)
-      and if placed(correction, pages) is some(issue) { not good_blanks.has(issue.record) }
-  }
-
-  claim every correction in corrections {
-    issues.get(correction.blank) == placed(correction, pages)
-      and if placed(correction, pages) is some(issue) {
-        good_blanks.get(issue.record) == correction.blank
-      }
-  }
-
-  claim every blank: Blank {
-    corrects(corrections, blank) or issues.get(blank) == (old issues).get(blank)
-  }
-
-  claim every record, blank in old good_blanks { good_blanks.get(record) == blank }
-  claim every record, blank in good_blanks {
-    (old good_blanks).get(record) == blank
-      or (corrects(corrections, blank)
-        and issues.get(blank) is some(issue)
-        and issue.record == record)
-  }
-
-  for at, correction in corrections {
-    invariant every done in corrections[..at] {
-      issues.get(done.blank) == placed(done, pages)
-        and if placed(done, pages) is some(issue) { good_blanks.get(issue.record) == done.blank }
-    }
-
-    invariant every blank: Blank {
-      corrects(corrections[..at], blank) or issues.get(blank) == (old issues).get(blank)
-    }
-
-    invariant every record, blank in good_blanks {
-      (old good_blanks).get(record) == blank
-        or (corrects(corrections[..at], blank)
-          and issues.get(blank) is some(issue)
-          and issue.record == record)
-    }
-
-    issue = issue_after(correction, pages) else continue
-    good_blanks[issue.record] = issue.blank
-    issues[issue.blank] = issue
-  }
 }
 
 pub fn Register.confirm(edit self, confirmation: Confirmation) {
