@@ -171,12 +171,6 @@ pub fn assign(edit register: Register, certificates: [Certificate], order: Order
   jobs
 }
 
-// Returns the blank's page among its batch's overlays, counting from 1. Until a batch is confirmed,
-// its blanks go upward, and one that has been spoiled since still has its page.
-pub fn page_of(register: Register, issue: Issue) -> Int {
-  register.issues.count((blank, other) => other.batch == issue.batch and blank <= issue.blank)
-}
-
 spec fn jobs_have(jobs: [Job], blank: Int) -> Bool {
   any job in jobs { job.blank == blank }
 }

@@ -347,7 +347,7 @@ fn spoil(folder: cli.File, blank: Blank, reason: Reason) -> u8 {
   if register.issues.get(blank) is some(issue) {
     Console.print("Blank {blank} is spoiled. Record {issue.record} needs to be printed again.")
     if not register.confirmed.has(issue.batch) {
-      page = batch.page_of(register, issue)
+      page = register.page_of(issue)
       Console.print("If batch {issue.batch} hasn't been printed yet, leave out its page {page}.")
     }
   } else {

@@ -140,6 +140,14 @@ pub fn Register.pages(self, batch: Size) -> [Issue] {
   @batches.get(batch) else fail Refusal.no_such_batch(batch)
 }
 
+// Returns the blank's page among its batch's overlays, counting from 1. One that has been spoiled
+// still has its page. The batch mustn't be confirmed, since its pages may then have moved.
+pub fn Register.page_of(self, issue: Issue) -> Int {
+  at = @batches[issue.batch].find_where(page => page.blank == issue.blank)
+    else panic("until a batch is confirmed, each of its blanks has the page that was meant for it")
+  at + 1
+}
+
 pub fn Register.printer_of(self, batch: Size) -> Str { @batches[batch][0].printer }
 
 // Says whether the batch was printed with a continuation sheet. An earlier version's doesn't say.
