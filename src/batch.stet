@@ -10,17 +10,10 @@ pub data Job { certificate: Size, blank: Blank }
 
 pub data Order { batch: Size, printer: Text, first_blank: Blank, at: Moment }
 
-// Says that the blank is in stock, and is neither issued nor spoiled.
-spec fn is_unused(register: Register, blank: Int) -> Bool {
-  (any range in register.stock { range.first <= blank <= range.last })
-    and not register.issues.has(blank)
-    and not register.spoils.has(blank)
-}
-
 fn next_unused(register: Register, from: Blank) -> Blank? {
-  claim if result is some(next) { from <= next and is_unused(register, next) }
+  claim if result is some(next) { from <= next and register.is_unused(next) }
   claim every blank: Blank {
-    if from <= blank and is_unused(register, blank) { result is some(next) and next <= blank }
+    if from <= blank and register.is_unused(blank) { result is some(next) and next <= blank }
   }
 
   ranges = register.stock.sorted_by(range => range.first)
@@ -49,11 +42,11 @@ fn next_unused(register: Register, from: Blank) -> Blank? {
 
 spec fn are_the_next_unused(jobs: [Job], register: Register, first: Blank) -> Bool {
   (jobs.is_empty() or jobs[0].blank == first)
-    and (every job in jobs { is_unused(register, job.blank) })
+    and (every job in jobs { register.is_unused(job.blank) })
     and every at in 1..jobs.size {
       jobs[at - 1].blank < jobs[at].blank
         and every between in jobs[at - 1].blank + 1..jobs[at].blank {
-          not is_unused(register, between)
+          not register.is_unused(between)
         }
     }
 }
@@ -118,8 +111,8 @@ pub fn assign(edit register: Register, certificates: [Certificate], order: Order
   // It refuses only a first blank that isn't unused, or when the unused ones run out.
   claim if fails {
     (any certificate in certificates { not register.good_blanks.has(certificate.record) })
-      and (not is_unused(old register, order.first_blank)
-        or every blank: Blank { blank < order.first_blank or not is_unused(register, blank) })
+      and (not (old register).is_unused(order.first_blank)
+        or every blank: Blank { blank < order.first_blank or not register.is_unused(blank) })
   }
 
   var jobs = List<Job>()
@@ -128,8 +121,8 @@ pub fn assign(edit register: Register, certificates: [Certificate], order: Order
     invariant are_the_next_unused(jobs, old register, order.first_blank)
     invariant register.stock == (old register).stock
     invariant every blank: Blank {
-      is_unused(register, blank)
-        == (is_unused(old register, blank)
+      register.is_unused(blank)
+        == ((old register).is_unused(blank)
           and not (jobs.last() is some(last) and order.first_blank <= blank <= last.blank))
     }
 

@@ -116,6 +116,13 @@ pub fn Register.is_received(self, blank: Blank) -> Bool { @stock.any(range => ra
 
 pub fn Register.is_used(self, blank: Blank) -> Bool { @issues.has(blank) or @spoils.has(blank) }
 
+// This is spelled out, so that a slip in the two functions above can't change the claims too.
+pub spec fn Register.is_unused(self, blank: Int) -> Bool {
+  (any range in @stock { range.first <= blank <= range.last })
+    and not @issues.has(blank)
+    and not @spoils.has(blank)
+}
+
 // Returns the blanks that are issued or spoiled.
 pub fn Register.used_blanks(self) -> List<Blank> {
   claim is_ascending(result)
@@ -182,10 +189,6 @@ pub fn Register.receive(edit self, range: Range) {
 
   @stock.push(range)
   @history.push(:received(range))
-}
-
-spec fn Register.is_unused(self, blank: Blank) -> Bool {
-  @is_received(blank) and not @is_used(blank)
 }
 
 // Returns the lowest number in the range that isn't in stock and unused. A mistyped range may have
