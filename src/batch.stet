@@ -10,6 +10,9 @@ pub data Job { certificate: Size, blank: Blank }
 
 pub data Order { batch: Size, printer: Text, first_blank: Blank, at: Moment }
 
+// What each of a batch's files is called in a browser.
+pub fn title(kind: Str, batch: Size, printer: Str) -> Text { "Batch {batch} {kind}, for {printer}" }
+
 fn next_unused(register: Register, from: Blank) -> Blank? {
   claim if result is some(next) { from <= next and register.is_unused(next) }
   claim every blank: Blank {

@@ -1,17 +1,16 @@
 // The files of a batch: overlays for the blanks, and proofs and continuation sheets for plain
 // paper.
-import ./batch { Job, Order }
-import ./continuation
+import ./batch { Job, Order, title }
+import ./batch_sheets
 import ./drawing { Page, document, transformed }
 import ./form { Form, Paper }
 import ./overlay
 import ./printer { Transform }
 import ./proof_sheet
-import ./ranges { Blank }
 import ./records { Certificate }
 import ./storage { BatchFile }
 
-data Pages { overlays: List<Page> = [], proofs: List<Page> = [], sheets: List<Page> = [] }
+data Pages { overlays: List<Page> = [], proofs: List<Page> = [] }
 
 fn Pages.of(
   jobs: [Job],
@@ -26,9 +25,6 @@ fn Pages.of(
   }
 
   claim result.proofs.size == jobs.size
-  claim result.sheets == jobs.flat_map(
-    job => continuation.draw(certificates[job.certificate], "certificate no. {job.blank}")
-  )
 
   var pages = Pages {}
   for at, job in jobs {
@@ -40,13 +36,10 @@ fn Pages.of(
     })
 
     pages.proofs.push(proof_sheet.draw(certificate, paper, caption))
-    pages.sheets.append(continuation.draw(certificate, "certificate no. {job.blank}"))
   }
 
   pages
 }
-
-fn title(kind: Str, batch: Size, printer: Str) -> Text { "Batch {batch} {kind}, for {printer}" }
 
 fn file(kind: Str, order: Order, paper: Paper, font: Str, pages: [Page]) -> BatchFile {
   claim result.name == kind + ".html"
@@ -67,57 +60,26 @@ pub fn draw(
   correction: Transform,
 ) -> List<BatchFile> {
   spec drawn = Pages.of(jobs, certificates, form.paper, correction)
-  claim result.size == if jobs.is_empty() { 0 } else if drawn.sheets.is_empty() { 2 } else { 3 }
+  spec continued = batch_sheets.sheets_for(jobs, certificates)
+  claim result.size == if jobs.is_empty() { 0 } else if continued.is_empty() { 2 } else { 3 }
   claim jobs.is_empty()
     or result[0] == file("overlays", order, form.paper, form.font, drawn.overlays)
   claim jobs.is_empty() or result[1] == file("proof", order, form.paper, form.font, drawn.proofs)
   claim jobs.is_empty()
-    or drawn.sheets.is_empty()
-    or result[2] == file("continuation", order, continuation.paper, form.font, drawn.sheets)
+    or continued.is_empty()
+    or (result[2].name == "continuation.html"
+      and result[2].contents
+        == batch_sheets.draw(jobs, certificates, order.batch, order.printer, form.font).document)
 
   if jobs.is_empty() { return [] }
   pages = Pages.of(jobs, certificates, form.paper, correction)
   var files = List<BatchFile>()
   files.push(file("overlays", order, form.paper, form.font, pages.overlays))
   files.push(file("proof", order, form.paper, form.font, pages.proofs))
-  if not pages.sheets.is_empty() {
-    files.push(file("continuation", order, continuation.paper, form.font, pages.sheets))
+  sheets = batch_sheets.draw(jobs, certificates, order.batch, order.printer, form.font)
+  if not sheets.blanks.is_empty() {
+    files.push(BatchFile { name: "continuation.html", contents: take sheets.document })
   }
 
   files
-}
-
-// `blanks` are those whose records have sheets, in the order of the sheets.
-pub data Sheets { document: Text, blanks: List<Blank> }
-
-// Draws a batch's continuation sheets again. If it needs none, the document has no pages.
-pub fn redraw_sheets(
-  jobs: [Job],
-  certificates: [Certificate],
-  batch: Size,
-  printer: Str,
-  font: Str,
-) -> Sheets {
-  spec drawn = jobs.flat_map(
-    job => continuation.draw(certificates[job.certificate], "certificate no. {job.blank}")
-  )
-  claim drawn.size <= Size.max_items()
-    and result.document
-      == document(title("continuation", batch, printer), continuation.paper, font, drawn)
-
-  var pages = List<Page>(), blanks = List<Blank>()
-  for at, job in jobs {
-    invariant pages == jobs[..at].flat_map(
-      done => continuation.draw(certificates[done.certificate], "certificate no. {done.blank}")
-    )
-
-    sheets = continuation.draw(certificates[job.certificate], "certificate no. {job.blank}")
-    if not sheets.is_empty() { blanks.push(job.blank) }
-    pages.append(sheets)
-  }
-
-  Sheets {
-    document: document(title("continuation", batch, printer), continuation.paper, font, pages),
-    blanks,
-  }
 }

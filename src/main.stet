@@ -4,6 +4,7 @@ import io
 import system
 import ./batch { Job, Order }
 import ./batch_pages
+import ./batch_sheets
 import ./continuation
 import ./drawing { document }
 import ./events { Spoil, Withdrawal }
@@ -302,7 +303,7 @@ fn write_sheets(folder: cli.File, batch_number: Size, records_file: cli.File) ->
   claim batch.assign never called and storage.stage never called
 
   // The sheets are for this batch's blanks, as the register has them, and the records that passed.
-  claim before batch_pages.redraw_sheets(jobs, certificates, _, _, _) {
+  claim before batch_sheets.draw(jobs, certificates, _, _, _) {
     last batch.recall(source, recalled, checked) returned found
       and recalled == batch_number
       and jobs == found
@@ -317,8 +318,7 @@ fn write_sheets(folder: cli.File, batch_number: Size, records_file: cli.File) ->
   register = storage.replace_sheets(office.folder, batch_number, register => {
     jobs = batch.recall(register, batch_number, checked)
     printer = register.printer_of(batch_number)
-    sheets =
-      batch_pages.redraw_sheets(jobs, checked.passed, batch_number, printer, office.form.font)
+    sheets = batch_sheets.draw(jobs, checked.passed, batch_number, printer, office.form.font)
     blanks = sheets.blanks
     sheets.document
   })
