@@ -2,7 +2,7 @@
 import ./events { Issue }
 import ./problem { Problem }
 import ./ranges { Blank }
-import ./records { Certificate, Checked }
+import ./records { Certificate }
 import ./register { Register }
 
 // `certificate` is a position in the list that was assigned.
@@ -55,7 +55,7 @@ spec fn are_the_next_unused(jobs: [Job], register: Register, first: Blank) -> Bo
 }
 
 // Says that the register has just these fields down as continued, if it says at all.
-spec fn continues_the_same(issue: Issue, certificate: Certificate) -> Bool {
+pub spec fn continues_the_same(issue: Issue, certificate: Certificate) -> Bool {
   if issue.continued is some(fields) {
     every field: Text { fields.has(field) == certificate.continues(field) }
   }
@@ -164,92 +164,5 @@ pub fn assign(edit register: Register, certificates: [Certificate], order: Order
     jobs.push(Job { certificate: at, blank })
   }
 
-  jobs
-}
-
-spec fn jobs_have(jobs: [Job], blank: Int) -> Bool {
-  any job in jobs { job.blank == blank }
-}
-
-// Says that the job's blank is a good one of this batch, and carries these very entries, with
-// the same ones continued.
-spec fn is_as_printed(
-  job: Job,
-  register: Register,
-  batch: Size,
-  certificates: [Certificate],
-) -> Bool {
-  certificates.get(job.certificate) is some(certificate)
-    and register.issues.get(job.blank) is some(issue)
-    and not register.spoils.has(job.blank)
-    and issue.batch == batch
-    and issue.record == certificate.record
-    and issue.fingerprint == certificate.fingerprint()
-    and continues_the_same(issue, certificate)
-}
-
-fn listed(fields: [Text]) -> Text {
-  if fields.is_empty() { "nothing" } else { fields.join(" and ") }
-}
-
-// Returns a job for each of the batch's good blanks, in page order, with its record among those
-// that passed. Fails unless each of those records is just as it was printed, and continues the same
-// fields.
-pub fn recall(register: Register, batch: Size, checked: Checked) -> List<Job> {
-  // Every good blank of the batch has a job, and no other blank has.
-  claim if succeeds {
-    every blank, issue in register.issues {
-      if issue.batch == batch and not register.spoils.has(blank) { jobs_have(result, blank) }
-    }
-  }
-
-  claim if succeeds {
-    every job in result { is_as_printed(job, register, batch, checked.passed) }
-  }
-
-  var positions = Map<Text, Size>()
-  for at, certificate in checked.passed { positions[certificate.record] = at }
-
-  refusals = Map.of(checked.refused, refused => (refused.record, refused.faults))
-  var jobs = List<Job>(), faults = List<Text>(), fits_differently = false
-  prove every record, at in positions {
-    at < checked.passed.size and checked.passed[at].record == record
-  }
-
-  pages = register.pages(batch)
-  for place, page in pages {
-    invariant every job in jobs { is_as_printed(job, register, batch, checked.passed) }
-    invariant if faults.is_empty() {
-      every done in pages[..place] {
-        if register.blank_with(done) is some(blank) { jobs_have(jobs, blank) }
-      }
-    }
-
-    blank = register.blank_with(page) else continue
-    if positions.get(page.record) is some(at) {
-      (certificate, issue) = (checked.passed[at], register.issues[blank])
-      continued = certificate.continued_fields()
-      if certificate.fingerprint() != issue.fingerprint {
-        faults.push("record {page.record} has changed since it was printed")
-      } else if issue.continued is some(printed) and printed != continued {
-        faults.push(
-          "record {page.record} had {listed(printed)} continued, and would now have {listed(continued)}"
-        )
-        fits_differently = true
-      } else {
-        jobs.push(Job { certificate: at, blank })
-      }
-    } else if refusals.get(page.record) is some(why) {
-      faults.push("record {page.record} is faulty ({why.join("; ")})")
-    } else {
-      faults.push("record {page.record} is missing")
-    }
-  }
-
-  if fits_differently {
-    faults.push("the form, widths or abbreviations have changed since the batch was printed")
-  }
-
-  if not faults.is_empty() { fail Problem { message: faults.join("; ") } }
   jobs
 }

@@ -1,10 +1,13 @@
 // A batch's continuation sheets. `print` draws them, and since each names its blank, `confirm` says
 // when a pile may have made them wrong, and `sheets` finds their records and draws them again.
-import ./batch { Job, title }
+import ./batch { Job, continues_the_same, title }
 import ./continuation
 import ./drawing { Page, document }
+import ./events { Issue }
+import ./problem { Problem }
 import ./ranges { Blank }
-import ./records { Certificate }
+import ./records { Certificate, Checked }
+import ./register { Register }
 
 // `blanks` are those whose records have sheets, in the order of the sheets.
 pub data Sheets { document: Text, blanks: List<Blank> }
@@ -43,4 +46,125 @@ pub fn draw(
     document: document(title("continuation", batch, printer), continuation.paper, font, pages),
     blanks,
   }
+}
+
+// Why a page's sheets can't be drawn again from today's records.
+type Fault =
+  | missing
+  | faulty(why: List<Text>)
+  | changed
+  | fits_differently(printed: List<Text>, now: List<Text>)
+
+fn listed(fields: [Text]) -> Text {
+  if fields.is_empty() { "nothing" } else { fields.join(" and ") }
+}
+
+table Fault.message(self) -> Text {
+  :missing                    => "is missing"
+  :faulty(why)                => "is faulty ({why.join("; ")})"
+  :changed                    => "has changed since it was printed"
+  :fits_differently(was, now) => "had {listed(was)} continued, and would now have {listed(now)}"
+}
+
+// Words each record's fault.
+fn explain(faults: [(Text, Fault)]) -> Problem {
+  var parts = faults.map(((record, fault)) => "record {record} {fault.message()}")
+  if faults.any(((_, fault)) => fault is :fits_differently(_, _)) {
+    parts.push("the form, widths or abbreviations have changed since the batch was printed")
+  }
+
+  Problem { message: parts.join("; ") }
+}
+
+// Today's records by id: where each that passed is in their list, and why each other was refused.
+data Index { positions: Map<Text, Size>, refusals: Map<Text, List<Text>> }
+
+fn Index.of(checked: Checked) -> Index {
+  claim every record, at in result.positions {
+    at < checked.passed.size and checked.passed[at].record == record
+  }
+
+  var positions = Map<Text, Size>()
+  for at, certificate in checked.passed { positions[certificate.record] = at }
+
+  Index {
+    positions,
+    refusals: Map.of(checked.refused, refused => (refused.record, refused.faults)),
+  }
+}
+
+fn Index.find(self, record: Str) -> Size {
+  if @positions.get(record) is some(at) { return at }
+  fail if @refusals.get(record) is some(why) { Fault.faulty(why) } else { Fault.missing }
+}
+
+// An earlier version's issue doesn't say what was continued, so only its entries are compared.
+fn check_unchanged(certificate: Certificate, issue: Issue) {
+  if certificate.fingerprint() != issue.fingerprint { fail Fault.changed }
+
+  now = certificate.continued_fields()
+  if issue.continued is some(printed) and printed != now {
+    fail Fault.fits_differently(printed, now)
+  }
+}
+
+spec fn jobs_have(jobs: [Job], blank: Int) -> Bool {
+  any job in jobs { job.blank == blank }
+}
+
+// Says that the job's blank is a good one of this batch, and carries these very entries, with
+// the same ones continued.
+spec fn is_as_printed(
+  job: Job,
+  register: Register,
+  batch: Size,
+  certificates: [Certificate],
+) -> Bool {
+  certificates.get(job.certificate) is some(certificate)
+    and register.issues.get(job.blank) is some(issue)
+    and not register.spoils.has(job.blank)
+    and issue.batch == batch
+    and issue.record == certificate.record
+    and issue.fingerprint == certificate.fingerprint()
+    and continues_the_same(issue, certificate)
+}
+
+// Returns a job for each of the batch's good blanks, in page order, with its record among those
+// that passed. Fails unless each of those records is just as it was printed, and continues the same
+// fields.
+pub fn recall(register: Register, batch: Size, checked: Checked) -> List<Job> {
+  // Every good blank of the batch has a job, and no other blank has.
+  claim if succeeds {
+    every blank, issue in register.issues {
+      if issue.batch == batch and not register.spoils.has(blank) { jobs_have(result, blank) }
+    }
+  }
+
+  claim if succeeds {
+    every job in result { is_as_printed(job, register, batch, checked.passed) }
+  }
+
+  index = Index.of(checked)
+  var jobs = List<Job>(), faults = List<(Text, Fault)>()
+  pages = register.pages(batch)
+  for place, page in pages {
+    invariant every job in jobs { is_as_printed(job, register, batch, checked.passed) }
+    invariant if faults.is_empty() {
+      every done in pages[..place] {
+        if register.blank_with(done) is some(blank) { jobs_have(jobs, blank) }
+      }
+    }
+
+    blank = register.blank_with(page) else continue
+    {
+      at = index.find(page.record)
+      check_unchanged(checked.passed[at], register.issues[blank])
+      jobs.push(Job { certificate: at, blank })
+    } catch fault {
+      faults.push((page.record, fault))
+    }
+  }
+
+  if not faults.is_empty() { fail explain(faults) }
+  jobs
 }

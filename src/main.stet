@@ -304,7 +304,7 @@ fn write_sheets(folder: cli.File, batch_number: Size, records_file: cli.File) ->
 
   // The sheets are for this batch's blanks, as the register has them, and the records that passed.
   claim before batch_sheets.draw(jobs, certificates, _, _, _) {
-    last batch.recall(source, recalled, checked) returned found
+    last batch_sheets.recall(source, recalled, checked) returned found
       and recalled == batch_number
       and jobs == found
       and certificates == checked.passed
@@ -316,7 +316,7 @@ fn write_sheets(folder: cli.File, batch_number: Size, records_file: cli.File) ->
   checked = office.check_records(records_file.path())
   var blanks = List<Blank>()
   register = storage.replace_sheets(office.folder, batch_number, register => {
-    jobs = batch.recall(register, batch_number, checked)
+    jobs = batch_sheets.recall(register, batch_number, checked)
     printer = register.printer_of(batch_number)
     sheets = batch_sheets.draw(jobs, checked.passed, batch_number, printer, office.form.font)
     blanks = sheets.blanks
