@@ -8,6 +8,7 @@ import ./problem { Problem }
 import ./ranges { Blank }
 import ./records { Certificate, Checked }
 import ./register { Register }
+import ./storage
 
 // `blanks` are those whose records have sheets, in the order of the sheets.
 pub data Sheets { document: Text, blanks: List<Blank> }
@@ -46,6 +47,23 @@ pub fn draw(
     document: document(title("continuation", batch, printer), continuation.paper, font, pages),
     blanks,
   }
+}
+
+// Goes by how the file ends, since a document has nothing in its body but its pages. An earlier
+// version may have written it, so this ending has to be known even if `document` changes.
+fn has_pages(html: [u8]) -> Bool { not html.ends_with("</head><body>\n</body></html>\n") }
+
+// Says whether the batch was printed with a continuation sheet. Its file is no sure guide, since it
+// may have been lost, or written again with no pages after a spoil. But an earlier version didn't
+// save which fields were continued, so for its batches the file is all that there is to go by.
+pub fn were_printed(register: Register, batch: Size, folder: Path) -> Bool {
+  for page in register.batches[batch] {
+    fields = page.continued
+      else return storage.read_sheets(folder, batch) is some(html) and has_pages(html)
+    if not fields.is_empty() { return true }
+  }
+
+  false
 }
 
 // Why a page's sheets can't be drawn again from today's records.

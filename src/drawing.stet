@@ -67,8 +67,6 @@ pub fn document(title: Str, paper: Paper, font: Str, pages: [Page]) -> Text {
   html.into_text()
 }
 
-pub fn has_no_pages(html: [u8]) -> Bool { html.ends_with("</head><body>\n</body></html>\n") }
-
 pub fn transformed(by: Transform, drawing: Html) -> Html {
   claim result.text().ends_with(">\n" + drawing.text() + "</g>\n")
 

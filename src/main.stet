@@ -31,7 +31,7 @@ claim before storage.save(_, now) {
 claim never uses files except [
   files.read,
   storage.read_register,
-  storage.change_register,
+  storage.change_with_batch,
   storage.replace_sheets,
   write_test_page,
   write_proofs,
@@ -140,10 +140,8 @@ fn receive(folder: cli.File, first: Blank, last: Blank) -> u8 {
   }
 
   range = range_of(first, last)
-  register = storage.change_register(folder.path(), (edit register) => {
-    register.receive(range)
-    []
-  })
+  (register, _) =
+    storage.change_register(folder.path(), (edit register) => { register.receive(range) })
 
   Console.print(statement.totals(register))
   0
@@ -159,9 +157,8 @@ fn withdraw(folder: cli.File, first: Blank, last: Blank, reason: Reason) -> u8 {
   }
 
   range = range_of(first, last)
-  register = storage.change_register(folder.path(), (edit register) => {
+  (register, _) = storage.change_register(folder.path(), (edit register) => {
     register.withdraw(Withdrawal { range, reason, at: Clock.now() })
-    []
   })
 
   Console.print(statement.totals(register))
@@ -232,8 +229,7 @@ fn print_batch(folder: cli.File, records_file: cli.File, options: Printing) -> u
   office = Office.load(folder.path())
   correction = office.correction(options.printer)
   checked = office.check_records(records_file.path())
-  var jobs = List<Job>()
-  register = storage.change_register(office.folder, (edit register) => {
+  (register, jobs) = storage.change_with_batch(office.folder, (edit register) => {
     order = Order {
       batch: register.last_batch() + 1,
       printer: options.printer,
@@ -242,7 +238,8 @@ fn print_batch(folder: cli.File, records_file: cli.File, options: Printing) -> u
     }
 
     jobs = batch.assign(edit register, checked.passed, order)
-    batch_pages.draw(jobs, checked.passed, order, office.form, correction)
+    files = batch_pages.draw(jobs, checked.passed, order, office.form, correction)
+    (jobs, files)
   })
 
   all_match = report_blanks(register, checked.passed, jobs)
@@ -282,12 +279,11 @@ fn confirm(folder: cli.File, batch_number: Size, options: Confirming) -> u8 {
   }
 
   rows = if options.pile is some(file) { pile.parse(io.read_text(file.path())) } else { [] }
-  var has_stale_sheets = false
-  register = storage.change_register(folder.path(), (edit register) => {
+
+  // This looks at the sheets under the register's lock, so that `sheets` can't replace them first.
+  (register, has_stale_sheets) = storage.change_register(folder.path(), (edit register) => {
     has_changed = pile.confirm(edit register, batch_number, rows, Clock.now())
-    has_stale_sheets = has_changed
-      and (register.had_sheets(batch_number) else storage.has_sheets(folder.path(), batch_number))
-    []
+    has_changed and batch_sheets.were_printed(register, batch_number, folder.path())
   })
 
   report_pages(register, batch_number)
@@ -314,13 +310,11 @@ fn write_sheets(folder: cli.File, batch_number: Size, records_file: cli.File) ->
 
   office = Office.load(folder.path())
   checked = office.check_records(records_file.path())
-  var blanks = List<Blank>()
-  register = storage.replace_sheets(office.folder, batch_number, register => {
+  (register, blanks) = storage.replace_sheets(office.folder, batch_number, register => {
     jobs = batch_sheets.recall(register, batch_number, checked)
     printer = register.printer_of(batch_number)
     sheets = batch_sheets.draw(jobs, checked.passed, batch_number, printer, office.form.font)
-    blanks = sheets.blanks
-    sheets.document
+    (sheets.blanks, sheets.document)
   })
 
   for blank in blanks {
@@ -339,9 +333,8 @@ fn spoil(folder: cli.File, blank: Blank, reason: Reason) -> u8 {
       and spoiled.reason == reason
   }
 
-  register = storage.change_register(folder.path(), (edit register) => {
+  (register, _) = storage.change_register(folder.path(), (edit register) => {
     register.spoil(Spoil { blank, reason, at: Clock.now() })
-    []
   })
 
   if register.issues.get(blank) is some(issue) {

@@ -157,16 +157,6 @@ pub fn Register.page_of(self, issue: Issue) -> Int {
 
 pub fn Register.printer_of(self, batch: Size) -> Str { @batches[batch][0].printer }
 
-// Says whether the batch was printed with a continuation sheet. An earlier version's doesn't say.
-pub fn Register.had_sheets(self, batch: Size) -> Bool? {
-  for page in @batches[batch] {
-    fields = try page.continued
-    if not fields.is_empty() { return true }
-  }
-
-  false
-}
-
 // Returns the good blank that carries this page now. The record's blank from another batch doesn't.
 pub fn Register.blank_with(self, page: Issue) -> Blank? {
   blank = try @good_blanks.get(page.record)

@@ -5,7 +5,6 @@
 // that the register has, and removes one that it hasn't.
 import io
 import json { Json }
-import ./drawing
 import ./events { Event }
 import ./problem { Problem }
 import ./register { Register }
@@ -95,42 +94,48 @@ pub fn read_register(folder: Path) -> Register {
   load_and_recover(folder)
 }
 
-// `change` returns the files of the batch that it added, if any. Other runs wait meanwhile, and
-// nothing is saved if it fails.
-pub fn change_register<E>(
+// `change` returns an answer for the caller, and the files of the batch that it added, if any.
+// Other runs wait meanwhile, and nothing is saved if it fails.
+pub fn change_with_batch<T, E>(
   folder: Path,
-  change: fn(edit Register) -> List<BatchFile> fails E,
-) -> Register {
+  change: fn(edit Register) -> (T, List<BatchFile>) fails E,
+) -> (Register, T) {
   _lock = io.lock("{folder}/")
   var register = load_and_recover(folder)
-  files = change(edit register)
+  (answer, files) = change(edit register)
   if not files.is_empty() { stage(folder, register.last_batch(), files) }
   save(folder, register)
   if not files.is_empty() { publish(folder, register) }
-  register
+  (register, answer)
+}
+
+// The same, for a change that adds no batch.
+pub fn change_register<T, E>(
+  folder: Path,
+  change: fn(edit Register) -> T fails E,
+) -> (Register, T) {
+  change_with_batch(folder, (edit register) => (change(edit register), []))
 }
 
 fn sheets_file(folder: Path, batch: Size) -> Path { "{folder}/batches/{batch}/continuation.html" }
 
-pub fn has_sheets(folder: Path, batch: Size) -> Bool {
-  html = io.read(sheets_file(folder, batch)) catch io.Error { reason: :missing, .. } {
-    return false
-  }
-
-  not drawing.has_no_pages(html)
+// Returns the batch's continuation.html, or none if it has none.
+pub fn read_sheets(folder: Path, batch: Size) -> List<u8>? {
+  io.read(sheets_file(folder, batch)) catch io.Error { reason: :missing, .. } { return none }
 }
 
-// `draw` returns the batch's new continuation.html. Other runs wait meanwhile, so that no
-// confirmation can come between drawing and saving it. Nothing is written if it fails.
-pub fn replace_sheets<E>(
+// `draw` returns an answer for the caller, and the batch's new continuation.html. Other runs wait
+// meanwhile, so that no confirmation can come between drawing and saving it. Nothing is written if
+// it fails.
+pub fn replace_sheets<T: Owned, E>(
   folder: Path,
   batch: Size,
-  draw: fn(Register) -> Text fails E,
-) -> Register {
+  draw: fn(Register) -> (T, Text) fails E,
+) -> (Register, T) {
   _lock = io.lock("{folder}/")
   register = load_and_recover(folder)
-  html = draw(register)
+  (answer, html) = draw(register)
   io.make_folders("{folder}/batches/{batch}")
   io.save(sheets_file(folder, batch), html)
-  register
+  (register, answer)
 }
