@@ -1,61 +1,123 @@
 # certs
 
-Fits Bengali and English entries into the boxes of numbered, preprinted certificates. It writes
-overlays that are corrected for each printer, continuation sheets for long entries and proof
-sheets, and it keeps a register of what became of every blank.
+certs is a terminal command for a birth registration office in Bangladesh, which prints its
+certificates on numbered, preprinted paper and has to account for every one. You give it a CSV file
+of records. It checks them, fits their Bengali and English entries into the certificate's boxes,
+and writes pages for you to print from a browser. It never shortens a name, and it keeps a register
+of what became of every numbered certificate.
 
-## Running it
-Build it with `stet build`, which writes tmp/main. Then try it on a copy of the example office:
+## The words that it uses
+- A **blank** is one preprinted certificate that has yet to be filled in. It's known by its number.
+  Once it's given to a record it's *issued*, and it's that record's *good* blank unless it's *spoiled*.
+- An **overlay** is the page that's printed onto a blank. It has just one record's entries, placed
+  so that they land in the boxes on that office printer.
+- A **batch** is all the pages that one run of `print` writes. Batches are numbered from 1.
+- A **pile** is a batch's blanks as they came out of the printer. Staff check it, and *confirm* it.
+- A **proof sheet** shows a certificate on plain paper, with its boxes, for checking.
+- A **continuation sheet** is a plain page that has an entry in full, if it's too long for its box.
+- A **cluster** is a letter, or several Bengali letters and signs that are drawn as one shape.
 
-    certs=tmp/main
-    cp -R example tmp/office
-    $certs test-page tmp/office                  # print it, and measure the crosses
-    $certs receive tmp/office 5001 5100          # blanks 5001 to 5100 have arrived
-    $certs withdraw tmp/office 5091 5100 --reason "only 90 came"
-    $certs proof tmp/office example/records.csv  # uses no blanks
-    $certs print tmp/office example/records.csv --printer front-desk --first-blank 5001
-    $certs spoil tmp/office 5002 --reason "paper jam"
-    $certs print tmp/office example/records.csv --printer front-desk --first-blank 5004
-    $certs confirm tmp/office 1                  # batch 1's pile has been checked
-    $certs batches tmp/office                    # which batches are confirmed
-    $certs register tmp/office > tmp/register.csv
+## Printing certificates
+Run `stet build` at the top of the project, which writes the program to tmp/main. Then try it on a
+copy of the example office. Type the lines that begin with `$`. The others are what it prints.
 
-The example's last record is faulty on purpose. The exit code is 1 if some records were refused and
-the rest were done, and 2 if the command couldn't be carried out.
+First record that blanks 5001 to 5100 have arrived, and check the records, which uses no blank. The
+example's last record is faulty on purpose.
 
-`print` makes a folder such as batches/1, with overlays.html for the blanks, and proof.html and any
-continuation.html for plain paper. Print them from a browser that has the form's font, one-sided, at
-100%, with no margins or headers. Stack the blanks in the order that `print` lists them, and check
-the printed pile against proof.html. Then run `confirm`. If a blank is spoiled, don't print its page
-again: run `spoil`, and then `print`, which passes over the records that already have a blank.
-Spoiling doesn't change a batch's pages, so until the batch is confirmed, `spoil` says which one to
-leave out if it hasn't been printed yet.
+    $ cp -R example tmp/office
+    $ tmp/main receive tmp/office 5001 5100
+    100 received: 100 unused, 0 issued, 0 spoiled
+    $ tmp/main proof tmp/office example/records.csv
+    20262692501000101: fits as it is
+    20262692501000102: name_en: 11.5 pt, 83% wide; address_en: abbreviated, 9.0 pt, 84% wide
+    20262692501000103: father: on a continuation sheet
+    Wrote proof.html and proof-continuation.html in tmp/office
+    certs: refused line 5, record 20262692501000104: born: it isn't a date such as 31/12/2026; mother: it's empty
+
+Then make a batch, naming the printer and the first blank in its tray.
+
+    $ tmp/main print tmp/office example/records.csv --printer front-desk --first-blank 5001
+    20262692501000101: blank 5001, fits as it is
+    20262692501000102: blank 5002, name_en: 11.5 pt, 83% wide; address_en: abbreviated, 9.0 pt, 84% wide
+    20262692501000103: blank 5003, father: on a continuation sheet
+    Wrote tmp/office/batches/1, for 3 blanks
+    certs: refused line 5, record 20262692501000104: born: it isn't a date such as 31/12/2026; mother: it's empty
+
+The batch's folder has overlays.html for the blanks, and proof.html and any continuation.html for
+plain paper. Print them from a browser that has the form's font, one-sided, at 100%, with no margins
+or headers. Stack the blanks in the order that `print` lists them, and check the pile against
+proof.html. Then confirm it. `register` lists what became of every blank, as CSV.
+
+    $ tmp/main confirm tmp/office 1
+    100 received: 97 unused, 3 issued, 0 spoiled
+    $ tmp/main batches tmp/office
+    Batch 1, for front-desk: confirmed
+    $ tmp/main register tmp/office > tmp/register.csv
+    100 received: 97 unused, 3 issued, 0 spoiled
+
+The exit code is 1 if some records were refused and the rest were done, and 2 if the command couldn't
+be carried out.
+
+## Other jobs
+If a blank is spoiled, don't print its page again. Run `spoil`, and then `print`, which passes over
+the records that already have a good blank. Spoiling doesn't change a batch's pages, so until the
+batch is confirmed, `spoil` also says which one to leave out if it hasn't been printed yet.
+
+    $ tmp/main spoil tmp/office 5002 --reason "torn"
+    Blank 5002 is spoiled. Record 20262692501000102 needs to be printed again.
 
 `withdraw` puts right a mistyped receipt, by taking unused numbers out of stock. They can be received
 again. `register` lists every withdrawal after the blanks, oldest first.
 
+    $ tmp/main withdraw tmp/office 5091 5100 --reason "only 90 came"
+    90 received: 87 unused, 2 issued, 1 spoiled
+
+Before you use a new printer, print its test page, and measure where the four crosses land. "The
+office's folder", below, says where to write that down.
+
+    $ tmp/main test-page tmp/office
+    Wrote tmp/office/test-page.html
+
 ## After a misfeed
-Batch 7 has 50 pages, for blanks 101 to 150. The printer jams at page 10 and ruins blank 110. Then
-it repeats that page on 111, so every later page is one blank too high, and the last is on 151.
-Write what's really on the blanks in pile.csv:
+This example starts from another copy of the office, with just the three sound records. Its batch 1
+has three pages, for blanks 101 to 103.
 
-    first,last,page
-    111,151,10
+    $ cp -R example tmp/misfeed
+    $ head -n 4 example/records.csv > tmp/records.csv
+    $ tmp/main receive tmp/misfeed 101 200
+    100 received: 100 unused, 0 issued, 0 spoiled
+    $ tmp/main print tmp/misfeed tmp/records.csv --printer front-desk --first-blank 101
+    20262692501000101: blank 101, fits as it is
+    20262692501000102: blank 102, name_en: 11.5 pt, 83% wide; address_en: abbreviated, 9.0 pt, 84% wide
+    20262692501000103: blank 103, father: on a continuation sheet
+    Wrote tmp/misfeed/batches/1, for 3 blanks
 
-That says that blank 111 carries page 10, 112 page 11, and so on. Then run:
+The printer jams at page 2 and ruins blank 102. Then it repeats that page on 103, so the last page
+is on 104. Spoil the ruined blank, and write what's really on the others in pile.csv. Its row
+`103,104,2` says that blanks 103 to 104 carry the pages from 2 on.
 
-    $certs spoil office 110 --reason "paper jam"
-    $certs confirm office 7 --pile pile.csv
-    $certs sheets office 7 records.csv
+    $ tmp/main spoil tmp/misfeed 102 --reason "paper jam"
+    Blank 102 is spoiled. Record 20262692501000102 needs to be printed again.
+    If batch 1 hasn't been printed yet, leave out its page 2.
+    $ printf 'first,last,page\n103,104,2\n' > tmp/pile.csv
+    $ tmp/main confirm tmp/misfeed 1 --pile tmp/pile.csv
+    20262692501000102: blank 103, not 102
+    20262692501000103: blank 104, not 103
+    100 received: 96 unused, 3 issued, 1 spoiled
+    Its continuation sheets may name the wrong blanks: run sheets.
+    $ tmp/main sheets tmp/misfeed 1 tmp/records.csv
+    20262692501000103: blank 104
+    Wrote tmp/misfeed/batches/1/continuation.html
 
-If the printer had pulled two sheets at once, and 110 had come out with nothing on it, you wouldn't
-spoil it. You'd add the row `110,110,clean`, which makes it unused again. Rows may be in any order,
+If the printer had pulled two blanks at once, and 102 had come out with nothing on it, you wouldn't
+spoil it. You'd add the row `102,102,clean`, which makes it unused again. Rows may be in any order,
 and blanks that aren't listed stay as they are. Confirm the batch before you print anything else,
 since a pile can't list a blank that another batch has.
 
-`confirm` says which records have moved, and which need to be printed again. `register` then shows
-each blank as it now is. After the withdrawals it has a `corrected` row for each blank that changed,
-with the record that it had before. The batch's overlays.html and proof.html keep the old numbers.
+`confirm` says which records have moved, and which need to be printed again. Here none does, despite
+what `spoil` said, since the repeated page is on a good blank. `register` then shows each blank as it
+now is. After the withdrawals it has a `corrected` row for each blank that changed, with the record
+that it had before. The batch's overlays.html and proof.html keep the old numbers.
 
 Continuation sheets name their blanks, so `sheets` writes the batch's continuation.html again, to be
 printed in place of the old sheets. `confirm` says to run it if the pile changed any blank of a
@@ -65,7 +127,8 @@ to the form, widths or abbreviations would continue other fields than a certific
 those records and writes nothing. Put the old files back, and run it again.
 
 ## The office's folder
-example/ has one of each file. Its widths are made up, and cover only its own records.
+Staff supply four kinds of file, and example/ has one of each. Its widths are made up, and cover
+only its own records.
 
 | File | What staff put in it |
 |-|-|
