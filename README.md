@@ -7,8 +7,8 @@ and writes pages for you to print from a browser. It never shortens a name, and 
 of what became of every numbered certificate.
 
 ## The words that it uses
-- A **blank** is one preprinted certificate that has yet to be filled in. It's known by its number.
-  Once it's given to a record it's *issued*, and it's that record's *good* blank unless it's *spoiled*.
+- A **blank** is one numbered, preprinted certificate, as it arrives with its boxes empty. Once it's
+  given to a record it's *issued*, and it's that record's *good* blank unless it gets *spoiled*.
 - An **overlay** is the page that's printed onto a blank. It has just one record's entries, placed
   so that they land in the boxes on that office printer.
 - A **batch** is all the pages that one run of `print` writes. Batches are numbered from 1.
@@ -199,15 +199,22 @@ line may break: only an address breaks after a comma with no space.
     written again after a spoil, run `sheets` after a misfeed even if you aren't told to.
 - Once this version has printed a batch, an earlier one refuses register.json, and calls it damaged.
 
-## What's proved
-Each part says where its proof stops. None of the proofs covers a crash. They also take the form,
-the widths and the abbreviations as the program has read them: reading those files is only tested.
-So is telling whether a record has changed since it was printed, which `print` and `sheets` both
-rely on. A name here means an entry in a box whose `kind` is name.
+## What's proved, and what's only tested
+A rule is *proved* if Stet's compiler has shown that it holds for every input. It's *only tested* if
+it has been tried on chosen and generated cases. In short, it's proved that a name is never
+shortened, that an entry fits its box by the supplied widths or is continued in full, that a refused
+record uses no blank, and that no record has two good blanks. Where the ink lands, where clusters
+begin and end, and what happens in a crash are only tested.
+
+Each part below says where its proof stops. None of the proofs covers a crash. They also take the
+form, the widths and the abbreviations as the program has read them, and reading those files is only
+tested. So is telling whether a record has changed since it was printed, which `print` and `sheets`
+both rely on. A name here means an entry in a box whose `kind` is name.
 
 **Records**
-- If a records file can be read, each row that isn't blank is either passed or refused, once, and no
-  column's name has both a line break and a comma, as it would if it had swallowed a row.
+- If a records file can be read, each row that isn't empty is either passed or refused, once. No
+  column's name has both a line break and a comma, which is the usual sign that it has swallowed a
+  row (see Limits).
 - A row is passed just when it has the right number of cells, no text after the last named column,
   an id that no other row has, no faulty id or entry, and a width for every cluster, and doesn't
   look like two rows merged by stray quotes.
@@ -215,9 +222,9 @@ rely on. A name here means an entry in a box whose `kind` is name.
   cell, in whole clusters with the widths from the table. Each name and address has a letter,
   unless it's optional and is empty or `-`. Up to the last named column, one that no box uses is
   ignored, even if it has text and no name.
-- Only tested: tidying a cell's spaces and Unicode, where clusters begin and end, which ids count
-  as the same, the checks on ids, scripts and dates, which day it is in Bangladesh, and which files
-  are refused as a whole.
+- Tests alone cover how a cell's spaces and Unicode are tidied, where clusters begin and end, which
+  ids count as the same, the checks on ids, scripts and dates, which day it is in Bangladesh, and
+  which files are refused as a whole.
 
 **Fitting**
 - A box's lines have all of its entry's clusters, whole and in order, unless the entry is continued
@@ -234,12 +241,12 @@ rely on. A name here means an entry in a box whose `kind` is name.
 - A longer entry is abbreviated only after it's been tried in full, at the minimum size and width
   and with no word split. It's continued only after it's also been tried with long words split, and
   with abbreviations if its box allows them.
-- Only tested: how well those tries use a box of several lines. So it's not proved that a longer
+- How well those tries use a box of several lines is only tested. So it's not proved that a longer
   entry is never abbreviated or continued needlessly. A word that has to be split starts a new line,
   which can send an entry to a sheet although its box had room.
-- Also only tested: that the largest size is chosen, that only addresses break at commas, where
-  lines break on a continuation sheet, what an abbreviation counts as a whole word, and that every
-  one that helps is used.
+- It's also only tested that the largest size is chosen, that only addresses break at commas, and
+  that every abbreviation that helps is used. So are where lines break on a continuation sheet, and
+  what an abbreviation counts as a whole word.
 
 **Pages**
 - The text that's drawn for an overlay is exactly its entries' lines, with the note for any that's
@@ -250,10 +257,10 @@ rely on. A name here means an entry in a box whose `kind` is name.
   record.
 - No correction is made from a test page whose crosses are over 2% nearer together or further apart
   than they were drawn, along any of the four sides. That exactly 2% passes is only tested.
-- Only tested: that each line is drawn in its own box, at the size and width that were chosen, and
-  corrected for shift and skew. So it's not proved that the ink is inside the box. Also only tested:
-  the font, the markup that gives each page a sheet of its own, what proof sheets show, and the
-  files that `proof` writes.
+- It's only tested that each line is drawn in its own box, at the size and width that were chosen,
+  and corrected for shift and skew. So it's not proved that the ink is inside the box. Tests alone
+  also cover the font, the markup that gives each page a sheet of its own, what proof sheets show,
+  and the files that `proof` writes.
 
 **Blanks**
 - `print` gives blanks only to records that passed, and if it goes ahead, each of those ends up with
@@ -266,8 +273,8 @@ rely on. A name here means an entry in a box whose `kind` is name.
 - The register takes a withdrawal just when all of its numbers are in stock and unused. Otherwise
   it's unchanged, and the refusal has the lowest that isn't. No number leaves the stock in any other
   way.
-- Only tested: that changing `abbreviate` doesn't make a printed record count as changed, what the
-  commands report about each record, and the page that `spoil` says to leave out.
+- It's only tested that changing `abbreviate` doesn't make a printed record count as changed. So are
+  what the commands report about each record, and the page that `spoil` says to leave out.
 
 **Confirming, and writing sheets again**
 - The register takes a pile just when its batch exists and isn't confirmed, its rows don't overlap
@@ -281,9 +288,9 @@ rely on. A name here means an entry in a box whose `kind` is name.
 - `print` saves just which fields each page continues, and `sheets` goes ahead only if each good
   blank's record continues those same fields. So it leaves out no entry that a good certificate says
   is continued. That doesn't hold for an earlier version's batches (see Limits).
-- Only tested: reading pile.csv, which blank or record a refusal names, what `confirm`, `sheets` and
-  `batches` print, including the advice to run `sheets`, that `sheets` refuses nothing else, the
-  order of its sheets, and saving them.
+- Tests alone cover reading pile.csv, which blank or record a refusal names, and what `confirm`,
+  `sheets` and `batches` print, including the advice to run `sheets`. It's also only tested that
+  `sheets` refuses nothing else, puts its sheets in order and saves them.
 
 **The register**
 - The history that's saved has every receipt, withdrawal, issue, spoil and confirmation, including
@@ -295,7 +302,7 @@ rely on. A name here means an entry in a box whose `kind` is name.
   status, record and reason for spoiling that the register has for it. Then it lists every
   withdrawal, oldest first, with its numbers and reason. Then it lists every correction, oldest
   confirmation first, with its blank, earlier record and batch, and nothing else.
-- Only tested: the CSV's other columns, the totals, and the names of files and batch folders.
+- The CSV's other columns, the totals, and the names of files and batch folders are only tested.
   Crashes, power cuts, failing disks and two commands at once are tested in simulation.
 
 register.json is checked against the register's rules each time it's read. Generated sequences of
@@ -303,3 +310,7 @@ commands are also tested against a plain list of blanks, down to the name on eac
 
 The pages haven't been tried in a browser, with a Bengali font or on a real printer, so try a batch
 on plain paper first.
+
+## Working on it
+`stet prove` checks the proofs, and `stet test --scripts` runs the tests, including the examples
+above. NOTES.md has the rules that aren't given here, and AGENTS.md says where the code is.
