@@ -13,8 +13,6 @@
 import csv
 import ./problem { Problem }
 
-pub data Row { line: Size, cells: List<Text> }
-
 // Spaces alone, even no-break or zero-width ones, aren't text.
 pub fn is_empty(cells: [Text]) -> Bool { cells.all(cell => cell.is_blank()) }
 
@@ -83,28 +81,28 @@ fn Reader.open_strictly(text: Str) -> Reader {
   Reader { header: body.names, body }
 }
 
-// Returns the next row that isn't empty.
-pub fn Reader.next_row(edit self) -> Row? {
+// The line that the current row starts on.
+pub fn Reader.line(self) -> Size { @body.line }
+
+pub fn Reader.cells(self) -> [Text] { @body.row }
+
+// Moves to the next row that isn't empty, or returns false if there's none.
+pub fn Reader.next(edit self) -> Bool {
   spec ahead = (old self).ahead()
-  claim if succeeds {
-    if result is some(row) {
-      not ahead.is_empty()
-        and csv.has_same_cells([row.cells], ahead[..1])
-        and @ahead() == ahead[1..]
-    } else {
-      ahead.is_empty()
-    }
+  claim if succeeds { result == not ahead.is_empty() }
+  claim if succeeds and result {
+    csv.has_same_cells([@body.row], ahead[..1]) and @ahead() == ahead[1..]
   }
 
   loop {
     invariant @ahead() == ahead
 
     has_row = @body.next() catch e { fail Problem { message: "{e}" } }
-    if not has_row { return none }
-    if not is_empty(@body.row) { return Row { line: @body.line, cells: @body.row } }
+    if not has_row or not is_empty(@body.row) { return has_row }
   }
 }
 
+pub data Row { line: Size, cells: List<Text> }
 pub data Table { header: List<Text>, rows: List<Row> }
 
 // Reads a whole file, and leaves it to the caller to judge each row alone.
@@ -127,11 +125,11 @@ pub fn read(text: Str) -> Table {
 
   var reader = Reader.open(text), rows = List<Row>()
   spec all = reader.ahead()
-  while reader.next_row() is some(row) {
+  while reader.next() {
     invariant rows.size <= all.size and reader.ahead() == all[rows.size..]
     invariant csv.has_same_cells(rows.map(done => done.cells), all[..rows.size])
 
-    rows.push(row)
+    rows.push(Row { line: reader.line(), cells: reader.cells() })
   }
 
   check_header(reader.header)
@@ -149,9 +147,11 @@ pub fn read(text: Str) -> Table {
 pub fn decode<T: csv.Csv + Owned>(text: Str) -> List<T> {
   var reader = Reader.open_strictly(text)
   check_header(reader.header)
-  while reader.next_row() is some(row) {
-    if is_spilled(row.cells, reader.header) {
-      fail Problem { message: "a row has text after the last named column, on line {row.line}" }
+  while reader.next() {
+    if is_spilled(reader.cells(), reader.header) {
+      fail Problem {
+        message: "a row has text after the last named column, on line {reader.line()}",
+      }
     }
   }
 

@@ -45,8 +45,8 @@ fn read_rows(text: Str) -> List<Row> {
     fail Problem { message: "its header has to be first,last,page" }
   }
 
-  while reader.next_row() is some(row) {
-    rows.push(Row.of(row.cells.map(cell => cell.trim()), row.line))
+  while reader.next() {
+    rows.push(Row.of(reader.cells().map(cell => cell.trim()), reader.line()))
   }
 
   rows
