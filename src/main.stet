@@ -140,8 +140,7 @@ fn receive(folder: cli.File, first: Blank, last: Blank) -> u8 {
   }
 
   range = range_of(first, last)
-  (register, _) =
-    storage.change_register(folder.path(), (edit register) => { register.receive(range) })
+  (register, _) = storage.change_register(folder.path(), (edit register) => register.receive(range))
 
   Console.print(statement.totals(register))
   0
