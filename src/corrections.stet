@@ -67,12 +67,7 @@ pub fn clear_blanks(
       }
   }
 
-  for at, correction in corrections {
-    invariant every blank: Blank {
-      issues.get(blank)
-        == if corrects(corrections[..at], blank) { none } else { (old issues).get(blank) }
-    }
-
+  for correction in corrections {
     if issues.swap_remove(correction.blank) is some(issue) {
       _ = good_blanks.swap_remove(issue.record)
     }

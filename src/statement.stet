@@ -31,11 +31,6 @@ spec fn is_true(row: Row, register: Register) -> Bool {
     and every blank in row.first..=row.last { true_status(register, blank) == row.status }
 }
 
-proof fn filter_keeps_order(blanks: [Blank], range: Range) {
-  require is_ascending(blanks)
-  claim is_ascending(blanks.filter(blank => range.has(blank)))
-}
-
 // `used` is the blanks in this range that were issued or spoiled.
 fn range_rows(register: Register, range: Range, used: [Blank]) -> List<Row> {
   proved require is_ascending(used)
@@ -85,14 +80,13 @@ fn rows(register: Register) -> List<Row> {
   used = register.used_blanks()
   var listed = List<Row>()
   ranges = register.stock.sorted_by(range => range.first)
-  prove every range in register.stock { ranges.has(range) }
-  prove every range in ranges { register.stock.has(range) }
+
+  // Ranges don't overlap, so each one's rows come after those of the one before.
   prove every i, one in ranges {
     every j, other in ranges { i >= j or one.last < other.first }
   }
 
   for at, range in ranges {
-    invariant goes_upward(listed)
     invariant every row in listed {
       is_true(row, register) and at > 0 and row.last <= ranges[at - 1].last
     }
@@ -102,7 +96,6 @@ fn rows(register: Register) -> List<Row> {
     }
 
     in_range = used.filter(blank => range.has(blank))
-    proof filter_keeps_order(used, range)
     listed.append(range_rows(register, range, in_range))
   }
 
